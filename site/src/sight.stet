@@ -1,0 +1,104 @@
+// What the driver can see of a road, and which point of it each row of pixels stands for.
+import ./road { Station, station_gap }
+
+// The windshield's picture is never drawn smaller than this focal length gives, in CSS pixels.
+pub const focal_length = 1000
+
+// Every window shows these rows, which count up from the horizon, and this many columns to each
+// side of the middle.
+pub const lowest_row = -440
+pub const highest_row = 60
+pub const widest_column = 155
+
+// The crew's paint runs out at this many centimeters from the truck.
+pub const farthest_mark = 16_000
+
+pub fn row_of(station: Station) -> Int { (focal_length * station.up).floor_div(station.ahead) }
+
+fn is_in_windshield(station: Station) -> Bool {
+  lowest_row <= row_of(station) <= highest_row
+    and focal_length * station.right.abs() <= widest_column * station.ahead
+}
+
+// Whether `near` reaches the line of sight from the eye to `far`. This doesn't go by pixels.
+spec fn blocks(near: Station, far: Station) -> Bool { near.up * far.ahead >= far.up * near.ahead }
+
+// A spot is a place where a mark can go. There's one for each row of pixels from `first_row` up,
+// and `spots` has the number of its station.
+pub type Sight {
+  pub readonly stations: List<Station>,
+  pub readonly first_row: Int,
+  pub readonly spots: List<Size>,
+}
+  // Each row has exactly one spot, which is drawn on that row, inside the windshield.
+  claim every i, spot in @spots {
+    spot < @stations.size
+      and row_of(@stations[spot]) == @first_row + i
+      and is_in_windshield(@stations[spot])
+  }
+  // A higher row is always farther along the road.
+  claim every j in 0..@spots.size {
+    every i in 0..j { @spots[i] < @spots[j] }
+  }
+  // All of the road before a spot is drawn below it.
+  claim every spot in @spots {
+    every nearer in 0..spot { row_of(@stations[nearer]) < row_of(@stations[spot]) }
+  }
+  // No spot is beyond a crest, since the road never dips in the picture on the way there.
+  claim every spot in @spots {
+    every i in 0..spot { row_of(@stations[i]) <= row_of(@stations[i + 1]) }
+  }
+
+// Finds the spots that are more than `after` centimeters along the road. They end at a crest, at
+// the windshield's edge, or where the paint runs out.
+pub fn Sight.new(take stations: List<Station>, after: Int) -> Sight {
+  claim result.stations == stations
+  claim every spot in result.spots { after < spot * station_gap <= farthest_mark }
+
+  var spots = List<Size>(), first_row = 0
+  for at in 1..stations.size {
+    row = row_of(stations[at])
+    row_before = row_of(stations[at - 1])
+    if row < row_before or at * station_gap > farthest_mark { break }
+    if row == row_before or at * station_gap <= after { continue }
+    if spots.is_empty() { first_row = row }
+    if row != first_row + spots.size or not is_in_windshield(stations[at]) { break }
+    spots.push(at)
+  }
+
+  Sight { stations, first_row, spots }
+}
+
+// How many centimeters along the road a spot is.
+pub fn Sight.distance(self, spot: Int) -> Int {
+  require 0 <= spot < @spots.size
+
+  @spots[spot] * station_gap
+}
+
+// The spot on a row of pixels, or none if the row shows sky or road that's already painted.
+pub fn Sight.spot_on(self, row: Int) -> Int? {
+  claim every i, spot in @spots { (result == i) == (row_of(@stations[spot]) == row) }
+  claim if result is some(found) { 0 <= found < @spots.size }
+
+  if @first_row <= row < @first_row + @spots.size { row - @first_row } else { none }
+}
+
+// The harm to rule out is a mark on road that the driver can't see.
+pub proof fn nothing_hides_a_spot(sight: Sight, spot: Size, nearer: Size) {
+  require sight.spots.has(spot) and nearer < spot
+  claim not blocks(sight.stations[nearer], sight.stations[spot])
+
+  lower_row_cannot_block(sight.stations[nearer], sight.stations[spot])
+}
+
+proof fn lower_row_cannot_block(near: Station, far: Station) {
+  require row_of(near) < row_of(far)
+  claim not blocks(near, far)
+
+  // The bottom edge of the far station's row passes between the two.
+  spec edge = row_of(far)
+  prove focal_length * near.up < edge * near.ahead
+  prove edge * far.ahead <= focal_length * far.up
+  prove focal_length * near.up * far.ahead < edge * near.ahead * far.ahead
+}
