@@ -1,0 +1,52 @@
+// How a finished road is judged. Lengths are in centimeters, from the end of the crew's paint.
+import ./marks { mark_count }
+
+// Every dash should be this long, and so should every gap.
+pub const dash_length = 300
+
+// A mark that misses by this much or more earns nothing.
+pub const widest_miss = 1000
+
+// Where the mark with this index belongs.
+pub fn target(index: Size) -> Int { (index + 1) * dash_length }
+
+pub type Reach = Int where 0 < it <= 100_000
+
+// Where each mark really landed. No dash or gap is empty or backward.
+pub type Landings = List<Reach>
+  where it.size == mark_count and every i in 1..mark_count { it[i - 1] < it[i] }
+
+// A mark earns 1,000 on its target, and one less for each centimeter that it's off.
+pub fn credit(index: Size, reach: Reach) -> Int {
+  max(0, widest_miss - (reach - target(index)).abs())
+}
+
+// The marks' mean credit, out of 100.
+pub fn score(landings: Landings) -> Int {
+  claim 0 <= result <= 100
+  claim if every i, reach in landings { reach == target(i) } { result == 100 }
+
+  var total = 0
+  for i in 0..mark_count { total += credit(i, landings[i]) }
+  full_credit = mark_count * widest_miss
+  (total * 100 + full_credit / 2) / full_credit
+}
+
+// How many times as much road she used as the job called for.
+pub fn stretch(landings: Landings) -> F64 {
+  F64(landings[mark_count - 1]) / F64(target(mark_count - 1))
+}
+
+pub data Dash { from: Int, to: Int }
+
+pub fn Dash.length(self) -> Int { @to - @from }
+
+// Pairs marks into dashes. An odd one at the end is left out.
+pub fn dashes(reaches: [Int]) -> List<Dash> {
+  claim result.size == reaches.size / 2
+  claim every i, dash in result {
+    dash.from == reaches[2 * i] and dash.to == reaches[2 * i + 1]
+  }
+
+  List.filled_by(reaches.size / 2, i => Dash { from: reaches[2 * i], to: reaches[2 * i + 1] })
+}
