@@ -21,15 +21,44 @@ pub fn credit(index: Size, reach: Reach) -> Int {
   max(0, widest_miss - (reach - target(index)).abs())
 }
 
+// The credit for the first `count` marks.
+spec fn earned(landings: Landings, count: Int) -> Int {
+  require 0 <= count <= mark_count
+  claim 0 <= result <= count * widest_miss
+
+  if count == 0 {
+    0
+  } else {
+    earned(landings, count - 1) + credit(count - 1, landings[count - 1])
+  }
+}
+
 // The marks' mean credit, out of 100.
 pub fn score(landings: Landings) -> Int {
   claim 0 <= result <= 100
   claim if every i, reach in landings { reach == target(i) } { result == 100 }
+  claim result == (earned(landings, mark_count) + 40) / 80
 
   var total = 0
-  for i in 0..mark_count { total += credit(i, landings[i]) }
+  for i in 0..mark_count {
+    invariant total == earned(landings, i)
+
+    total += credit(i, landings[i])
+  }
+
   full_credit = mark_count * widest_miss
   (total * 100 + full_credit / 2) / full_credit
+}
+
+pub proof fn a_small_change_is_worth_a_point(before: Landings, after: Landings, moved: Size) {
+  require moved < mark_count and every i in 0..mark_count { i == moved or after[i] == before[i] }
+  require (credit(moved, after[moved]) - credit(moved, before[moved])).abs() <= 80
+  claim (score(after) - score(before)).abs() <= 1
+
+  spec change = credit(moved, after[moved]) - credit(moved, before[moved])
+  prove every count in 0..=mark_count {
+    earned(after, count) - earned(before, count) == if moved < count { change } else { 0 }
+  }
 }
 
 // How many times as much road she used as the job called for.
