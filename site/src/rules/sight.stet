@@ -6,7 +6,7 @@ pub const focal_length = 1000
 
 // Every window shows these rows, which count up from the horizon, and this many columns to each
 // side of the middle.
-pub const lowest_row = -440
+pub const lowest_row = -425
 pub const highest_row = 60
 pub const widest_column = 155
 

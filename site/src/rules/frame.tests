@@ -1,0 +1,13 @@
+test "a phone crops the picture, and a monitor enlarges it" {
+  phone = Frame(360, 640)
+  expect (phone.zoom, phone.horizon, phone.row_at(231)) == (100, 131, -100)
+  monitor = Frame(1920, 1050)
+  expect (monitor.zoom, monitor.horizon, monitor.row_at(478)) == (150, 328, -100)
+}
+
+test "pointing at where a row is drawn picks that row" (width: Pixels, height: Pixels) {
+  frame = Frame(width, height)
+  for row in lowest_row..=highest_row {
+    expect frame.row_at(frame.y_of(row).round().to_int_clamped()) == row
+  }
+}
