@@ -1,0 +1,22 @@
+// The paint on the road.
+import ../rules/job { crew_length }
+import ../rules/score { Dash, dash_length }
+import ../worksite { Worksite }
+import ./brush { Brush, Color, rgb }
+
+pub const crew_white = rgb(240, 243, 248)
+
+pub const crew_dashes = [
+  Dash { from: -crew_length, to: dash_length - crew_length },
+  Dash { from: -dash_length, to: 0 },
+]
+
+const half_width = 0.11
+
+pub fn draw_dash(brush: Brush, site: Worksite, dash: Dash, style: Str) {
+  brush.fill(site.strip(site.along(dash.from), site.along(dash.to), -half_width, half_width), style)
+}
+
+pub fn draw_crew_dashes(brush: Brush, site: Worksite) {
+  for dash in crew_dashes { draw_dash(brush, site, dash, crew_white.css()) }
+}
