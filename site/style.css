@@ -21,5 +21,3 @@ body { margin: 0; background: var(--trim) }
   overflow: hidden;
   background: var(--trim);
 }
-
-#windshield { position: absolute; inset: 0; width: 100%; height: 100% }

@@ -1,5 +1,9 @@
+import ./dashboard { Dashboard }
 import ./windshield { Windshield }
 
 view Page() {
-  <main class="stage dark"><Windshield/></main>
+  <main class="stage dark">
+    <Windshield/>
+    <Dashboard/>
+  </main>
 }

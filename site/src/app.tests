@@ -1,15 +1,13 @@
-import test_tabs { css, open_tab }
+import test_tabs { css }
 
-test "the crew's dashes are drawn from 9 to 12 m, and from 15 to 18" with test_tabs {
-  tab = open_tab("/")
-  tab.resize(1000, 700)
+import ./driver { open_game, x_at, y_at }
 
-  // The horizon is at 191. A point d meters away is 3600 / d below that, and 450 / d to the left.
-  for (distance, is_painted) in [
-    (8.8, false), (9.2, true), (11.8, true), (12.2, false), (14.8, false), (15.2, true),
-    (17.8, true), (18.3, false),
-  ] {
-    color = tab.color_at(css("canvas"), 500.0 - 450.0 / distance, 191.0 + 3600.0 / distance)
-    expect (color.b > 200) == is_painted
-  }
+with test_tabs
+
+test "the crew's dashes are drawn from 9 to 12 m, and from 15 to 18" {
+  tab = open_game()
+  is_white = [8.8, 9.2, 11.8, 12.2, 14.8, 15.2, 17.8, 18.3].map(
+    distance => tab.color_at(css("canvas"), x_at(distance), y_at(distance)).b > 200
+  )
+  expect is_white == [false, true, true, false, false, true, true, false]
 }

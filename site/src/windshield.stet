@@ -1,15 +1,25 @@
 // The canvas, which is redrawn whenever what it shows has changed.
 import browser
 
+import ./draw/aim { Aim }
 import ./draw/scene { Scene }
 import ./game
+import ./painting
 
 // More than two device pixels to each CSS pixel costs frames, and barely shows.
 const finest_ratio = 2.0
 
-pub view Windshield() {
-  live shown = Scene { frame: game.frame }
+live shown = Scene {
+  frame: game.frame,
+  reaches: game.site.job.reaches(painting.placed).map(reach => Int(reach)),
+  aim: if painting.gripped is none { painting.aim.map(row => aim_on(row)) } else { none },
+  gripped: painting.gripped,
+}
 
+// The pointer that's down. A second finger is ignored until the first has lifted.
+var held_pointer: Int? = none
+
+pub view Windshield() {
   task redraw {
     restart on @shown, game.site
 
@@ -17,7 +27,47 @@ pub view Windshield() {
     repaint(document.element("canvas#windshield"), @shown)
   }
 
-  <canvas id="windshield" role="img" aria-label="The road" on.mount={follow_size(element)}></canvas>
+  <canvas
+    id="windshield"
+    role="img"
+    aria-label="The road"
+    class.gripping={painting.gripped is not none}
+    on.mount={follow_size(element)}
+    on.pointerdown={press(event)}
+    on.pointermove={if is_steering(event) { painting.point_at(row_under(event)) }}
+    on.pointerup={release(event)}
+    on.pointercancel={interrupt(event)}
+    on.pointerleave={if @held_pointer is none { painting.stop_aiming() }}
+  ></canvas>
+}
+
+fn aim_on(row: Int) -> Aim {
+  Aim { row, reach: painting.aimed_spot.map(spot => Int(game.site.job.reach(spot))) }
+}
+
+fn row_under(event: PointerEvent) -> Int {
+  game.frame.row_at(event.y.round().to_int_clamped(-100_000, 100_000))
+}
+
+fn is_steering(event: PointerEvent) -> Bool { @held_pointer is none or @held_pointer == event.id }
+
+fn press(event: PointerEvent) {
+  if event.button != 0 or not is_steering(event) { return }
+  @held_pointer = event.id
+  painting.press(row_under(event), event.touch)
+}
+
+fn release(event: PointerEvent) {
+  if @held_pointer != event.id { return }
+  @held_pointer = none
+  painting.release(row_under(event))
+}
+
+fn interrupt(event: PointerEvent) {
+  if @held_pointer != event.id { return }
+  @held_pointer = none
+  painting.cancel()
+  painting.stop_aiming()
 }
 
 fn follow_size(canvas: HTMLCanvasElement) {

@@ -5,6 +5,7 @@ import ../worksite { Worksite }
 import ./brush { Brush, Color, rgb }
 
 pub const crew_white = rgb(240, 243, 248)
+pub const wet_yellow = rgb(255, 197, 61)
 
 pub const crew_dashes = [
   Dash { from: -crew_length, to: dash_length - crew_length },
@@ -19,4 +20,8 @@ pub fn draw_dash(brush: Brush, site: Worksite, dash: Dash, style: Str) {
 
 pub fn draw_crew_dashes(brush: Brush, site: Worksite) {
   for dash in crew_dashes { draw_dash(brush, site, dash, crew_white.css()) }
+}
+
+pub fn draw_her_dashes(brush: Brush, site: Worksite, reaches: [Int]) {
+  for dash in score.dashes(reaches) { draw_dash(brush, site, dash, wet_yellow.css()) }
 }

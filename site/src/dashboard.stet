@@ -1,0 +1,40 @@
+// The strip under the windshield, which says what to do next.
+import icons { Icon }
+
+import ./painting
+import ./rules/marks { dash_count }
+import ./wording
+
+pub view Dashboard() {
+  <footer class="dashboard">
+    <div class="readout">
+      <Tally count={painting.placed.spots.size}/>
+      <p role="status" class.objection={painting.notice is not none}>
+        if painting.notice is some(notice) {
+          {wording.objection(notice)}
+        } else {
+          {wording.prompt(painting.placed)}
+        }
+      </p>
+    </div>
+    <button
+      class="icon"
+      aria-label="Undo"
+      disabled={not painting.can_undo}
+      on.click={painting.undo()}
+    >
+      <Icon name={icons.undo_2}/>
+    </button>
+  </footer>
+}
+
+// The finished line in miniature: the crew's two dashes, and then hers, which fill as she marks.
+view Tally(count: Int) {
+  <div class="tally" aria-hidden="true">
+    <span class="crew"></span>
+    <span class="crew"></span>
+    for dash in 0..dash_count {
+      <span class.begun={count == 2 * dash + 1} class.done={count > 2 * dash + 1}></span>
+    }
+  </div>
+}

@@ -1,0 +1,34 @@
+// Helpers for page tests. They work out where things are by hand, and not with the page's code.
+import test_tabs { BrowserTab, css, open_blank_tab }
+
+// In this window the picture isn't enlarged, and the horizon is 191 pixels from the top.
+pub fn open_game() -> BrowserTab {
+  tab = open_blank_tab()
+  tab.resize(1000, 700)
+  tab.visit("/")
+  tab
+}
+
+// Where the center line of a straight road is drawn, at a distance in meters.
+pub fn x_at(distance: F64) -> F64 { 500.0 - 450.0 / distance }
+pub fn y_at(distance: F64) -> F64 { 191.0 + 3600.0 / distance }
+
+pub fn point_at(tab: BrowserTab, y: F64) { tab.point_at(css("canvas"), 500.0, y) }
+
+pub fn drag(tab: BrowserTab, from: F64, to: F64) {
+  point_at(tab, from)
+  tab.pointer_down()
+  point_at(tab, to)
+  tab.pointer_up()
+}
+
+pub fn mark(tab: BrowserTab, distances: [F64]) {
+  for distance in distances { drag(tab, y_at(distance), y_at(distance)) }
+}
+
+pub fn status(tab: BrowserTab) -> Text { tab.texts(css(".readout p")).join("") }
+
+pub fn is_yellow_at(tab: BrowserTab, distance: F64) -> Bool {
+  color = tab.color_at(css("canvas"), x_at(distance), y_at(distance))
+  color.r > 235 and color.g > 180 and color.b < 110
+}

@@ -1,0 +1,115 @@
+// The marks on the road that she's working on, and the gestures that make them.
+import extra/undo { History }
+
+import ./game
+import ./rules/marks { Marks, Refusal }
+
+// A press within this many rows of a mark picks it up.
+const grip_rows = 10
+
+// A press that's dragged this many rows is a stroke, which marks both ends of a dash.
+const shortest_stroke = 4
+
+pub type Notice = off_the_road | refused(Refusal)
+
+type Gesture =
+  // A finger hides what it's on, so it marks where it lifts.
+  | aiming
+  | stroking(from: Int)
+  | sliding(index: Size, offset: Int, before: Marks)
+
+pub var placed = game.site.job.blank_marks()
+
+// The row that she's pointing at.
+pub var aim: Int? = none
+
+// Why her last try didn't make a mark.
+pub var notice: Notice? = none
+
+var gesture: Gesture? = none
+var history = History<Marks>.new()
+
+pub live can_undo = @history.can_undo()
+
+// The mark that she's holding, or that a press would pick up.
+pub live gripped: Size? = match @gesture {
+  some(:sliding(index, _, _)) => index
+  some(_) => none
+  none => if @aim is some(row) { mark_near(row) } else { none }
+}
+
+// The spot that the next mark would go on, if she's aiming where it may go.
+pub live aimed_spot: Int? = if @aim is some(row) and @gripped is none and obstacle(row) is none {
+  game.site.job.sight.spot_on(row)
+} else {
+  none
+}
+
+// Counts spots as if they went on past both ends of the road.
+fn spot_toward(row: Int) -> Int { row - game.site.job.sight.first_row }
+
+fn obstacle(row: Int) -> Notice? {
+  if spot_toward(row) >= @placed.room and not @placed.is_complete() { return :off_the_road }
+  :refused(try @placed.refusal(spot_toward(row)))
+}
+
+// Far marks are only a few rows apart. So while there are more to make, a press beyond the last one
+// is always a new mark.
+fn mark_near(row: Int) -> Size? {
+  spot = spot_toward(row)
+  if not @placed.is_complete() and spot > try @placed.spots.last() { return none }
+  nearest = try @placed.spots.min_by(other => (other - spot).abs())
+  if (nearest - spot).abs() <= grip_rows { @placed.spots.find(nearest) } else { none }
+}
+
+fn mark(row: Int) {
+  @notice = obstacle(row)
+  if @notice is not none { return }
+  spot = game.site.job.sight.spot_on(row) else panic("a row with no obstacle has a spot")
+  @history.change(edit @placed, it => _ = it.add(spot))
+}
+
+pub fn press(row: Int, is_finger: Bool) {
+  cancel()
+  @aim = row
+
+  // A finger lands too roughly to tell a new mark from the last one, so it adjusts them at the end.
+  if is_finger and not @placed.is_complete() {
+    @gesture = :aiming
+  } else if mark_near(row) is some(index) {
+    @gesture = :sliding(index, @placed.spots[index] - spot_toward(row), @placed)
+  } else {
+    mark(row)
+    if @notice is none and @placed.spots.size % 2 == 1 { @gesture = :stroking(row) }
+  }
+}
+
+pub fn point_at(row: Int) {
+  @aim = row
+  if @gesture is some(:sliding(index, offset, _)) {
+    @placed.slide(index, spot_toward(row) + offset)
+  }
+}
+
+pub fn release(row: Int) {
+  point_at(row)
+  match @gesture.take() {
+    some(:aiming) => mark(row)
+    some(:stroking(from)) if row - from >= shortest_stroke => mark(row)
+    some(:sliding(_, _, before)) if before != @placed => @history.record(before)
+    else => return
+  }
+}
+
+// Drops a gesture that was interrupted, and puts back any mark that it had moved.
+pub fn cancel() {
+  if @gesture.take() is some(:sliding(_, _, before)) { @placed = before }
+  @notice = none
+}
+
+pub fn stop_aiming() { @aim = none }
+
+pub fn undo() {
+  cancel()
+  @history.undo(edit @placed)
+}

@@ -1,0 +1,83 @@
+import test_tabs { css }
+
+import ./driver { drag, is_yellow_at, open_game, status, y_at }
+
+with test_tabs
+
+test "two clicks paint a dash between them, and nowhere else" {
+  tab = open_game()
+  expect status(tab) == "Mark where dash 1 of 4 begins."
+  driver.mark(tab, [20.0])
+  expect status(tab) == "Mark where dash 1 of 4 ends."
+  driver.mark(tab, [24.0])
+  expect status(tab) == "Mark where dash 2 of 4 begins."
+  expect [19.5, 20.5, 23.5, 24.6].map(at => is_yellow_at(tab, at)) == [false, true, true, false]
+}
+
+test "one stroke paints a dash, but a shaky click doesn't" {
+  tab = open_game()
+  drag(tab, y_at(20.0), y_at(24.0))
+  expect is_yellow_at(tab, 22.0)
+  drag(tab, y_at(30.0), y_at(30.0) - 2.0)
+  expect status(tab) == "Mark where dash 2 of 4 ends."
+}
+
+test "a click that can't be a mark says why, and marks nothing" {
+  tab = open_game()
+  drag(tab, 180.0, 180.0)
+  expect status(tab) == "You can't paint that far. Aim lower, on the road."
+  driver.mark(tab, [144.0])
+  expect status(tab) == "That leaves no road for your other marks. Aim lower."
+  driver.mark(tab, [16.0])
+  expect status(tab) == "Each mark goes beyond the last paint. Aim higher."
+  expect tab.is_disabled("Undo")
+  driver.mark(tab, [30.0, 20.0])
+  expect status(tab) == "Each mark goes beyond the last paint. Aim higher."
+  driver.mark(tab, [36.0, 40.0, 45.0, 50.0, 60.0, 72.0, 80.0, 120.0])
+  expect status(tab) == "That's all of the marks. You can still drag one."
+}
+
+test "a double click or a right click doesn't make an extra mark" {
+  tab = open_game()
+  driver.mark(tab, [20.0, 20.0])
+  driver.point_at(tab, y_at(24.0))
+  tab.right_click(css("canvas"))
+  expect status(tab) == "Mark where dash 1 of 4 ends."
+}
+
+test "a dragged mark stops at its neighbor, and Undo takes back the drag and then the mark" {
+  tab = open_game()
+  driver.mark(tab, [20.0, 24.0, 30.0])
+  drag(tab, y_at(24.0), y_at(60.0))
+  expect is_yellow_at(tab, 28.0) and not is_yellow_at(tab, 33.0)
+  tab.click("Undo")
+  expect is_yellow_at(tab, 22.0) and not is_yellow_at(tab, 28.0)
+  expect status(tab) == "Mark where dash 2 of 4 ends."
+  tab.click("Undo")
+  expect status(tab) == "Mark where dash 2 of 4 begins."
+}
+
+test "a finger marks where it lifts, and a second finger is ignored" {
+  tab = open_game()
+  driver.mark(tab, [20.0])
+  tab.finger_down(css("canvas"), 700.0, y_at(20.0))
+  tab.finger_down(css("canvas"), 300.0, y_at(60.0), finger: 2)
+  tab.finger_up(finger: 2)
+  tab.finger_move(css("canvas"), 700.0, y_at(30.0))
+  expect status(tab) == "Mark where dash 1 of 4 ends."
+  tab.finger_up()
+  expect [21.0, 29.0, 32.0].map(at => is_yellow_at(tab, at)) == [true, true, false]
+}
+
+test "an interrupted touch marks nothing, and puts back a mark that it had moved" {
+  tab = open_game()
+  tab.finger_down(css("canvas"), 700.0, y_at(20.0))
+  tab.cancel_touch()
+  expect status(tab) == "Mark where dash 1 of 4 begins."
+  driver.mark(tab, [20.0, 24.0, 30.0, 36.0, 40.0, 45.0, 50.0, 60.0])
+  tab.finger_down(css("canvas"), 700.0, y_at(24.0))
+  tab.finger_move(css("canvas"), 700.0, y_at(28.0))
+  expect is_yellow_at(tab, 26.0)
+  tab.cancel_touch()
+  expect not is_yellow_at(tab, 26.0)
+}

@@ -1,0 +1,17 @@
+canvas {
+  position: absolute;
+  inset: 0;
+  width: 100%;
+  height: 100%;
+  cursor: crosshair;
+  touch-action: none;
+  user-select: none;
+  -webkit-tap-highlight-color: transparent;
+}
+
+.gripping { cursor: ns-resize }
+
+/* A window that's shorter than the stage has to be scrolled, so there a finger can only tap. */
+@media (height < 540px) {
+  canvas { touch-action: pan-y }
+}
