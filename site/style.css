@@ -21,3 +21,30 @@ body { margin: 0; background: var(--trim) }
   overflow: hidden;
   background: var(--trim);
 }
+
+h1, h2 { letter-spacing: -0.01em }
+
+.visor {
+  position: absolute;
+  inset: 0 0 auto;
+  height: 44px;
+  padding: 0 4px 0 16px;
+  display: flex;
+  align-items: center;
+  gap: 12px;
+  background: var(--trim);
+  border-bottom: 1.5px solid #ffbe5a29;
+}
+
+.visor h1 {
+  margin: 0 auto 0 0;
+  color: var(--wet-paint);
+  font-size: 14px;
+  font-style: italic;
+  font-weight: 800;
+  letter-spacing: 0.08em;
+  text-transform: uppercase;
+  white-space: nowrap;
+}
+
+.help p { margin-block: 0.7em }

@@ -107,6 +107,22 @@ pub fn cancel() {
   @notice = none
 }
 
+// Moves the aim by some rows, and keeps it where the next mark may go.
+pub fn nudge_aim(rows: Int) {
+  cancel()
+  if @placed.is_complete() { return }
+  first_row = game.site.job.sight.first_row
+  nearest = first_row + @placed.nearest_for(@placed.spots.size)
+  farthest = first_row + @placed.farthest_for(@placed.spots.size)
+  from = (@aim else nearest - 1).clamp(nearest - 1, farthest + 1)
+  @aim = (from + rows).clamp(nearest, farthest)
+}
+
+pub fn mark_aim() {
+  cancel()
+  if @aim is some(row) { mark(row) } else { nudge_aim(1) }
+}
+
 pub fn stop_aiming() { @aim = none }
 
 pub fn undo() {

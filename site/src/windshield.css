@@ -5,6 +5,7 @@ canvas {
   height: 100%;
   cursor: crosshair;
   touch-action: none;
+  outline: none;
   user-select: none;
   -webkit-tap-highlight-color: transparent;
 }

@@ -4,6 +4,7 @@ import browser
 import ./draw/aim { Aim }
 import ./draw/scene { Scene }
 import ./game
+import ./keys
 import ./painting
 
 // More than two device pixels to each CSS pixel costs frames, and barely shows.
@@ -29,8 +30,11 @@ pub view Windshield() {
 
   <canvas
     id="windshield"
-    role="img"
-    aria-label="The road"
+    role="application"
+    aria-label="The road. Aim with the up and down arrows, and press Space to mark."
+    tabindex="0"
+    autofocus
+    on.keydown={keys.hear_on_road(event)}
     class.gripping={painting.gripped is not none}
     on.mount={follow_size(element)}
     on.pointerdown={press(event)}

@@ -2,10 +2,12 @@
 // row of the picture is always at least one CSS pixel high.
 import ./sight { highest_row, lowest_row, widest_column }
 
-// style.css gives the stage these least sizes too, and the dashboard this height.
+// style.css gives the stage these least sizes too, and the bars at its bottom and top these
+// heights.
 const least_width = 320
 const least_height = 620
 pub const dashboard_height = 84
+pub const visor_height = 44
 
 // The picture is enlarged in a window that's bigger than this.
 const roomy_width = 380
@@ -21,8 +23,8 @@ pub type Frame {
   pub readonly horizon: Int,
 }
   claim 100 <= @zoom <= 300
-  // Every row and column that can hold a spot is on the screen, above the dashboard.
-  claim @horizon * 100 >= highest_row * @zoom
+  // Every row and column that can hold a spot is on the screen, between the bars.
+  claim (@horizon - visor_height) * 100 >= highest_row * @zoom
   claim (@height - dashboard_height - @horizon) * 100 >= -lowest_row * @zoom
   claim @width * 100 >= 2 * widest_column * @zoom
 

@@ -1,0 +1,39 @@
+import test_tabs
+import ./driver { is_yellow_at, open_game, status }
+
+with test_tabs
+
+test "the arrows aim and Space marks" {
+  tab = open_game()
+
+  // The crew's paint ends 200 rows below the horizon. These marks are 180 and 150 below it.
+  for key in ["shift+up", "shift+up", "up", "down", "space"] { tab.press(key) }
+  for key in ["shift+up", "shift+up", "shift+up", "space"] { tab.press(key) }
+  expect [19.5, 20.5, 23.5, 24.6].map(at => is_yellow_at(tab, at)) == [false, true, true, false]
+  tab.press("ctrl+z")
+  expect status(tab) == "Mark where dash 1 of 4 ends."
+}
+
+test "a held arrow keeps aiming and stops on the road, but a held Space marks once" {
+  tab = open_game()
+  tab.key_down("up")
+  for _ in 0..19 { tab.key_repeat("up") }
+  tab.key_up("up")
+  tab.key_down("space")
+  tab.key_repeat("space")
+  tab.key_up("space")
+  expect status(tab) == "Mark where dash 1 of 4 ends."
+  for _ in 0..20 { tab.press("shift+up") }
+  tab.press("space")
+  expect [19.5, 20.5, 60.0].map(at => is_yellow_at(tab, at)) == [false, true, true]
+}
+
+test "Space presses a button that has the focus, and keys in the help don't paint" {
+  tab = open_game()
+  tab.press("up")
+  tab.press_in("How to play", "space")
+  expect tab.is_visible("Aim farther")
+  tab.press("up")
+  tab.click("Back to the road")
+  expect not tab.is_visible("Aim farther") and status(tab) == "Mark where dash 1 of 4 begins."
+}
