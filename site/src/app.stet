@@ -1,6 +1,7 @@
 import icons { Icon }
 
 import ./dashboard { Dashboard }
+import ./game
 import ./help { Help }
 import ./keys
 import ./windshield { Windshield }
@@ -16,7 +17,7 @@ view Page() {
         <Icon name={icons.circle_help}/>
       </button>
     </header>
-    <Dashboard/>
+    if game.is_painting { <Dashboard/> }
     if @is_helping { <Help on.close={@is_helping = false}/> }
   </main>
 }

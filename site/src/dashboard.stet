@@ -2,6 +2,7 @@
 import icons { Icon }
 
 import ./painting
+import ./shift
 import ./rules/marks { dash_count }
 import ./wording
 
@@ -25,6 +26,12 @@ pub view Dashboard() {
     >
       <Icon name={icons.undo_2}/>
     </button>
+    if painting.placed.is_complete() {
+      <button class="primary" aria-label="Rise overhead" on.click={shift.rise()}>
+        <Icon name={icons.arrow_up_from_line}/>
+        <span>"Rise" <span class="wide-only">" overhead"</span></span>
+      </button>
+    }
   </footer>
 }
 

@@ -1,9 +1,11 @@
 // The keyboard.
 import widgets/shortcuts { Command }
 
+import ./game
 import ./painting
+import ./shift
 
-pub type Order = farther | nearer | much_farther | much_nearer | mark | undo
+pub type Order = farther | nearer | much_farther | much_nearer | mark | undo | rise
 
 // These work wherever the focus is.
 const page_commands: List<Command<Order>> = [
@@ -12,6 +14,7 @@ const page_commands: List<Command<Order>> = [
   Command { id: :much_farther, label: "Aim much farther", keys: "shift+up" },
   Command { id: :much_nearer, label: "Aim much nearer", keys: "shift+down" },
   Command { id: :undo, label: "Undo", keys: "mod+z" },
+  Command { id: :rise, label: "Rise overhead", keys: "r" },
 ]
 
 // This works only on the road, since a button needs the key too.
@@ -22,6 +25,7 @@ pub const all_commands = page_commands + road_commands
 var listener = shortcuts.Listener()
 
 pub fn hear_on_page(event: KeyEvent) {
+  if not game.is_painting { return }
   if @listener.press(event, page_commands) is some(order) { obey(order) }
 }
 
@@ -39,5 +43,6 @@ fn obey(order: Order) {
     :much_nearer => painting.nudge_aim(-10)
     :mark => painting.mark_aim()
     :undo => painting.undo()
+    :rise => shift.rise()
   }
 }

@@ -70,6 +70,7 @@ fn mark(row: Int) {
 }
 
 pub fn press(row: Int, is_finger: Bool) {
+  if not game.is_painting { return }
   cancel()
   @aim = row
 
@@ -85,6 +86,7 @@ pub fn press(row: Int, is_finger: Bool) {
 }
 
 pub fn point_at(row: Int) {
+  if not game.is_painting { return }
   @aim = row
   if @gesture is some(:sliding(index, offset, _)) {
     @placed.slide(index, spot_toward(row) + offset)
@@ -110,7 +112,7 @@ pub fn cancel() {
 // Moves the aim by some rows, and keeps it where the next mark may go.
 pub fn nudge_aim(rows: Int) {
   cancel()
-  if @placed.is_complete() { return }
+  if not game.is_painting or @placed.is_complete() { return }
   first_row = game.site.job.sight.first_row
   nearest = first_row + @placed.nearest_for(@placed.spots.size)
   farthest = first_row + @placed.farthest_for(@placed.spots.size)
@@ -126,6 +128,7 @@ pub fn mark_aim() {
 pub fn stop_aiming() { @aim = none }
 
 pub fn undo() {
+  if not game.is_painting { return }
   cancel()
   @history.undo(edit @placed)
 }

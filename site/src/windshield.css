@@ -3,13 +3,13 @@ canvas {
   inset: 0;
   width: 100%;
   height: 100%;
-  cursor: crosshair;
   touch-action: none;
   outline: none;
   user-select: none;
   -webkit-tap-highlight-color: transparent;
 }
 
+.painting { cursor: crosshair }
 .gripping { cursor: ns-resize }
 
 /* A window that's shorter than the stage has to be scrolled, so there a finger can only tap. */

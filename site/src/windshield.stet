@@ -3,6 +3,7 @@ import browser
 
 import ./draw/aim { Aim }
 import ./draw/scene { Scene }
+import ./flight
 import ./game
 import ./keys
 import ./painting
@@ -12,6 +13,7 @@ const finest_ratio = 2.0
 
 live shown = Scene {
   frame: game.frame,
+  lift: flight.lift,
   reaches: game.site.job.reaches(painting.placed).map(reach => Int(reach)),
   aim: if painting.gripped is none { painting.aim.map(row => aim_on(row)) } else { none },
   gripped: painting.gripped,
@@ -35,6 +37,7 @@ pub view Windshield() {
     tabindex="0"
     autofocus
     on.keydown={keys.hear_on_road(event)}
+    class.painting={game.is_painting}
     class.gripping={painting.gripped is not none}
     on.mount={follow_size(element)}
     on.pointerdown={press(event)}

@@ -9,7 +9,12 @@ import ./camera { Pixel }
 const trim = "#07090f"
 const trim_edge = "rgb(255 190 90 / 0.16)"
 
-pub fn draw(brush: Brush) {
+// The cab slides down and fades as the camera leaves it, and is gone when `departure` reaches 1.
+pub fn draw(brush: Brush, departure: F64) {
+  brush.pen.save()
+  brush.pen.global_alpha = 1.0 - departure
+  brush.pen.translate(0, 160.0 * departure)
+
   // A narrow window sees only the middle of the windshield.
   if brush.camera.width() > 760.0 {
     draw_pillar(brush, 0.0, 1.0)
@@ -19,6 +24,7 @@ pub fn draw(brush: Brush) {
 
   draw_cowl(brush)
   if brush.camera.width() > 760.0 { draw_wheel(brush) }
+  brush.pen.restore()
 }
 
 fn sill(brush: Brush) -> F64 { brush.camera.height() - F64(dashboard_height) }
@@ -27,9 +33,10 @@ fn draw_pillar(brush: Brush, edge: F64, inward: F64) {
   pen = brush.pen
   bottom = sill(brush)
   pen.begin_path()
-  pen.move_to(edge - inward * 9.0, -9)
-  pen.line_to(edge + inward * 150.0, -9)
-  pen.bezier_curve_to(edge + inward * 66.0, 0, edge + inward * 62.0, 30, edge + inward * 56.0, 90)
+  pen.move_to(edge - inward * 9.0, -200)
+  pen.line_to(edge + inward * 130.0, -200)
+  pen.line_to(edge + inward * 130.0, 43)
+  pen.bezier_curve_to(edge + inward * 70.0, 43, edge + inward * 60.0, 64, edge + inward * 55.0, 120)
   pen.line_to(edge + inward * 14.0, bottom)
   pen.line_to(edge - inward * 9.0, bottom)
   fill_trim(brush)

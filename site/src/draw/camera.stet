@@ -1,7 +1,8 @@
 // Turns places in the world into places on the canvas.
 import ../rules/frame { Frame }
+import ../rules/road { eye_height }
 import ../rules/sight { focal_length }
-import ./space { Point }
+import ./space { Point, mix }
 
 // Nothing is drawn that's less than this many meters in front of the lens.
 const nearest_depth = 0.5
@@ -9,8 +10,18 @@ const nearest_depth = 0.5
 pub data Pixel { x: F64 = 0.0, y: F64 = 0.0 }
 pub Pixel is vector
 
-// The camera looks straight at the place that's drawn at `center`.
-pub data Camera { frame: Frame, center: Pixel }
+// The camera looks at `subject` from `distance` meters away, and draws it at `center`. It's tilted
+// down by `pitch` and turned right by `yaw`, in radians. A `flatness` of 1 presses everything onto
+// the ground, as a map does, so that a hill doesn't enlarge the dashes that are on it.
+pub data Camera {
+  frame: Frame,
+  center: Pixel,
+  subject: Point = Point {},
+  distance: F64 = 0.0,
+  pitch: F64 = 0.0,
+  yaw: F64 = 0.0,
+  flatness: F64 = 0.0,
+}
 
 pub fn Camera.in_cab(frame: Frame) -> Camera {
   Camera { frame, center: Pixel { x: F64(frame.width) / 2.0, y: F64(frame.horizon) } }
@@ -18,12 +29,20 @@ pub fn Camera.in_cab(frame: Frame) -> Camera {
 
 pub fn Camera.width(self) -> F64 { F64(@frame.width) }
 pub fn Camera.height(self) -> F64 { F64(@frame.height) }
-pub fn Camera.horizon(self) -> F64 { @center.y }
+pub fn Camera.horizon(self) -> F64 { @center.y - @focal() * min(@pitch, 1.5).tan() }
 
-fn Camera.focal(self) -> F64 { F64(focal_length) * @frame.scale() }
+pub fn Camera.focal(self) -> F64 { F64(focal_length) * @frame.scale() }
 
 // The same point, measured from the lens along the camera's own axes.
-fn Camera.relative(self, point: Point) -> Point { point }
+fn Camera.relative(self, point: Point) -> Point {
+  offset = Point { ..point, up: mix(point.up, -eye_height, @flatness) } - @subject
+  forward = offset.ahead * @yaw.cos() + offset.right * @yaw.sin()
+  Point {
+    right: offset.right * @yaw.cos() - offset.ahead * @yaw.sin(),
+    up: offset.up * @pitch.cos() + forward * @pitch.sin(),
+    ahead: forward * @pitch.cos() - offset.up * @pitch.sin() + @distance,
+  }
+}
 
 fn Camera.through_lens(self, seen: Point) -> Pixel {
   @center + Pixel { x: seen.right, y: -seen.up } * (@focal() / seen.ahead)

@@ -12,10 +12,14 @@ pub const crew_dashes = [
   Dash { from: -dash_length, to: 0 },
 ]
 
+// A dash is drawn wider than this when the camera is too high for it to show.
 const half_width = 0.11
 
-pub fn draw_dash(brush: Brush, site: Worksite, dash: Dash, style: Str) {
-  brush.fill(site.strip(site.along(dash.from), site.along(dash.to), -half_width, half_width), style)
+pub fn draw_dash(brush: Brush, site: Worksite, dash: Dash, style: Str, across: F64 = 0.0) {
+  (from, to) = (site.along(dash.from), site.along(dash.to))
+  legible = 3.0 * brush.camera.flatness / brush.camera.scale_at(site.point(from))
+  half = max(half_width, legible)
+  brush.fill(site.strip(from, to, across - half, across + half), style)
 }
 
 pub fn draw_crew_dashes(brush: Brush, site: Worksite) {

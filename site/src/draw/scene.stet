@@ -2,26 +2,33 @@
 import browser
 
 import ../rules/frame { Frame }
+import ../rules/marks { mark_count }
+import ../rules/score
 import ../worksite { Worksite }
 import ./aim { Aim }
 import ./brush { Brush }
 import ./cab
-import ./camera { Camera }
+import ./crane
 import ./land
 import ./paint
 import ./sky
+import ./space { ease }
+import ./truck
 
 // Everything that the picture shows, apart from the road itself.
-pub data Scene { frame: Frame, reaches: List<Int>, aim: Aim?, gripped: Size? }
+pub data Scene { frame: Frame, lift: F64, reaches: List<Int>, aim: Aim?, gripped: Size? }
 
 pub fn draw(pen: CanvasRenderingContext2D, site: Worksite, scene: Scene) {
-  brush = Brush { pen, camera: Camera.in_cab(scene.frame) }
+  farthest = max(score.target(mark_count - 1), scene.reaches.last() else 0)
+  camera = crane.camera_at(scene.lift, scene.frame, site, site.along(farthest))
+  brush = Brush { pen, camera }
   pen.line_cap = :round
   sky.draw(brush)
   land.draw(brush, site)
   paint.draw_crew_dashes(brush, site)
   paint.draw_her_dashes(brush, site, scene.reaches)
-  aim.draw_ticks(brush, site, scene.reaches, scene.gripped)
+  if scene.lift == 0.0 { aim.draw_ticks(brush, site, scene.reaches, scene.gripped) }
   if scene.aim is some(aimed) { aim.draw_aim(brush, site, scene.reaches, aimed) }
-  cab.draw(brush)
+  if scene.lift > 0.25 { truck.draw(brush, ease(scene.lift, 0.25, 0.4)) }
+  if scene.lift < 0.15 { cab.draw(brush, scene.lift / 0.15) }
 }
