@@ -4,6 +4,7 @@ import ./dashboard { Dashboard }
 import ./game
 import ./help { Help }
 import ./keys
+import ./review { Review }
 import ./windshield { Windshield }
 
 view Page() {
@@ -17,7 +18,11 @@ view Page() {
         <Icon name={icons.circle_help}/>
       </button>
     </header>
-    if game.is_painting { <Dashboard/> }
+    match game.phase {
+      :painting => <Dashboard/>
+      :rising(_) => <p class="sr-only" role="status">"Rising overhead"</p>
+      :reviewing(landings) => <Review landings={landings}/>
+    }
     if @is_helping { <Help on.close={@is_helping = false}/> }
   </main>
 }

@@ -1,10 +1,9 @@
 // The strip under the windshield, which says what to do next.
 import icons { Icon }
 
-import ./painting
+import ./painting { Notice }
 import ./shift
-import ./rules/marks { dash_count }
-import ./wording
+import ./rules/marks { Marks, dash_count }
 
 pub view Dashboard() {
   <footer class="dashboard">
@@ -12,9 +11,9 @@ pub view Dashboard() {
       <Tally count={painting.placed.spots.size}/>
       <p role="status" class.objection={painting.notice is not none}>
         if painting.notice is some(notice) {
-          {wording.objection(notice)}
+          {objection(notice)}
         } else {
-          {wording.prompt(painting.placed)}
+          {prompt(painting.placed)}
         }
       </p>
     </div>
@@ -44,4 +43,20 @@ view Tally(count: Int) {
       <span class.begun={count == 2 * dash + 1} class.done={count > 2 * dash + 1}></span>
     }
   </div>
+}
+
+fn prompt(marks: Marks) -> Text {
+  if marks.is_complete() {
+    return "All {dash_count} are down. Drag any mark that looks wrong."
+  }
+
+  end = if marks.spots.size % 2 == 0 { "begins" } else { "ends" }
+  "Mark where dash {marks.spots.size / 2 + 1} of {dash_count} {end}."
+}
+
+table objection(notice: Notice) -> Str {
+  :off_the_road             => "You can't paint that far. Aim lower, on the road."
+  :refused(:out_of_order)   => "Each mark goes beyond the last paint. Aim higher."
+  :refused(:leaves_no_room) => "That leaves no road for your other marks. Aim lower."
+  :refused(:all_placed)     => "That's all of the marks. You can still drag one."
 }

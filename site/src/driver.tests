@@ -1,10 +1,11 @@
 // Helpers for page tests. They work out where things are by hand, and not with the page's code.
-import test_tabs { BrowserTab, css, open_blank_tab }
+import test_tabs { BrowserTab, TestColor, css, open_blank_tab, wait }
 
 // In this window the picture isn't enlarged, and the horizon is 191 pixels from the top.
 pub fn open_game() -> BrowserTab {
   tab = open_blank_tab()
   tab.resize(1000, 700)
+  tab.set_frame_rate(10)
   tab.visit("/")
   tab
 }
@@ -29,6 +30,17 @@ pub fn mark(tab: BrowserTab, distances: [F64]) {
 pub fn status(tab: BrowserTab) -> Text { tab.texts(css(".readout p")).join("") }
 
 pub fn is_yellow_at(tab: BrowserTab, distance: F64) -> Bool {
-  color = tab.color_at(css("canvas"), x_at(distance), y_at(distance))
-  color.r > 235 and color.g > 180 and color.b < 110
+  is_yellow(tab.color_at(css("canvas"), x_at(distance), y_at(distance)))
 }
+
+// These distances fall exactly on rows. On the first road they're 2, 6, 12, 18, 27, 32, 42 and 54 m
+// beyond the crew's paint, and earn 90, 100, 70, 40 and then nothing.
+pub const stretched = [20.0, 24.0, 30.0, 36.0, 45.0, 50.0, 60.0, 72.0]
+
+pub fn rise(tab: BrowserTab) {
+  tab.click("Rise overhead")
+  wait(4s)
+}
+
+pub fn is_teal(color: TestColor) -> Bool { color.r < 130 and color.g > 210 and color.b > 190 }
+pub fn is_yellow(color: TestColor) -> Bool { color.r > 235 and color.g > 180 and color.b < 110 }

@@ -1,19 +1,46 @@
-// What the page says.
-import ./painting { Notice }
-import ./rules/marks { Marks, dash_count }
+// How the page puts figures into words.
+import ./rules/marks { mark_count }
+import ./rules/score { Landings, dash_length }
 
-pub fn prompt(marks: Marks) -> Text {
-  if marks.is_complete() {
-    return "All {dash_count} are down. Drag any mark that looks wrong."
-  }
-
-  end = if marks.spots.size % 2 == 0 { "begins" } else { "ends" }
-  "Mark where dash {marks.spots.size / 2 + 1} of {dash_count} {end}."
+// Rounds centimeters to a tenth of a meter.
+pub fn meters(centimeters: Int) -> Text {
+  tenths = (centimeters + 5) / 10
+  if tenths % 10 == 0 { "{tenths / 10} m" } else { "{tenths / 10}.{tenths % 10} m" }
 }
 
-pub table objection(notice: Notice) -> Str {
-  :off_the_road             => "You can't paint that far. Aim lower, on the road."
-  :refused(:out_of_order)   => "Each mark goes beyond the last paint. Aim higher."
-  :refused(:leaves_no_room) => "That leaves no road for your other marks. Aim lower."
-  :refused(:all_placed)     => "That's all of the marks. You can still drag one."
+pub fn times(ratio: F64) -> Text { "×{ratio.to_fixed(1)}" }
+
+// Something that's about as long as this many centimeters.
+table likeness(length: Int) -> Str {
+  ..50       => "a shoe"
+  50..120    => "a skateboard"
+  120..300   => "a bicycle"
+  300..540   => "a car"
+  540..900   => "a delivery van"
+  900..1500  => "a city bus"
+  1500..2100 => "a bowling lane"
+  2100..2700 => "a tennis court"
+  2700..4000 => "a blue whale"
+  4000..6000 => "an Olympic pool"
+  6000..8500 => "a jumbo jet"
+  else       => "a football field"
+}
+
+pub fn headline(landings: Landings) -> Text {
+  worst = score.worst_dash(landings)
+  length = score.dashes(landings)[worst].length()
+  if (length - dash_length).abs() <= 60 { return "Every dash is close to 3 m long." }
+  "Dash {worst + 1} is {meters(length)} long, the size of {likeness(length)}."
+}
+
+pub fn summary(landings: Landings) -> Text {
+  used = meters(landings[mark_count - 1])
+  "You used {used} of road for a {meters(score.target(mark_count - 1))} job. "
+    + perception(score.stretch(landings))
+}
+
+// Someone who paints twice as far as she means to sees the road at half of its length.
+pub fn perception(stretch: F64) -> Text {
+  if 0.95 <= stretch <= 1.05 { return "You saw the distance as it is." }
+  "To your eye, 10 m out there looked like {(10.0 / stretch).to_fixed(1)} m."
 }

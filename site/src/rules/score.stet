@@ -79,3 +79,11 @@ pub fn dashes(reaches: [Int]) -> List<Dash> {
 
   List.filled_by(reaches.size / 2, i => Dash { from: reaches[2 * i], to: reaches[2 * i + 1] })
 }
+
+// The index of the dash whose length is furthest from right. A tie goes to the farther dash.
+pub fn worst_dash(landings: Landings) -> Size {
+  claim result < mark_count / 2
+
+  errors = dashes(landings).map(dash => (dash.length() - dash_length).abs())
+  errors.find_last_where(error => error == errors.max()) else panic("there are four dashes")
+}

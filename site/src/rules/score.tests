@@ -18,3 +18,5 @@ test "falling short costs as much as going long, and half a point rounds up" {
 }
 
 expect dashes([1, 2, 5, 9, 12]) == [Dash { from: 1, to: 2 }, Dash { from: 5, to: 9 }]
+expect worst_dash([300, 350, 900, 1400, 1500, 1800, 2100, 2400]) == 0
+expect worst_dash([300, 600, 900, 1400, 1500, 1600, 2100, 2400]) == 2

@@ -1,0 +1,112 @@
+// The surveyor's overlay, which sets her dashes beside the ones that were asked for.
+import browser
+
+import ../rules/marks { mark_count }
+import ../rules/score { Dash }
+import ../wording
+import ../worksite { Worksite }
+import ./brush { Brush, Color, rgb }
+import ./camera { Pixel }
+import ./crane
+import ./land
+import ./paint { crew_dashes, crew_white, wet_yellow }
+import ./space { mix }
+
+const true_teal = rgb(94, 234, 212)
+
+// Draws the true dashes in the lane to the right, each tied to the one that she painted for it.
+pub fn draw_truth(brush: Brush, site: Worksite, reaches: [Int]) {
+  across = mix(1.0, max(1.7, meters_in(brush, site, 16.0)), brush.camera.flatness)
+  truth = score.dashes(List.filled_by(mark_count, score.target))
+  for i, hers in score.dashes(reaches) {
+    ends = [(truth[i].from, across), (truth[i].to, across), (hers.to, 0.0), (hers.from, 0.0)]
+    ribbon = ends.map(((reach, offset)) => site.point(site.along(reach), across: offset))
+    brush.fill(ribbon, true_teal.css(0.16))
+  }
+
+  for dash in truth {
+    paint.draw_dash(brush, site, dash, true_teal.css(), across: across)
+  }
+}
+
+// Writes each dash's length beside it. This is for the view from overhead.
+pub fn draw_lengths(brush: Brush, site: Worksite, reaches: [Int]) {
+  spacing = meters_in(brush, site, if crane.is_sideways(brush.camera.frame) { 62.0 } else { 19.0 })
+  hers = score.dashes(reaches)
+
+  // Where dashes are crowded, each label is pushed on until it clears the one before.
+  var last_label = -1000.0
+  for i, dash in crew_dashes + hers {
+    last_label = max(site.along(dash.from + dash.length() / 2), last_label + spacing)
+    color = if i < crew_dashes.size { crew_white } else { wet_yellow }
+    draw_measure(brush, site, dash, -1.0, wording.meters(dash.length()), last_label, color)
+  }
+
+  asked = Dash { from: score.target(0), to: score.target(mark_count - 1) }
+  middle = site.along(asked.from + asked.length() / 2)
+  draw_measure(brush, site, asked, 1.0, "Where they belong", middle, true_teal)
+  if site.crest() is some(crest) { draw_crest(brush, site, crest) }
+}
+
+// How many meters a number of pixels covers.
+fn meters_in(brush: Brush, site: Worksite, pixels: F64) -> F64 {
+  pixels / brush.camera.scale_at(site.point(site.along(0)))
+}
+
+// A place that's some pixels off one side of the road, where -1 is the left.
+fn beside(brush: Brush, site: Worksite, along: F64, side: F64, pixels: F64) -> Pixel? {
+  edge = max(land.half_width + 0.7, meters_in(brush, site, 18.0))
+  brush.camera.project(site.point(along, across: side * (edge + meters_in(brush, site, pixels))))
+}
+
+fn draw_measure(
+  brush: Brush,
+  site: Worksite,
+  dash: Dash,
+  side: F64,
+  text: Str,
+  label_along: F64,
+  color: Color,
+) {
+  (from, to) = (site.along(dash.from), site.along(dash.to))
+  spine = List.filled_by(13, i => (mix(from, to, F64(i) / 12.0), 12.0))
+  bracket = [(from, 5.0)] + spine + [(to, 5.0)]
+  leader = [((from + to) / 2.0, 12.0), (label_along, 22.0)]
+  for path in [bracket, leader.list()] {
+    pixels = path.filter_map(((along, out)) => beside(brush, site, along, side, out))
+    brush.line(pixels, 1.5, color.css(0.8))
+  }
+
+  write(brush, beside(brush, site, label_along, side, 26.0) else return, side, text, color)
+}
+
+fn draw_crest(brush: Brush, site: Worksite, crest: F64) {
+  color = rgb(160, 176, 200)
+  brush.line(
+    [-1.0, 1.0].filter_map(side => beside(brush, site, crest, side, 2.0)),
+    1.0,
+    color.css(),
+  )
+  write(brush, beside(brush, site, crest, 1.0, 6.0) else return, 1.0, "Crest", color)
+}
+
+// Writes text that runs away from the road, on the given side of it.
+fn write(brush: Brush, at: Pixel, side: F64, text: Str, color: Color) {
+  pen = brush.pen
+  if crane.is_sideways(brush.camera.frame) {
+    pen.font = "600 16px system-ui, sans-serif"
+    pen.text_align = :center
+    pen.text_baseline = if side < 0.0 { :bottom } else { :top }
+  } else {
+    pen.font = "600 13px system-ui, sans-serif"
+    pen.text_align = if side < 0.0 { :right } else { :left }
+    pen.text_baseline = :middle
+  }
+
+  pen.line_join = :round
+  pen.line_width = 4
+  pen.stroke_style = "rgb(7 12 16 / 0.8)"
+  pen.stroke_text(text, at.x, at.y)
+  pen.fill_style = color.css()
+  pen.fill_text(text, at.x, at.y)
+}

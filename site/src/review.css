@@ -1,0 +1,44 @@
+/* src/draw/crane.stet keeps the road clear of this panel. */
+.review {
+  position: absolute;
+  inset: auto 16px 16px;
+  max-width: 56rem;
+  margin-inline: auto;
+  padding: 18px 22px;
+  display: grid;
+  grid-template: "verdict figures" "crane next" / 1fr auto;
+  align-items: center;
+  gap: 12px 28px;
+  border: 1px solid #ffffff1a;
+  border-radius: 14px;
+  background: #0b0e17ee;
+  animation: appear 350ms ease-out;
+}
+
+@keyframes appear { from { opacity: 0; translate: 0 16px } }
+@media (prefers-reduced-motion: reduce) { .review { animation: none } }
+
+.verdict { grid-area: verdict }
+h2 { margin: 0 0 4px; font-size: 23px; line-height: 1.2 }
+p { margin: 0; color: #aeb8cc; font-size: 15px; line-height: 1.35 }
+
+.figures { grid-area: figures }
+
+.crane { grid-area: crane; display: flex; align-items: center; gap: 10px; max-width: 24rem }
+.crane span { color: #aeb8cc; font-size: 13px }
+.crane input { flex: 1; min-width: 0; width: 100% }
+
+button { grid-area: next; min-height: 44px }
+
+@media (width < 720px) {
+  .review {
+    inset: auto 8px 8px;
+    padding: 12px 14px;
+    grid-template-areas: "verdict verdict" "crane crane" "figures next";
+    gap: 6px 12px;
+  }
+
+  h2 { font-size: 17px }
+  p { font-size: 13.5px }
+  .crane { max-width: none }
+}

@@ -1,0 +1,31 @@
+// The verdict on one road, which is shown once the camera is overhead.
+import ./flight
+import ./rules/score { Landings }
+import ./wording
+
+pub view Review(landings: Landings) {
+  live height = (flight.lift * 100.0).round().to_int_clamped(0, 100)
+
+  <section class="review" aria-label="How you did">
+    <div class="verdict" role="status">
+      <h2>{wording.headline(landings)}</h2>
+      <p>{wording.summary(landings)}</p>
+    </div>
+    <dl class="figures">
+      <div><dt>"Stretch"</dt><dd>{wording.times(score.stretch(landings))}</dd></div>
+      <div><dt>"Score"</dt><dd>"{score.score(landings)}"<small>"/100"</small></dd></div>
+    </dl>
+    <div class="crane">
+      <span>"Cab"</span>
+      <input
+        type="range"
+        aria-label="Camera height"
+        min="0"
+        max="100"
+        value={@height}
+        on.input={flight.set_lift(F64(value) / 100.0)}
+      />
+      <span>"Overhead"</span>
+    </div>
+  </section>
+}

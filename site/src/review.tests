@@ -1,0 +1,65 @@
+import test_tabs { BrowserTab, css, wait }
+
+import ./driver { is_teal, is_yellow, is_yellow_at, open_game, stretched, y_at }
+
+with test_tabs
+
+fn reviewed_road() -> BrowserTab {
+  tab = open_game()
+  driver.mark(tab, stretched)
+  driver.rise(tab)
+  tab
+}
+
+test "the verdict has the figures for her marks" {
+  tab = reviewed_road()
+  expect tab.texts(css(".review h2")) == ["Dash 4 is 12 m long, the size of a city bus."]
+  expect tab.texts(css(".review p"))
+    == ["You used 54 m of road for a 24 m job. To your eye, 10 m out there looked like 4.4 m."]
+  expect tab.texts(css(".review dd")) == ["×2.3", "38/100"]
+}
+
+test "overhead, her dashes and the true ones are drawn to one scale" {
+  tab = reviewed_road()
+
+  // The 79 meters from behind the truck to her last mark fill 910 pixels, from 45 on.
+  meter = 910.0 / 79.0
+  for step in 18..75 {
+    along = F64(step) + 0.5
+    x = 45.0 + (along + 7.0) * meter
+    is_hers = stretched.count(mark => mark < along) % 2 == 1
+    is_true = step < 42 and (step - 18) / 3 % 2 == 1
+    expect is_yellow(tab.color_at(css("canvas"), x, 277.0)) == is_hers
+    expect is_teal(tab.color_at(css("canvas"), x, 277.0 + 1.7 * meter)) == is_true
+  }
+}
+
+test "back in the cab she sees the true dashes, which were hidden, and can't move her own" {
+  tab = open_game()
+  driver.mark(tab, stretched)
+  expect not is_teal(tab.color_at(css("canvas"), 500.0 + 550.0 / 22.5, y_at(22.5)))
+  driver.rise(tab)
+  tab.type("Camera height", "0")
+  expect is_teal(tab.color_at(css("canvas"), 500.0 + 550.0 / 22.5, y_at(22.5)))
+  driver.drag(tab, y_at(24.0), y_at(21.0))
+  tab.press("ctrl+z")
+  expect is_yellow_at(tab, 23.0) and is_yellow_at(tab, 65.0)
+}
+
+test "she can't rise until every mark is down, or change one on the way up" {
+  tab = open_game()
+  driver.mark(tab, stretched[..7])
+  expect not tab.is_visible("Rise overhead")
+  tab.press("r")
+  driver.mark(tab, stretched[7..])
+  expect tab.is_visible("Rise overhead")
+
+  // This drag is still going on when she rises, so it doesn't count.
+  driver.point_at(tab, y_at(72.0))
+  tab.pointer_down()
+  driver.point_at(tab, y_at(90.0))
+  for key in ["r", "ctrl+z", "r"] { tab.press(key) }
+  tab.pointer_up()
+  wait(4s)
+  expect tab.texts(css(".review dd")) == ["×2.3", "38/100"]
+}

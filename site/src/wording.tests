@@ -1,0 +1,14 @@
+expect [300, 304, 305, 1996, 5].map(meters) == ["3 m", "3 m", "3.1 m", "20 m", "0.1 m"]
+
+test "a good road isn't mocked" {
+  landings: Landings = [300, 660, 900, 1150, 1500, 1800, 2100, 2450]
+  expect headline(landings) == "Every dash is close to 3 m long."
+  expect summary(landings)
+    == "You used 24.5 m of road for a 24 m job. You saw the distance as it is."
+}
+
+test "a road that's too short says so" {
+  landings: Landings = [150, 300, 450, 530, 750, 900, 1050, 1200]
+  expect headline(landings) == "Dash 2 is 0.8 m long, the size of a skateboard."
+  expect summary(landings).ends_with("10 m out there looked like 20.0 m.")
+}
