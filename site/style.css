@@ -47,6 +47,14 @@ h1, h2 { letter-spacing: -0.01em }
   white-space: nowrap;
 }
 
+.whereabouts { margin: 0; color: #aeb8cc; font-size: 14px; white-space: nowrap }
+
+@media (width < 560px) {
+  .visor { gap: 6px; padding-left: 10px }
+  .visor h1 { width: 7.6em; flex: none; font-size: 11px; line-height: 1.15; white-space: normal }
+  .whereabouts { font-size: 12px }
+}
+
 .help p { margin-block: 0.7em }
 
 .figures { display: flex; gap: 28px; margin: 0 }

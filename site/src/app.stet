@@ -6,6 +6,7 @@ import ./help { Help }
 import ./keys
 import ./review { Review }
 import ./windshield { Windshield }
+import ./wording
 
 view Page() {
   var is_helping = false
@@ -14,11 +15,13 @@ view Page() {
     <Windshield/>
     <header class="visor">
       <h1>"Paint the Lane Lines"</h1>
+      <p class="whereabouts">{wording.whereabouts(game.site.stop)}</p>
       <button class="icon ghost" aria-label="How to play" on.click={@is_helping = true}>
         <Icon name={icons.circle_help}/>
       </button>
     </header>
     match game.phase {
+      :arriving => <p class="sr-only" role="status">"Driving to the next road"</p>
       :painting => <Dashboard/>
       :rising(_) => <p class="sr-only" role="status">"Rising overhead"</p>
       :reviewing(landings) => <Review landings={landings}/>

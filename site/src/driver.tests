@@ -44,3 +44,10 @@ pub fn rise(tab: BrowserTab) {
 
 pub fn is_teal(color: TestColor) -> Bool { color.r < 130 and color.g > 210 and color.b > 190 }
 pub fn is_yellow(color: TestColor) -> Bool { color.r > 235 and color.g > 180 and color.b < 110 }
+
+pub fn whereabouts(tab: BrowserTab) -> Text { tab.texts(css(".whereabouts")).join("") }
+
+pub fn drive_on(tab: BrowserTab) {
+  tab.click("Next road")
+  wait(3s)
+}

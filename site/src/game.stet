@@ -1,18 +1,23 @@
 // Where the truck is, and what's going on there.
 import ./rules/frame { Frame }
-import ./rules/road { Layout }
 import ./rules/score { Landings }
+import ./saved
 import ./worksite { Worksite }
 
-pub type Phase = painting | rising(Landings) | reviewing(Landings)
+pub type Phase = arriving | painting | rising(Landings) | reviewing(Landings)
 
 pub var phase = Phase.painting
 pub var frame = Frame(1280, 800)
-pub var site = Worksite(Layout { shape: :straight })
+pub var site = Worksite(saved.logbook.roads.size)
 
 pub live is_painting = @phase is :painting
 
 pub fn enter(phase: Phase) { @phase = phase }
+
+pub fn drive_to(number: Size) {
+  @site = Worksite(number)
+  @phase = :arriving
+}
 
 pub fn resize(width: Int, height: Int) {
   @frame = Frame(width.clamp(0, 100_000), height.clamp(0, 100_000))

@@ -125,6 +125,12 @@ pub fn mark_aim() {
   if @aim is some(row) { mark(row) } else { nudge_aim(1) }
 }
 
+pub fn start_afresh() {
+  cancel()
+  @placed = game.site.job.blank_marks()
+  @history.clear()
+}
+
 pub fn stop_aiming() { @aim = none }
 
 pub fn undo() {

@@ -1,6 +1,7 @@
 // The verdict on one road, which is shown once the camera is overhead.
 import ./flight
 import ./rules/score { Landings }
+import ./shift
 import ./wording
 
 pub view Review(landings: Landings) {
@@ -27,5 +28,6 @@ pub view Review(landings: Landings) {
       />
       <span>"Overhead"</span>
     </div>
+    <button class="primary" autofocus on.click={shift.drive_on()}>"Next road"</button>
   </section>
 }

@@ -2,6 +2,7 @@
 import ./flight
 import ./game
 import ./painting
+import ./saved
 
 pub action rise() {
   skip if running
@@ -10,7 +11,20 @@ pub action rise() {
   painting.cancel()
   painting.stop_aiming()
   landings = game.site.job.landings(painting.placed)
+  saved.record(game.site.stop.number, landings)
   game.enter(:rising(landings))
   await flight.glide(1.0, 3200.0)
   game.enter(:reviewing(landings))
+}
+
+// Comes down onto the next road from above, which shows her how evenly the crew's dashes lie.
+pub action drive_on() {
+  skip if running
+
+  game.drive_to(saved.logbook.roads.size)
+  painting.start_afresh()
+  flight.set_lift(1.0)
+  await flight.glide(0.0, 2200.0)
+  game.enter(:painting)
+  Window.focus("windshield")
 }

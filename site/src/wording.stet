@@ -1,5 +1,7 @@
 // How the page puts figures into words.
 import ./rules/marks { mark_count }
+import ./rules/road { Shape }
+import ./rules/route { Stop, roads_per_night }
 import ./rules/score { Landings, dash_length }
 
 // Rounds centimeters to a tenth of a meter.
@@ -9,6 +11,20 @@ pub fn meters(centimeters: Int) -> Text {
 }
 
 pub fn times(ratio: F64) -> Text { "×{ratio.to_fixed(1)}" }
+
+table shape_name(shape: Shape) -> Str {
+  :straight => "Straight"
+  :bend     => "Bend"
+  :hill     => "Hill"
+}
+
+pub fn road_name(stop: Stop) -> Text {
+  "{shape_name(stop.layout.shape)}, {if stop.is_lit { "lampposts" } else { "unlit" }}"
+}
+
+pub fn whereabouts(stop: Stop) -> Text {
+  "Road {stop.number % roads_per_night + 1} of {roads_per_night} · {road_name(stop)}"
+}
 
 // Something that's about as long as this many centimeters.
 table likeness(length: Int) -> Str {

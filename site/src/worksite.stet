@@ -1,12 +1,15 @@
 // One road of the night, with the job that's to be done on it.
 import ./draw/space { Point, meters }
 import ./rules/job { Job }
-import ./rules/road { Layout, eye_height }
+import ./rules/road { eye_height }
+import ./rules/route { Stop }
 
-pub data Worksite { layout: Layout, job: Job }
+pub data Worksite { stop: Stop, job: Job }
 
-pub fn Worksite.new(layout: Layout) -> Worksite {
-  Worksite { layout, job: Job.plan(layout.survey(), 900) else panic("every road is fair") }
+pub fn Worksite.new(number: Size) -> Worksite {
+  stop = route.stop(number)
+  job = Job.plan(stop.layout.survey(), stop.start) else panic("every road on the route is fair")
+  Worksite { stop, job }
 }
 
 pub fn Worksite.point(self, along: F64, across: F64 = 0.0) -> Point {
@@ -22,12 +25,12 @@ pub fn Worksite.along(self, reach: Int) -> F64 { meters(@job.crew_end + reach) }
 
 // How many meters along the road its crest is, if it has one.
 pub fn Worksite.crest(self) -> F64? {
-  if @layout.shape != :hill { return none }
+  if @stop.layout.shape != :hill { return none }
   meters(@job.sight.distance(@job.sight.spots.size - 1))
 }
 
 // The ground at a place. A hill is level near the road, and falls away to each side.
 pub fn Worksite.ground(self, right: F64, ahead: F64) -> Point {
   share = 1.0 - space.ease(right.abs(), 6.0, 110.0)
-  Point { right, up: @layout.rise_at(ahead) * share - eye_height, ahead }
+  Point { right, up: @stop.layout.rise_at(ahead) * share - eye_height, ahead }
 }

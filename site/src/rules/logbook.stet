@@ -1,0 +1,23 @@
+// Every road that she has painted.
+import json { Json }
+
+import ./route { roads_per_night }
+import ./score { Landings }
+
+// A road's position in the list is its number on the route.
+pub data Logbook { roads: List<Landings> = [] }
+pub Logbook is Json
+
+// Only her first try at a road counts, since she's shown the answer after it.
+pub fn Logbook.record(edit self, number: Size, landings: Landings) {
+  claim if number == old @roads.size { @roads == old @roads + [landings] }
+  claim if number != old @roads.size { identical(self, old self) }
+
+  if number == @roads.size { @roads.push(landings) }
+}
+
+pub fn Logbook.finished_nights(self) -> Size { @roads.size / roads_per_night }
+
+pub fn Logbook.is_between_nights(self) -> Bool {
+  not @roads.is_empty() and @roads.size % roads_per_night == 0
+}

@@ -1,0 +1,68 @@
+import test_tabs { css, wait }
+
+import ./driver { open_game, status, stretched, whereabouts }
+
+with test_tabs
+
+const first_road = `{"roads":[[200,600,1200,1800,2700,3200,4200,5400]]}`
+
+test "the next road starts blank, and can't be painted on the way down" {
+  tab = open_game()
+  expect whereabouts(tab) == "Road 1 of 6 · Straight, unlit"
+  driver.mark(tab, stretched)
+  driver.rise(tab)
+  tab.click("Next road")
+  driver.mark(tab, [30.0])
+  wait(3s)
+  expect whereabouts(tab) == "Road 2 of 6 · Straight, lampposts"
+  expect status(tab) == "Mark where dash 1 of 4 begins." and tab.is_disabled("Undo")
+  for key in ["up", "space"] { tab.press(key) }
+  expect status(tab) == "Mark where dash 1 of 4 ends."
+}
+
+test "a road counts as soon as she rises, so a reload is no second try" {
+  tab = open_game()
+  driver.mark(tab, stretched)
+  tab.click("Rise overhead")
+  tab.reload()
+  expect whereabouts(tab) == "Road 2 of 6 · Straight, lampposts"
+  expect tab.stored(:local, "logbook") == first_road
+}
+
+test "a road that two tabs paint is logged once" {
+  (first, second) = (open_game(), open_game())
+  driver.mark(first, stretched)
+  driver.mark(second, [21.0, 24.0, 27.0, 30.0, 33.0, 36.0, 39.0, 42.0])
+  driver.rise(first)
+  driver.rise(second)
+  driver.drive_on(second)
+  expect whereabouts(second) == "Road 2 of 6 · Straight, lampposts"
+  expect second.stored(:local, "logbook") == first_road
+}
+
+test "she can play on when nothing can be saved" {
+  tab = open_game()
+  tab.set_storage_full(true)
+  for _ in 0..2 {
+    driver.mark(tab, stretched)
+    driver.rise(tab)
+    driver.drive_on(tab)
+  }
+
+  expect whereabouts(tab) == "Road 3 of 6 · Bend, lampposts"
+}
+
+test "a logbook with marks out of order is set aside" {
+  tab = open_game()
+  tab.store(:local, "logbook", `{"roads":[[600,200,1200,1800,2700,3200,4200,5400]]}`)
+  tab.reload()
+  expect whereabouts(tab) == "Road 1 of 6 · Straight, unlit"
+}
+
+test "with reduced motion, the camera cuts straight to overhead" {
+  tab = open_game()
+  tab.set_reduced_motion(true)
+  driver.mark(tab, stretched)
+  tab.click("Rise overhead")
+  expect tab.value("Camera height") == "100"
+}
