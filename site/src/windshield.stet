@@ -3,6 +3,7 @@ import browser
 
 import ./draw/aim { Aim }
 import ./draw/scene { Scene }
+import ./draw/scenery
 import ./flight
 import ./game
 import ./keys
@@ -10,6 +11,8 @@ import ./painting
 
 // More than two device pixels to each CSS pixel costs frames, and barely shows.
 const finest_ratio = 2.0
+
+live roadside = scenery.arrange(game.site)
 
 live shown = Scene {
   frame: game.frame,
@@ -91,5 +94,5 @@ fn repaint(canvas: HTMLCanvasElement, shown: Scene) {
   if canvas.width != width { canvas.width = width }
   if canvas.height != height { canvas.height = height }
   pen.set_transform(ratio, 0, 0, ratio, 0, 0)
-  scene.draw(pen, game.site, shown)
+  scene.draw(pen, game.site, @roadside, shown)
 }

@@ -20,7 +20,14 @@ pub fn Color.toward(self, other: Color, share: F64) -> Color { self + (other - s
 
 pub data Brush { pen: CanvasRenderingContext2D, camera: Camera }
 
-pub fn Brush.trace(self, pixels: [Pixel]) {
+pub fn Brush.faded(self, opacity: F64, draw: fn()) {
+  if opacity <= 0.0 { return }
+  @pen.global_alpha = opacity
+  draw()
+  @pen.global_alpha = 1
+}
+
+fn Brush.trace(self, pixels: [Pixel]) {
   @pen.begin_path()
   for pixel in pixels { @pen.line_to(pixel.x, pixel.y) }
 }
@@ -58,9 +65,12 @@ pub fn Brush.band(self, top: F64, bottom: F64, top_style: Str, bottom_style: Str
   @pen.fill_rect(0, top, @camera.width(), bottom - top)
 }
 
-// Adds light that fades out to the ellipse that has these two half axes.
-fn Brush.shine(self, center: Pixel, first: Pixel, second: Pixel, color: Color, strength: F64) {
-  fade = @pen.create_radial_gradient(0, 0, 0, 0, 0, 1)
+// An ellipse with two half axes. It's brightest at `peak`, which is a share of the first axis.
+data Glow { center: Pixel, first: Pixel, second: Pixel, peak: F64 = 0.0 }
+
+fn Brush.shine(self, glow: Glow, color: Color, strength: F64) {
+  Glow { center, first, second, peak } = glow
+  fade = @pen.create_radial_gradient(peak, 0, 0, 0, 0, 1)
   for (at, share) in [(0.0, 1.0), (0.25, 0.72), (0.5, 0.32), (0.75, 0.08), (1.0, 0.0)] {
     fade.add_color_stop(at, color.css(strength * share))
   }
@@ -74,7 +84,7 @@ fn Brush.shine(self, center: Pixel, first: Pixel, second: Pixel, color: Color, s
 }
 
 pub fn Brush.halo(self, center: Pixel, radius: F64, color: Color, strength: F64) {
-  @shine(center, Pixel { x: radius }, Pixel { y: radius }, color, strength)
+  @shine(Glow { center, first: Pixel { x: radius }, second: Pixel { y: radius } }, color, strength)
 }
 
 // A pool of light on the ground, which runs from `near` to `far`.
@@ -83,5 +93,10 @@ pub fn Brush.pool(self, near: Point, far: Point, half_width: F64, color: Color, 
   side = Point { right: half_width }
   ends = [near, far, middle - side, middle + side].filter_map(point => @camera.project(point))
   [back, front, left, right] = ends else return
-  @shine((back + front) / 2.0, (front - back) / 2.0, (right - left) / 2.0, color, strength)
+
+  // Perspective squeezes the far half. The peak follows it, so that the light stays under its lamp.
+  (near_scale, far_scale) = (@camera.scale_at(near), @camera.scale_at(far))
+  peak = (near_scale - far_scale) / (near_scale + far_scale)
+  (first, second) = ((front - back) / 2.0, (right - left) / 2.0)
+  @shine(Glow { center: (back + front) / 2.0, first, second, peak }, color, strength)
 }

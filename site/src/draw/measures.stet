@@ -103,7 +103,6 @@ fn write(brush: Brush, at: Pixel, side: F64, text: Str, color: Color) {
     pen.text_baseline = :middle
   }
 
-  pen.line_join = :round
   pen.line_width = 4
   pen.stroke_style = "rgb(7 12 16 / 0.8)"
   pen.stroke_text(text, at.x, at.y)

@@ -1,0 +1,28 @@
+fn lamp_distances(number: Size) -> List<F64> {
+  posts = arrange(Worksite(number))
+    .filter_map(prop => if prop.kind is :lamppost(along, side) and side > 0.0 {
+      along
+    } else {
+      none
+    })
+
+  posts.reversed()
+}
+
+test "a lit road has a lamppost every 12 m from the crew's second dash, and an unlit one has none" {
+  expect lamp_distances(each(0, 3, 4)).is_empty()
+  expect lamp_distances(2)[..4] == [15.25, 27.25, 39.25, 51.25]
+}
+
+test "no tree stands between the driver and a spot" {
+  site = Worksite(each(0..12))
+  for prop in arrange(site) {
+    :tree(size) = prop.kind else continue
+    for spot in site.job.sight.spots {
+      station = site.job.sight.stations[spot]
+      sight_line = F64(station.right) / F64(station.ahead) * prop.foot.ahead
+      is_nearer = 0.0 < prop.foot.ahead < F64(station.ahead) / 1000.0
+      expect not is_nearer or (prop.foot.right - sight_line).abs() > 1.3 * size
+    }
+  }
+}
