@@ -10,7 +10,7 @@ import ./camera { Pixel }
 import ./crane
 import ./land
 import ./paint { crew_dashes, crew_white, wet_yellow }
-import ./space { mix }
+import ./space { Point, mix }
 
 const true_teal = rgb(94, 234, 212)
 
@@ -19,14 +19,22 @@ pub fn draw_truth(brush: Brush, site: Worksite, reaches: [Int]) {
   across = mix(1.0, max(1.7, meters_in(brush, site, 16.0)), brush.camera.flatness)
   truth = score.dashes(List.filled_by(mark_count, score.target))
   for i, hers in score.dashes(reaches) {
-    ends = [(truth[i].from, across), (truth[i].to, across), (hers.to, 0.0), (hers.from, 0.0)]
-    ribbon = ends.map(((reach, offset)) => site.point(site.along(reach), across: offset))
+    ribbon = swerve(site, truth[i].from, across, hers.from)
+      + swerve(site, truth[i].to, across, hers.to).reversed()
     brush.fill(ribbon, true_teal.css(0.16))
   }
 
   for dash in truth {
     paint.draw_dash(brush, site, dash, true_teal.css(), across: across)
   }
+}
+
+// A path that follows the road from a place in the lane to a place on the center line.
+fn swerve(site: Worksite, from: Int, across: F64, to: Int) -> List<Point> {
+  List.filled_by(25, i => {
+    share = F64(i) / 24.0
+    site.point(mix(site.along(from), site.along(to), share), across: mix(across, 0.0, share))
+  })
 }
 
 // Writes each dash's length beside it. This is for the view from overhead.
@@ -77,23 +85,28 @@ fn draw_measure(
     brush.line(pixels, 1.5, color.css(0.8))
   }
 
-  write(brush, beside(brush, site, label_along, side, 26.0) else return, side, text, color)
+  write(brush, site, label_along, side, text, color)
 }
 
 fn draw_crest(brush: Brush, site: Worksite, crest: F64) {
   color = rgb(160, 176, 200)
   brush.line(
-    [-1.0, 1.0].filter_map(side => beside(brush, site, crest, side, 2.0)),
+    [-1.0, 1.0].filter_map(side => beside(brush, site, crest, side, 8.0 + 14.0 * side)),
     1.0,
     color.css(),
   )
-  write(brush, beside(brush, site, crest, 1.0, 6.0) else return, 1.0, "Crest", color)
+  write(brush, site, crest, 1.0, "Crest", color)
 }
 
-// Writes text that runs away from the road, on the given side of it.
-fn write(brush: Brush, at: Pixel, side: F64, text: Str, color: Color) {
+// Writes text beside the road. It runs along a sideways road, and away from an upright one.
+fn write(brush: Brush, site: Worksite, along: F64, side: F64, text: Str, color: Color) {
+  at = beside(brush, site, along, side, 26.0) else return
+  heading = (beside(brush, site, along + 1.0, side, 26.0) else return) - at
   pen = brush.pen
+  pen.save()
+  pen.translate(at.x, at.y)
   if crane.is_sideways(brush.camera.frame) {
+    pen.rotate(heading.y.atan2(heading.x))
     pen.font = "600 16px system-ui, sans-serif"
     pen.text_align = :center
     pen.text_baseline = if side < 0.0 { :bottom } else { :top }
@@ -105,7 +118,8 @@ fn write(brush: Brush, at: Pixel, side: F64, text: Str, color: Color) {
 
   pen.line_width = 4
   pen.stroke_style = "rgb(7 12 16 / 0.8)"
-  pen.stroke_text(text, at.x, at.y)
+  pen.stroke_text(text, 0, 0)
   pen.fill_style = color.css()
-  pen.fill_text(text, at.x, at.y)
+  pen.fill_text(text, 0, 0)
+  pen.restore()
 }
