@@ -1,9 +1,11 @@
 import icons { Icon }
 
+import ./briefing { Briefing }
 import ./dashboard { Dashboard }
 import ./game
 import ./help { Help }
 import ./keys
+import ./painting
 import ./review { Review }
 import ./windshield { Windshield }
 import ./wording
@@ -22,7 +24,10 @@ view Page() {
     </header>
     match game.phase {
       :arriving => <p class="sr-only" role="status">"Driving to the next road"</p>
-      :painting => <Dashboard/>
+      :painting => {
+        if painting.placed.spots.is_empty() { <Briefing stop={game.site.stop}/> }
+        <Dashboard/>
+      }
       :rising(_) => <p class="sr-only" role="status">"Rising overhead"</p>
       :reviewing(landings) => <Review landings={landings}/>
     }

@@ -11,3 +11,10 @@ test "the crew's dashes are drawn from 9 to 12 m, and from 15 to 18" {
   )
   expect is_white == [false, true, true, false, false, true, true, false]
 }
+
+test "the briefing says what to do, and clears the view at her first mark" {
+  tab = open_game()
+  expect tab.is_visible("The crew painted two dashes. You paint four more.")
+  driver.mark(tab, [21.0])
+  expect not tab.is_visible("The crew painted two dashes. You paint four more.")
+}
