@@ -1,0 +1,27 @@
+// Every mark is this many centimeters too far, so the road scores 100 less a tenth of that.
+fn late_by(miss: Int) -> Landings { List.filled_by(8, i => 300 * (i + 1) + miss) }
+
+// The second night's roads score 90, 60, 20, 40, 81 and 70. Its first, fourth and fifth are lit.
+fn second_night() -> List<PaintedRoad> {
+  roads_of(Logbook { roads: [0, 0, 0, 0, 0, 0, 100, 400, 800, 600, 190, 300, 0].map(late_by) }, 1)
+}
+
+test "a night's average covers just its own roads" {
+  expect average(second_night()).score == 60
+  expect average(second_night()).stretch.is_near(1.166, 0.001)
+}
+
+test "each cue is compared with the roads that lack it" {
+  found = Cue.all.map(cue => compare(second_night(), cue))
+  expect found.map(pair => (pair.present.score, pair.absent.score))
+    == [(70, 50), (30, 75), (76, 75)]
+  expect found.map(pair => pair.effect()) == [:helped, :hurt, :unclear]
+}
+
+test "five points is a clear difference, and four isn't" {
+  absent = Average { score: 50, stretch: 1.0 }
+  effects = [45, 46, 54, 55].map(
+    points => Comparison { present: Average { score: points, stretch: 1.0 }, absent }.effect()
+  )
+  expect effects == [:hurt, :unclear, :unclear, :helped]
+}
