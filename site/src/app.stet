@@ -6,6 +6,7 @@ import ./game
 import ./help { Help }
 import ./keys
 import ./painting
+import ./report/report { Report }
 import ./review { Review }
 import ./windshield { Windshield }
 import ./wording
@@ -17,7 +18,9 @@ view Page() {
     <Windshield/>
     <header class="visor">
       <h1>"Paint the Lane Lines"</h1>
-      <p class="whereabouts">{wording.whereabouts(game.site.stop)}</p>
+      if game.phase is not :reporting(_) {
+        <p class="whereabouts">{wording.whereabouts(game.site.stop)}</p>
+      }
       <button class="icon ghost" aria-label="How to play" on.click={@is_helping = true}>
         <Icon name={icons.circle_help}/>
       </button>
@@ -30,6 +33,7 @@ view Page() {
       }
       :rising(_) => <p class="sr-only" role="status">"Rising overhead"</p>
       :reviewing(landings) => <Review landings={landings}/>
+      :reporting(night) => <Report night={night}/>
     }
     if @is_helping { <Help on.close={@is_helping = false}/> }
   </main>

@@ -51,3 +51,13 @@ pub fn drive_on(tab: BrowserTab) {
   tab.click("Next road")
   wait(3s)
 }
+
+// Opens the game with a road logged for each of these misses. All of a road's marks are that many
+// centimeters too far, so it scores 100 less a tenth of the miss.
+pub fn open_with_log(misses: [Int]) -> BrowserTab {
+  roads = misses.map(miss => List.filled_by(8, i => "{300 * (i + 1) + miss}").join(","))
+  tab = open_game()
+  tab.store(:local, "logbook", "\{\"roads\":[[{roads.join("],[")}]]}")
+  tab.reload()
+  tab
+}

@@ -4,9 +4,19 @@ import ./rules/score { Landings }
 import ./saved
 import ./worksite { Worksite }
 
-pub type Phase = arriving | painting | rising(Landings) | reviewing(Landings)
+pub type Phase =
+  | arriving
+  | painting
+  | rising(Landings)
+  | reviewing(Landings)
+  | reporting(night: Size)
 
-pub var phase = Phase.painting
+pub var phase: Phase = if saved.logbook.night_just_ended() is some(night) {
+  :reporting(night)
+} else {
+  :painting
+}
+
 pub var frame = Frame(1280, 800)
 pub var site = Worksite(saved.logbook.roads.size)
 

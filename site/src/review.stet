@@ -1,6 +1,8 @@
 // The verdict on one road, which is shown once the camera is overhead.
 import ./flight
+import ./game
 import ./rules/score { Landings }
+import ./saved
 import ./shift
 import ./wording
 
@@ -28,6 +30,12 @@ pub view Review(landings: Landings) {
       />
       <span>"Overhead"</span>
     </div>
-    <button class="primary" autofocus on.click={shift.drive_on()}>"Next road"</button>
+    if saved.logbook.night_just_ended() is some(night) {
+      <button class="primary" autofocus on.click={game.enter(:reporting(night))}>
+        "Clock off"
+      </button>
+    } else {
+      <button class="primary" autofocus on.click={shift.drive_on()}>"Next road"</button>
+    }
   </section>
 }

@@ -17,7 +17,7 @@ const true_teal = rgb(94, 234, 212)
 // Draws the true dashes in the lane to the right, each tied to the one that she painted for it.
 pub fn draw_truth(brush: Brush, site: Worksite, reaches: [Int]) {
   across = mix(1.0, max(1.7, meters_in(brush, site, 16.0)), brush.camera.flatness)
-  truth = score.dashes(List.filled_by(mark_count, score.target))
+  truth = score.true_dashes()
   for i, hers in score.dashes(reaches) {
     ribbon = swerve(site, truth[i].from, across, hers.from)
       + swerve(site, truth[i].to, across, hers.to).reversed()

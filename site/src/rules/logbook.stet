@@ -18,6 +18,8 @@ pub fn Logbook.record(edit self, number: Size, landings: Landings) {
 
 pub fn Logbook.finished_nights(self) -> Size { @roads.size / roads_per_night }
 
-pub fn Logbook.is_between_nights(self) -> Bool {
-  not @roads.is_empty() and @roads.size % roads_per_night == 0
+// The night that she has just finished, if she hasn't painted a road since.
+pub fn Logbook.night_just_ended(self) -> Size? {
+  if @roads.is_empty() or @roads.size % roads_per_night != 0 { return none }
+  @finished_nights() - 1
 }

@@ -80,6 +80,8 @@ pub fn dashes(reaches: [Int]) -> List<Dash> {
   List.filled_by(reaches.size / 2, i => Dash { from: reaches[2 * i], to: reaches[2 * i + 1] })
 }
 
+pub fn true_dashes() -> List<Dash> { dashes(List.filled_by(mark_count, target)) }
+
 // The index of the dash whose length is furthest from right. A tie goes to the farther dash.
 pub fn worst_dash(landings: Landings) -> Size {
   claim result < mark_count / 2

@@ -1,0 +1,49 @@
+// Which cues helped her.
+import ../rules/findings { Average, Comparison, Cue, Effect, PaintedRoad }
+import ../wording
+
+table subject(cue: Cue) -> Str {
+  :lampposts => "Lampposts"
+  :bends     => "Bends"
+  :hills     => "Hills"
+}
+
+// What to call the roads that have the cue, and those that they're compared with.
+table groups(cue: Cue) -> (Str, Str) {
+  :lampposts => ("Lit", "Unlit")
+  :bends     => ("Bend", "Straight")
+  :hills     => ("Hill", "Straight")
+}
+
+fn verdict(cue: Cue, found: Comparison) -> Text {
+  match found.effect() {
+    :helped => "{subject(cue)} gained you {found.gain()} points."
+    :hurt => "{subject(cue)} cost you {-found.gain()} points."
+    :unclear => "{subject(cue)} made no clear difference."
+  }
+}
+
+pub view Cues(roads: List<PaintedRoad>) {
+  <section>
+    <h3>"What helped"</h3>
+    <div class="cues">
+      for cue in Cue.all {
+        found = findings.compare(roads, cue)
+        <div class="cue {found.effect().name}">
+          <h4>{verdict(cue, found)}</h4>
+          <Bar label={groups(cue).0} average={found.present}/>
+          <Bar label={groups(cue).1} average={found.absent}/>
+        </div>
+      }
+    </div>
+    <p>"Six roads are a small sample, and practice helps too. See whether another night agrees."</p>
+  </section>
+}
+
+view Bar(label: Str, average: Average) {
+  <div class="bar">
+    <span>{label}</span>
+    <div class="track"><div style.width="{average.score}%"></div></div>
+    <span class="reading">"{average.score} pts, {wording.times(average.stretch)}"</span>
+  </div>
+}

@@ -1,0 +1,40 @@
+// The end of a night: how far she stretched the road, and what helped.
+import ../rules/findings
+import ../saved
+import ../shift
+import ../wording
+import ./cues { Cues }
+import ./strips { Strips }
+
+pub view Report(night: Size) {
+  // Another tab may have cleared the logbook since this one opened the report.
+  live is_logged = night < saved.logbook.finished_nights()
+
+  <article class="report" aria-label="The night's report" tabindex="-1" autofocus>
+    <div class="sheet">
+      if @is_logged {
+        <Findings night={night} roads={findings.roads_of(saved.logbook, night)}/>
+      }
+      <footer>
+        <button class="primary" on.click={shift.drive_on()}>"Work another night"</button>
+      </footer>
+    </div>
+  </article>
+}
+
+view Findings(night: Size, roads: List<findings.PaintedRoad>) {
+  live overall = findings.average(roads)
+
+  <header>
+    <hgroup>
+      <p>"Night {night + 1}, clocking off"</p>
+      <h2>{wording.perception(@overall.stretch)}</h2>
+    </hgroup>
+    <dl class="figures">
+      <div><dt>"Stretch"</dt><dd>{wording.times(@overall.stretch)}</dd></div>
+      <div><dt>"Score"</dt><dd>"{@overall.score}"<small>"/100"</small></dd></div>
+    </dl>
+  </header>
+  <Strips roads={roads}/>
+  <Cues roads={roads}/>
+}
