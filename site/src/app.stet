@@ -1,4 +1,5 @@
 import icons { Icon }
+import widgets/dialog
 
 import ./briefing { Briefing }
 import ./dashboard { Dashboard }
@@ -8,8 +9,12 @@ import ./keys
 import ./painting
 import ./report/report { Report }
 import ./review { Review }
+import ./saved
 import ./windshield { Windshield }
 import ./wording
+
+// Her logbook is never erased unless she has agreed to that.
+claim before saved.erase() { dialog.confirm returned true }
 
 view Page() {
   var is_helping = false
@@ -36,5 +41,6 @@ view Page() {
       :reporting(night) => <Report night={night}/>
     }
     if @is_helping { <Help on.close={@is_helping = false}/> }
+    <dialog.ConfirmDialog/>
   </main>
 }

@@ -2,8 +2,15 @@ import widgets/dialog
 import widgets/shortcuts
 
 import ./keys
+import ./saved
+import ./shift
 
 pub view Help(on.close) {
+  fn start_over() {
+    shift.start_over()
+    on.close()
+  }
+
   <dialog.Dialog aria-label="How to play" class="help" on.close={on.close()}>
     <h2>"How to play"</h2>
     <p>
@@ -20,6 +27,11 @@ pub view Help(on.close) {
       "their average. Slipping by a pixel on a mark costs a point at most."
     </p>
     <shortcuts.Sheet commands={keys.all_commands}/>
-    <footer><button class="primary" on.click={on.close()}>"Back to the road"</button></footer>
+    <footer>
+      if not saved.logbook.roads.is_empty() {
+        <button on.click={start_over()}>"Start over"</button>
+      }
+      <button class="primary" autofocus on.click={on.close()}>"Back to the road"</button>
+    </footer>
   </dialog.Dialog>
 }

@@ -1,4 +1,6 @@
 // The steps that take the game from one phase to the next.
+import widgets/dialog
+
 import ./flight
 import ./game
 import ./painting
@@ -19,7 +21,7 @@ pub action rise() {
 
 // Comes down onto the next road from above, which shows her how evenly the crew's dashes lie.
 pub action drive_on() {
-  skip if running
+  restart if running
 
   game.drive_to(saved.logbook.roads.size)
   painting.start_afresh()
@@ -27,4 +29,15 @@ pub action drive_on() {
   await flight.glide(0.0, 2200.0)
   game.enter(:painting)
   Window.focus("windshield")
+}
+
+pub action start_over() {
+  skip if running
+
+  detail = "This erases every road that you've painted, and goes back to the first one."
+  if await dialog.confirm("Start over?", detail: detail, accept: "Erase", is_destructive: true) {
+    rise.stop()
+    saved.erase()
+    drive_on()
+  }
 }

@@ -66,3 +66,24 @@ test "with reduced motion, the camera cuts straight to overhead" {
   tab.click("Rise overhead")
   expect tab.value("Camera height") == "100"
 }
+
+test "starting over asks first, and then erases the logbook" {
+  tab = driver.open_with_log([0, 0, 0, 0, 0, 0])
+  tab.click("Hand over to a friend")
+  tab.click("Cancel")
+  expect tab.is_visible("Night 1, clocking off")
+  tab.click("Hand over to a friend")
+  tab.click("Erase")
+  wait(3s)
+  tab.reload()
+  expect whereabouts(tab) == "Road 1 of 6 · Straight, unlit"
+}
+
+test "starting over in the middle of a rise ends in the cab" {
+  tab = open_game()
+  driver.mark(tab, stretched)
+  for label in ["Rise overhead", "How to play", "Start over", "Erase"] { tab.click(label) }
+  wait(5s)
+  expect whereabouts(tab) == "Road 1 of 6 · Straight, unlit"
+  expect status(tab) == "Mark where dash 1 of 4 begins."
+}

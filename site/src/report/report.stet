@@ -4,6 +4,7 @@ import ../saved
 import ../shift
 import ../wording
 import ./cues { Cues }
+import ./nights { Nights }
 import ./strips { Strips }
 
 pub view Report(night: Size) {
@@ -17,7 +18,9 @@ pub view Report(night: Size) {
       }
       <footer>
         <button class="primary" on.click={shift.drive_on()}>"Work another night"</button>
+        <button on.click={shift.start_over()}>"Hand over to a friend"</button>
       </footer>
+      if saved.logbook.finished_nights() > 1 { <Nights logbook={saved.logbook}/> }
     </div>
   </article>
 }

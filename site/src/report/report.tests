@@ -81,3 +81,10 @@ test "the report survives its logbook being cleared by another tab" {
   wait(3s)
   expect whereabouts(tab) == "Road 1 of 6 · Straight, unlit"
 }
+
+test "from the second night on, the report compares the nights" {
+  expect not open_with_log(misses).is_visible("Night by night")
+  tab = open_with_log(misses + [100, 400, 800, 600, 190, 300])
+  expect tab.is_visible("Night by night")
+  expect tab.texts(css("tbody tr")) == ["Night 2 60 ×1.2 +20 -45 +1", "Night 1 57 ×1.3 +27 -55 +1"]
+}
