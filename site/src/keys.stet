@@ -8,7 +8,7 @@ import ./shift
 pub type Order = farther | nearer | much_farther | much_nearer | mark | undo | rise
 
 // These work wherever the focus is.
-const page_commands: List<Command<Order>> = [
+live page_commands: List<Command<Order>> = [
   Command { id: :farther, label: "Aim farther", keys: "up" },
   Command { id: :nearer, label: "Aim nearer", keys: "down" },
   Command { id: :much_farther, label: "Aim much farther", keys: "shift+up" },
@@ -18,20 +18,20 @@ const page_commands: List<Command<Order>> = [
 ]
 
 // This works only on the road, since a button needs the key too.
-const road_commands: List<Command<Order>> = [Command { id: :mark, label: "Mark", keys: "space" }]
+live road_commands: List<Command<Order>> = [Command { id: :mark, label: "Mark", keys: "space" }]
 
-pub const all_commands = page_commands + road_commands
+pub live all_commands = @page_commands + @road_commands
 
 var listener = shortcuts.Listener()
 
 pub fn hear_on_page(event: KeyEvent) {
   if not game.is_painting { return }
-  if @listener.press(event, page_commands) is some(order) { obey(order) }
+  if @listener.press(event, @page_commands) is some(order) { obey(order) }
 }
 
 pub fn hear_on_road(event: KeyEvent) {
   // A key that's held down would spend all of her marks.
-  if @listener.press(event, road_commands) is some(order) and not event.repeat { obey(order) }
+  if @listener.press(event, @road_commands) is some(order) and not event.repeat { obey(order) }
 }
 
 fn obey(order: Order) {
