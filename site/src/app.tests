@@ -18,3 +18,47 @@ test "the briefing says what to do, and clears the view at her first mark" {
   driver.mark(tab, [21.0])
   expect not tab.is_visible("The crew painted two dashes. You paint four more.")
 }
+
+test "every screen fits the smallest window" {
+  tab = driver.open_with_log([0, 0, 0, 0, 0, 0, 0, 0, 0, 0, 0])
+  tab.resize(320, 620)
+  for _ in 0..8 {
+    for key in ["shift+up", "shift+up", "space"] { tab.press(key) }
+    expect not tab.overflows_horizontally(css("html, .visor, .dashboard"))
+  }
+
+  // The road is drawn above the bottom 236 pixels.
+  driver.rise(tab)
+  expect tab.bounding_box(css(".review")).y >= 620.0 - 236.0
+  expect not tab.overflows_horizontally(css("html, .review"))
+  tab.click("Clock off")
+  expect not tab.overflows_horizontally(css("html, .report"))
+}
+
+test "marks keep their places on the road when the window is resized" {
+  tab = open_game()
+  driver.mark(tab, driver.stretched[..7])
+
+  // This window enlarges the picture by half, and puts the horizon at 328.
+  tab.resize(1920, 1050)
+  expect driver.is_yellow(tab.color_at(css("canvas"), 960.0 - 675.0 / 22.0, 328.0 + 5400.0 / 22.0))
+  driver.drag(tab, 328.0 + 5400.0 / 72.0, 328.0 + 5400.0 / 72.0)
+  driver.rise(tab)
+  expect tab.texts(css(".review dd")) == ["×2.3", "38/100"]
+}
+
+test "on a hill she can mark above the horizon, but not above the crest" {
+  // The fifth road's crest is 13 rows above the horizon.
+  tab = driver.open_with_log([0, 0, 0, 0])
+  driver.drag(tab, 191.0 - 14.0, 191.0 - 14.0)
+  expect driver.status(tab) == "You can't paint that far. Aim lower, on the road."
+  driver.drag(tab, 191.0 - 5.0, 191.0 - 5.0)
+  expect driver.status(tab) == "Mark where dash 1 of 4 ends."
+}
+
+test "nothing that she does at random breaks the page" {
+  set_time_limit(120s)
+  tab = driver.open_with_log([0, 0, 0, 0, 0])
+  driver.mark(tab, driver.stretched)
+  tab.run_random_steps(40)
+}

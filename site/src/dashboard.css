@@ -40,3 +40,8 @@ button { min-width: 44px; min-height: 44px; flex: none }
   .tally { gap: 10px }
   .tally span { width: 10px; height: 4px }
 }
+
+/* The stage scrolls in a short window, and the dashboard stays in view. */
+@media (height < 620px) {
+  .dashboard { position: fixed }
+}

@@ -9,6 +9,9 @@ pub fn set_lift(share: F64) { @lift = share.clamp(0.0, 1.0) }
 pub fn glide(to: F64, duration: F64) {
   if Window.matches_media("(prefers-reduced-motion: reduce)") {
     @lift = to
+
+    // Without a pause, a double click would press the button that appears next.
+    await sleep(400ms)
     return
   }
 

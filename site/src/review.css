@@ -42,3 +42,7 @@ button { grid-area: next; min-height: 44px }
   p { font-size: 13.5px }
   .crane { max-width: none }
 }
+
+@media (500px <= height < 620px) {
+  .review { position: fixed }
+}

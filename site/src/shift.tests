@@ -64,7 +64,9 @@ test "with reduced motion, the camera cuts straight to overhead" {
   tab.set_reduced_motion(true)
   driver.mark(tab, stretched)
   tab.click("Rise overhead")
-  expect tab.value("Camera height") == "100"
+  expect not tab.is_visible("Next road")
+  wait(500ms)
+  expect tab.is_visible("Next road") and tab.value("Camera height") == "100"
 }
 
 test "starting over asks first, and then erases the logbook" {

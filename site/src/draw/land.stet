@@ -10,7 +10,7 @@ pub const road_end = 295.0
 
 const field = rgb(14, 29, 33)
 const verge = rgb(26, 35, 35)
-const asphalt = rgb(27, 31, 42)
+const asphalt = rgb(33, 38, 52)
 const headlight = rgb(255, 238, 200)
 
 // The headlights are overlapping pools, each with its near and far ends, its spread and strength.
@@ -25,7 +25,7 @@ pub fn draw_fields(brush: Brush) {
 pub fn draw_mist(brush: Brush) {
   horizon = brush.camera.horizon()
   if horizon < -200.0 { return }
-  depth = 110.0 * brush.camera.frame.scale()
+  depth = 60.0 * brush.camera.frame.scale()
   brush.band(horizon, horizon + depth, haze.toward(field, 0.55).css(0.9), field.css(0.0))
 }
 
@@ -34,7 +34,7 @@ pub fn draw_road(brush: Brush, site: Worksite, from: F64, to: F64) {
   brush.fill(site.strip(from, to, -half_width, half_width), asphalt.css())
   for side in [-1.0, 1.0] {
     edge = side * (half_width - 0.2)
-    brush.fill(site.strip(from, to, edge - 0.05, edge + 0.05), "rgb(150 160 180 / 0.5)")
+    brush.fill(site.strip(from, to, edge - 0.05, edge + 0.05), "rgb(170 180 200 / 0.6)")
   }
 }
 

@@ -40,21 +40,41 @@ fn swerve(site: Worksite, from: Int, across: F64, to: Int) -> List<Point> {
 // Writes each dash's length beside it. This is for the view from overhead.
 pub fn draw_lengths(brush: Brush, site: Worksite, reaches: [Int]) {
   spacing = meters_in(brush, site, if crane.is_sideways(brush.camera.frame) { 62.0 } else { 19.0 })
-  hers = score.dashes(reaches)
-
-  // Where dashes are crowded, each label is pushed on until it clears the one before.
-  var last_label = -1000.0
-  for i, dash in crew_dashes + hers {
-    last_label = max(site.along(dash.from + dash.length() / 2), last_label + spacing)
+  dashes = crew_dashes + score.dashes(reaches)
+  middles = dashes.map(dash => site.along(dash.from + dash.length() / 2))
+  last_shown = site.along(max(score.target(mark_count - 1), reaches.last() else 0))
+  for i, label_along in spread_out(middles, spacing, last_shown) {
     color = if i < crew_dashes.size { crew_white } else { wet_yellow }
-    draw_measure(brush, site, dash, -1.0, wording.meters(dash.length()), last_label, color)
+    draw_measure(
+      brush,
+      site,
+      dashes[i],
+      -1.0,
+      wording.meters(dashes[i].length()),
+      label_along,
+      color,
+    )
   }
 
   asked = Dash { from: score.target(0), to: score.target(mark_count - 1) }
   middle = site.along(asked.from + asked.length() / 2)
-  draw_measure(brush, site, asked, 1.0, "Where they belong", middle, true_teal)
+  caption = if crane.is_sideways(brush.camera.frame) { "Where they belong" } else { "Correct" }
+  draw_measure(brush, site, asked, 1.0, caption, middle, true_teal)
   if site.crest() is some(crest) { draw_crest(brush, site, crest) }
 }
+
+// Moves labels apart where they're crowded, without pushing any past `limit`.
+fn spread_out(take places: List<F64>, spacing: F64, limit: F64) -> List<F64> {
+  var spread = places
+  for i in 1..spread.size { spread[i] = max(spread[i], spread[i - 1] + spacing) }
+  for i in 0..spread.size {
+    spread[i] = min(spread[i], limit - F64(spread.size - 1 - i) * spacing)
+  }
+
+  spread
+}
+
+expect spread_out([0.0, 1.0, 20.0, 29.0, 30.0], 4.0, 30.0) == [0.0, 4.0, 20.0, 26.0, 30.0]
 
 // How many meters a number of pixels covers.
 fn meters_in(brush: Brush, site: Worksite, pixels: F64) -> F64 {
