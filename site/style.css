@@ -19,6 +19,9 @@ body { margin: 0; background: var(--trim) }
   min-height: 620px;
   padding: 0;
   overflow: hidden;
+  --background: #10141f;
+  --card: #10141f;
+  --popover: #10141f;
   background: var(--trim);
 }
 
@@ -55,7 +58,7 @@ h1, h2 { letter-spacing: -0.01em }
   .whereabouts { font-size: 12px }
 }
 
-.help p { margin-block: 0.7em }
+.help p { margin-block: 0.7em; color: inherit }
 
 .figures { display: flex; gap: 28px; margin: 0 }
 .figures dt { color: #aeb8cc; font-size: 11px; letter-spacing: 0.1em; text-transform: uppercase }

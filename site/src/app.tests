@@ -62,3 +62,15 @@ test "nothing that she does at random breaks the page" {
   driver.mark(tab, driver.stretched)
   tab.run_random_steps(40)
 }
+
+test "the road that's called lit has lamps, and the one before it doesn't" {
+  // The first lamp is 1.6 m above the eye and 1.75 m to its right, beside the second dash.
+  for (tab, distance, is_lit) in [
+    (open_game(), 15.0, false),
+    (driver.open_with_log([0]), 14.65, true),
+  ] {
+    color = tab.color_at(css("canvas"), 500.0 + 1750.0 / distance, 191.0 - 1600.0 / distance)
+    expect (color.r > 240) == is_lit
+    expect tab.is_visible("The lampposts are evenly spaced, and may help.") == is_lit
+  }
+}

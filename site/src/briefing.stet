@@ -6,7 +6,7 @@ pub view Briefing(stop: Stop) {
   <div class="briefing">
     if stop.number == 0 {
       <h2>"The crew painted two dashes. You paint four more."</h2>
-      <p>"Keep the same length and the same gaps. Then see it from above."</p>
+      <p>"Match their length and gaps, then see it from above."</p>
     } else {
       <h2>{title(stop.layout.shape)}</h2>
       if stop.is_lit {
@@ -15,6 +15,7 @@ pub view Briefing(stop: Stop) {
         <p>"No lampposts here. It's just you and the headlights."</p>
       }
     }
+    <p class="cramped">"Turn your phone upright, or scroll down to see the crew's dashes."</p>
   </div>
 }
 

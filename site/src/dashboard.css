@@ -35,8 +35,8 @@ button { min-width: 44px; min-height: 44px; flex: none }
 .tally .done { background: var(--wet-paint) }
 
 @media (width < 560px) {
-  .readout { padding: 0 10px }
-  .readout p { font-size: 14px }
+  .readout { padding: 0 10px; gap: 5px }
+  .readout p { font-size: 13.5px }
   .tally { gap: 10px }
   .tally span { width: 10px; height: 4px }
 }

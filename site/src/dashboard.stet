@@ -47,7 +47,7 @@ view Tally(count: Int) {
 
 fn prompt(marks: Marks) -> Text {
   if marks.is_complete() {
-    return "All {dash_count} are down. Drag any mark that looks wrong."
+    return "All {dash_count} are down. Drag a mark to adjust it."
   }
 
   end = if marks.spots.size % 2 == 0 { "begins" } else { "ends" }

@@ -31,7 +31,7 @@ pub view Help(on.close) {
       if not saved.logbook.roads.is_empty() {
         <button on.click={start_over()}>"Start over"</button>
       }
-      <button class="primary" autofocus on.click={on.close()}>"Back to the road"</button>
+      <button class="primary" autofocus on.click={on.close()}>"Got it"</button>
     </footer>
   </dialog.Dialog>
 }

@@ -34,6 +34,6 @@ test "Space presses a button that has the focus, and keys in the help don't pain
   tab.press_in("How to play", "space")
   expect tab.is_visible("Aim farther")
   tab.press("up")
-  tab.click("Back to the road")
+  tab.click("Got it")
   expect not tab.is_visible("Aim farther") and status(tab) == "Mark where dash 1 of 4 begins."
 }

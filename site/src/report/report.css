@@ -28,5 +28,11 @@ h2 { margin: 0; font-size: clamp(21px, 3.4vw, 29px); line-height: 1.15 }
   text-transform: uppercase;
 }
 
+/* On a phone, the table of nights becomes cards, which need neither of these. */
+@media (width >= 720px) {
+  .sheet :global(:is(th, td)) { background: #10141f }
+  .sheet :global(:is(th, td):last-child) { padding-inline-end: 14px }
+}
+
 footer { display: flex; flex-wrap: wrap; gap: 10px }
 button { min-height: 44px }
