@@ -81,3 +81,13 @@ test "an interrupted touch marks nothing, and puts back a mark that it had moved
   tab.cancel_touch()
   expect not is_yellow_at(tab, 26.0)
 }
+
+test "the dash that she has begun follows the pointer, but a gap stays bare" {
+  tab = open_game()
+  driver.mark(tab, [20.0])
+  driver.point_at(tab, y_at(30.0))
+  expect tab.color_at(css("canvas"), driver.x_at(22.0), y_at(22.0)).r > 150
+  driver.mark(tab, [24.0])
+  driver.point_at(tab, y_at(45.0))
+  expect tab.color_at(css("canvas"), driver.x_at(28.0), y_at(28.0)).r < 110
+}
