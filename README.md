@@ -27,7 +27,7 @@ These hold for any list of points, and are claims in site/src/rules.
 
 **Dashes stay in order, and never overlap** each other or the crew's, as marks are added and dragged. A new mark is taken exactly when there's one left to make, it's beyond the last, and it leaves room for the rest. So there's always somewhere to put the next (marks.stet, job.stet).
 
-**No dash is asked for beyond a crest, or where a pixel would decide the score.** No mark can go past a crest. Each place that's asked for has a markable point less than 80 cm beyond it. Moving one mark by a row changes the road's score by at most 1 in 100 (sight.stet, job.stet). You may still paint much too far, up to the crest or 160 m. A pixel can be several meters out there, which changes the stretch, but those marks earn nothing either way.
+**No dash is asked for beyond a crest, or where a pixel would decide the score.** No mark can go past a crest. Each place that's asked for has a markable point less than 80 cm beyond it. Moving one mark by a row changes the road's score by at most 1 in 100 (sight.stet, job.stet). You may still paint much too far, up to the crest or 160 m. A pixel can be many meters out there, which changes the stretch, but those marks earn nothing either way.
 
 Also, each night has every shape of road both lit and unlit (route.stet), and logging a road never changes an earlier one (logbook.stet). The page calls its function that erases the logbook only after a yes (app.stet), which is proved under Stet's experimental model of pages.
 

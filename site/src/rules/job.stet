@@ -87,6 +87,8 @@ pub proof fn a_pixel_is_worth_a_point(job: Job, before: Marks, after: Marks, mov
 
   spec near = job.landings(before)
   spec far = job.landings(after)
+
+  // Either the two spots are at most a pixel's width apart, or neither earns anything.
   prove (credit(moved, far[moved]) - credit(moved, near[moved])).abs() <= widest_pixel
   score.a_small_change_is_worth_a_point(near, far, moved)
 }

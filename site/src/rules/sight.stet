@@ -100,5 +100,4 @@ proof fn lower_row_cannot_block(near: Station, far: Station) {
   spec edge = row_of(far)
   prove focal_length * near.up < edge * near.ahead
   prove edge * far.ahead <= focal_length * far.up
-  prove focal_length * near.up * far.ahead < edge * near.ahead * far.ahead
 }
