@@ -35,6 +35,11 @@ fn is_fair(sight: Sight, crew_end: Int) -> Bool {
 
 // Returns none for a road on which the dashes would be out of sight, or too small to judge.
 pub fn Job.plan(take stations: List<Station>, start: Start) -> Job? {
+  // A job has every spot that's in sight, and a fair road is never refused.
+  spec seen = Sight(old stations, start + crew_length)
+  claim (result is not none) == is_fair(seen, start + crew_length)
+  claim if result is some(job) { job.sight == seen and job.crew_end == start + crew_length }
+
   crew_end = start + crew_length
   sight = Sight(stations, crew_end)
   if is_fair(sight, crew_end) { Job { sight, crew_end } } else { none }

@@ -14,6 +14,21 @@ test "every road on the route is fair, with room to go three times too far" {
   }
 }
 
+// The claims allow the spots to end where a road dips by a hair, leaves the windshield or jumps a
+// row. This checks that none of ours does that before its real crest or the end of the paint.
+test "on every road, the rows that take a mark run from the crew's paint to the top of the road" {
+  for number in 0..cycle {
+    place = stop(number)
+    stations = place.layout.survey()
+    job = Job.plan(stations, place.start) else panic("road {number} isn't fair")
+
+    // These are the first 160 m. The crew's paint is 9 m long.
+    rows = stations[..3201].map(station => (1000 * station.up).floor_div(station.ahead))
+    expect job.sight.first_row == rows[(place.start + 900) / 5] + 1
+    expect job.sight.first_row + job.sight.spots.size - 1 == rows.max()
+  }
+}
+
 test "the lampposts come second, first, second, and the other way on the next night" {
   expect List.filled_by(6, is_lit) == [false, true, true, false, false, true]
   expect List.filled_by(6, i => is_lit(6 + i)) == [true, false, false, true, true, false]

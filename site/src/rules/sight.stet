@@ -13,7 +13,12 @@ pub const widest_column = 155
 // The crew's paint runs out at this many centimeters from the truck.
 pub const farthest_mark = 16_000
 
-pub fn row_of(station: Station) -> Int { (focal_length * station.up).floor_div(station.ahead) }
+pub fn row_of(station: Station) -> Int {
+  // The line of sight to the station crosses the picture between this row and the next one up.
+  claim result * station.ahead <= focal_length * station.up < (result + 1) * station.ahead
+
+  (focal_length * station.up).floor_div(station.ahead)
+}
 
 fn is_in_windshield(station: Station) -> Bool {
   lowest_row <= row_of(station) <= highest_row
@@ -22,6 +27,16 @@ fn is_in_windshield(station: Station) -> Bool {
 
 // Whether `near` reaches the line of sight from the eye to `far`. This doesn't go by pixels.
 spec fn blocks(near: Station, far: Station) -> Bool { near.up * far.ahead >= far.up * near.ahead }
+
+// Whether a station is on bare road that she can follow by eye from the crew's paint, which ends
+// `after` centimeters along. On the way there, the road mustn't dip out of sight, leave the
+// windshield, or jump over a row.
+pub spec fn is_in_plain_sight(stations: [Station], after: Int, at: Int) -> Bool {
+  0 < at < stations.size and after < at * station_gap <= farthest_mark and every i in 1..=at {
+    climb = row_of(stations[i]) - row_of(stations[i - 1])
+    climb >= 0 and (i * station_gap <= after or (climb <= 1 and is_in_windshield(stations[i])))
+  }
+}
 
 // A spot is a place where a mark can go. There's one for each row of pixels from `first_row` up,
 // and `spots` has the number of its station.
@@ -55,8 +70,20 @@ pub fn Sight.new(take stations: List<Station>, after: Int) -> Sight {
   claim result.stations == stations
   claim every spot in result.spots { after < spot * station_gap <= farthest_mark }
 
+  // None is left out. Wherever road in plain sight enters a new row, there's a spot.
+  claim every at in 1..stations.size {
+    if is_in_plain_sight(stations, after, at) and row_of(stations[at - 1]) < row_of(stations[at]) {
+      result.spots.has(at)
+    }
+  }
+
   var spots = List<Size>(), first_row = 0
   for at in 1..stations.size {
+    invariant spots.is_empty() or row_of(stations[at - 1]) == first_row + spots.size - 1
+    invariant every i in 1..at {
+      if after < i * station_gap and row_of(stations[i - 1]) < row_of(stations[i]) { spots.has(i) }
+    }
+
     row = row_of(stations[at])
     row_before = row_of(stations[at - 1])
     if row < row_before or at * station_gap > farthest_mark { break }
@@ -90,6 +117,18 @@ pub proof fn nothing_hides_a_spot(sight: Sight, spot: Size, nearer: Size) {
   claim not blocks(sight.stations[nearer], sight.stations[spot])
 
   lower_row_cannot_block(sight.stations[nearer], sight.stations[spot])
+}
+
+// The opposite harm is refusing road that she can plainly see. Its row takes a mark, unless the
+// crew's paint has already reached that row.
+pub proof fn plain_sight_takes_a_mark(stations: List<Station>, after: Size, at: Size) {
+  require is_in_plain_sight(stations, after, at)
+  require row_of(stations[at]) != row_of(stations[after / station_gap])
+  claim Sight(stations, after).spot_on(row_of(stations[at])) is not none
+
+  if row_of(stations[at - 1]) == row_of(stations[at]) {
+    plain_sight_takes_a_mark(stations, after, at - 1)
+  }
 }
 
 proof fn lower_row_cannot_block(near: Station, far: Station) {
