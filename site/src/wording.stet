@@ -43,6 +43,10 @@ table likeness(length: Int) -> Str {
 }
 
 pub fn headline(landings: Landings) -> Text {
+  // She's never praised for a road that has a bad dash, or mocked for one that has none.
+  claim result.starts_with("Every dash")
+    == (every dash in 0..4 { score.length_error(landings, dash) <= 60 })
+
   worst = score.worst_dash(landings)
   length = score.dashes(landings)[worst].length()
   if (length - dash_length).abs() <= 60 { return "Every dash is close to 3 m long." }

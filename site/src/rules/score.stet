@@ -10,6 +10,17 @@ pub const widest_miss = 1000
 // Where the mark with this index belongs.
 pub fn target(index: Size) -> Int { (index + 1) * dash_length }
 
+// The claims below go by these two, which are taken from the README and share nothing with the
+// code. How far a mark is from where it belongs, with 3 m from each to the next.
+spec fn miss(index: Int, reach: Int) -> Int { (reach - 300 * (index + 1)).abs() }
+
+// How far a dash's length is from 3 m.
+pub spec fn length_error(landings: Landings, dash: Int) -> Int {
+  require 0 <= dash < 4
+
+  (landings[2 * dash + 1] - landings[2 * dash] - 300).abs()
+}
+
 pub type Reach = Int where 0 < it <= 100_000
 
 // Where each mark really landed. No dash or gap is empty or backward.
@@ -18,6 +29,8 @@ pub type Landings = List<Reach>
 
 // A mark earns 1,000 on its target, and one less for each centimeter that it's off.
 pub fn credit(index: Size, reach: Reach) -> Int {
+  claim result == 1000 - min(miss(index, reach), 1000)
+
   max(0, widest_miss - (reach - target(index)).abs())
 }
 
@@ -50,6 +63,18 @@ pub fn score(landings: Landings) -> Int {
   (total * 100 + full_credit / 2) / full_credit
 }
 
+// One harm to rule out is a better road that gets a worse score.
+pub proof fn nearer_marks_never_score_less(worse: Landings, better: Landings) {
+  require every i in 0..mark_count { miss(i, better[i]) <= miss(i, worse[i]) }
+  claim score(better) >= score(worse)
+}
+
+// Another is full marks for a road that's plainly uneven.
+pub proof fn full_marks_are_earned(landings: Landings) {
+  require score(landings) == 100
+  claim every i in 0..mark_count { miss(i, landings[i]) <= 40 }
+}
+
 pub proof fn a_small_change_is_worth_a_point(before: Landings, after: Landings, moved: Size) {
   require moved < mark_count and every i in 0..mark_count { i == moved or after[i] == before[i] }
   require (credit(moved, after[moved]) - credit(moved, before[moved])).abs() <= 80
@@ -63,6 +88,13 @@ pub proof fn a_small_change_is_worth_a_point(before: Landings, after: Landings, 
 
 // How many times as much road she used as the job called for.
 pub fn stretch(landings: Landings) -> F64 {
+  spec used = landings[7]
+  claim (result * 2400.0 - F64(used)).abs() <= 1e-9
+
+  // Going too far is never called falling short, or the other way around.
+  claim if used > 2400 { result > 1.0 }
+  claim if used < 2400 { 0.0 < result < 1.0 }
+
   F64(landings[mark_count - 1]) / F64(target(mark_count - 1))
 }
 
@@ -80,11 +112,23 @@ pub fn dashes(reaches: [Int]) -> List<Dash> {
   List.filled_by(reaches.size / 2, i => Dash { from: reaches[2 * i], to: reaches[2 * i + 1] })
 }
 
-pub fn true_dashes() -> List<Dash> { dashes(List.filled_by(mark_count, target)) }
+pub fn true_dashes() -> List<Dash> {
+  claim result.size == 4
+  claim every i, dash in result { dash.from == 300 + 600 * i and dash.to == dash.from + 300 }
+
+  dashes(List.filled_by(mark_count, target))
+}
 
 // The index of the dash whose length is furthest from right. A tie goes to the farther dash.
 pub fn worst_dash(landings: Landings) -> Size {
   claim result < mark_count / 2
+  claim every nearer in 0..result {
+    length_error(landings, nearer) <= length_error(landings, result)
+  }
+
+  claim every farther in result + 1..4 {
+    length_error(landings, farther) < length_error(landings, result)
+  }
 
   errors = dashes(landings).map(dash => (dash.length() - dash_length).abs())
   errors.find_last_where(error => error == errors.max()) else panic("there are four dashes")
