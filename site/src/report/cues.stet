@@ -1,5 +1,5 @@
 // Which cues helped her.
-import ../rules/findings { Average, Comparison, Cue, Effect, PaintedRoad }
+import ../rules/findings { Average, Comparison, Cue, Effect, WholeNight }
 import ../wording
 
 table subject(cue: Cue) -> Str {
@@ -23,7 +23,7 @@ fn verdict(cue: Cue, found: Comparison) -> Text {
   }
 }
 
-pub view Cues(roads: List<PaintedRoad>) {
+pub view Cues(roads: WholeNight) {
   <section>
     <h3>"What helped"</h3>
     <div class="cues">

@@ -25,7 +25,7 @@ pub view Report(night: Size) {
   </article>
 }
 
-view Findings(night: Size, roads: List<findings.PaintedRoad>) {
+view Findings(night: Size, roads: findings.WholeNight) {
   live overall = findings.average(roads)
 
   <header>

@@ -2,7 +2,7 @@
 fn late_by(miss: Int) -> Landings { List.filled_by(8, i => 300 * (i + 1) + miss) }
 
 // The second night's roads score 90, 60, 20, 40, 81 and 70. Its first, fourth and fifth are lit.
-fn second_night() -> List<PaintedRoad> {
+fn second_night() -> WholeNight {
   roads_of(Logbook { roads: [0, 0, 0, 0, 0, 0, 100, 400, 800, 600, 190, 300, 0].map(late_by) }, 1)
 }
 

@@ -10,8 +10,8 @@ pub const widest_miss = 1000
 // Where the mark with this index belongs.
 pub fn target(index: Size) -> Int { (index + 1) * dash_length }
 
-// The claims below go by these two, which are taken from the README and share nothing with the
-// code. How far a mark is from where it belongs, with 3 m from each to the next.
+// How far a mark is from where it belongs. The claims go by this and `length_error`, which take
+// their figures from the README, so that they share nothing with the code that they check.
 spec fn miss(index: Int, reach: Int) -> Int { (reach - 300 * (index + 1)).abs() }
 
 // How far a dash's length is from 3 m.
