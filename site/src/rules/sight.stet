@@ -5,7 +5,7 @@ import ./road { Station, station_gap }
 pub const focal_length = 1000
 
 // Every window shows these rows, which count up from the horizon, and this many columns to each
-// side of the middle.
+// side of the middle. The lowest row runs along the dashboard's edge, so it takes no mark.
 pub const lowest_row = -425
 pub const highest_row = 60
 pub const widest_column = 155
@@ -21,7 +21,7 @@ pub fn row_of(station: Station) -> Int {
 }
 
 fn is_in_windshield(station: Station) -> Bool {
-  lowest_row <= row_of(station) <= highest_row
+  lowest_row < row_of(station) <= highest_row
     and focal_length * station.right.abs() <= widest_column * station.ahead
 }
 
