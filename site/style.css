@@ -18,7 +18,7 @@ body { margin: 0; background: var(--trim) }
   height: 100dvh;
   min-height: 620px;
   padding: 0;
-  overflow: hidden;
+  overflow: clip;
   --background: #10141f;
   --card: #10141f;
   --popover: #10141f;

@@ -33,8 +33,10 @@ view Page() {
     match game.phase {
       :arriving => <p class="sr-only" role="status">"Driving to the next road"</p>
       :painting => {
-        if painting.placed.spots.is_empty() { <Briefing stop={game.site.stop}/> }
-        <Dashboard/>
+        if painting.placed.spots.is_empty() {
+          <Briefing stop={game.site.stop} band={game.marking_band}/>
+        }
+        <Dashboard band={game.marking_band}/>
       }
       :rising(_) => <p class="sr-only" role="status">"Rising overhead"</p>
       :reviewing(landings) => <Review landings={landings}/>

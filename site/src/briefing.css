@@ -1,7 +1,10 @@
+/* Whatever the font, the briefing stops short of the rows that take a mark. */
 .briefing {
   position: absolute;
-  inset: 52px 8px auto;
+  inset: 50px 8px auto;
   width: fit-content;
+  max-height: calc(var(--band-top) - 50px);
+  overflow: hidden;
   margin-inline: auto;
   padding: 9px 20px 10px;
   border-radius: 10px;
@@ -10,14 +13,20 @@
   pointer-events: none;
 }
 
+.low {
+  inset: calc(var(--band-bottom) + 6px) 8px auto calc(50% + 24px);
+  max-height: none;
+  margin-left: 0;
+}
+
 h2 { margin: 0; font-size: 21px; line-height: 1.25 }
 p { margin: 2px 0 0; color: #c3cbdc; font-size: 15px; line-height: 1.3 }
 
 .cramped { display: none; color: var(--wet-paint) }
-@media (height < 500px) { .cramped { display: block } }
+@media (height < 500px) and (width >= 480px) { .cramped { display: block } }
 
-@media (width < 720px) {
-  .briefing { padding: 7px 10px }
+@media (width < 720px), (height < 500px) {
+  .briefing { padding: 6px 10px }
   h2 { font-size: 14px }
   p { font-size: 12px }
 }

@@ -1,9 +1,19 @@
-// A word from the foreman, which hangs in the sky until she makes her first mark.
+// A word from the foreman, which shows until she makes her first mark.
+import ./rules/frame { Band }
 import ./rules/road { Shape }
 import ./rules/route { Stop }
 
-pub view Briefing(stop: Stop) {
-  <div class="briefing">
+// It hangs in the sky if there are this many pixels above the road. In a small window a hill leaves
+// fewer, and it goes beside the crew's dashes.
+const least_sky = 132
+
+pub view Briefing(stop: Stop, band: Band) {
+  <div
+    class="briefing"
+    class.low={band.top < least_sky}
+    style.--band-top="{band.top}px"
+    style.--band-bottom="{band.bottom}px"
+  >
     if stop.number == 0 {
       <h2>"The crew painted two dashes. You paint four more."</h2>
       <p>"Match their length and gaps, then see it from above."</p>

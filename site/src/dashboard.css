@@ -1,10 +1,21 @@
-/* src/rules/frame.stet keeps this much of the stage clear for the dashboard. */
-.dashboard {
+/* The stage below the rows that take a mark. When a short window scrolls, the dashboard stays in
+   view as far as it can without leaving this. */
+.foreground {
   position: absolute;
   inset: auto 0 0;
+  display: flex;
+  align-items: end;
+  justify-content: center;
+  pointer-events: none;
+}
+
+/* src/rules/frame.stet keeps this much of the stage clear for the dashboard. */
+.dashboard {
+  position: sticky;
+  bottom: 0;
+  width: min(100%, 42rem);
   height: 84px;
-  max-width: 42rem;
-  margin-inline: auto;
+  pointer-events: auto;
   padding: 0 12px;
   display: flex;
   align-items: center;
@@ -39,9 +50,4 @@ button { min-width: 44px; min-height: 44px; flex: none }
   .readout p { font-size: 13.5px }
   .tally { gap: 10px }
   .tally span { width: 10px; height: 4px }
-}
-
-/* The stage scrolls in a short window, and the dashboard stays in view. */
-@media (height < 620px) {
-  .dashboard { position: fixed }
 }

@@ -3,35 +3,38 @@ import icons { Icon }
 
 import ./painting { Notice }
 import ./shift
+import ./rules/frame { Band }
 import ./rules/marks { Marks, dash_count }
 
-pub view Dashboard() {
-  <footer class="dashboard">
-    <div class="readout">
-      <Tally count={painting.placed.spots.size}/>
-      <p role="status" class.objection={painting.notice is not none}>
-        if painting.notice is some(notice) {
-          {objection(notice)}
-        } else {
-          {prompt(painting.placed)}
-        }
-      </p>
-    </div>
-    <button
-      class="icon"
-      aria-label="Undo"
-      disabled={not painting.can_undo}
-      on.click={painting.undo()}
-    >
-      <Icon name={icons.undo_2}/>
-    </button>
-    if painting.placed.is_complete() {
-      <button class="primary" aria-label="Rise overhead" on.click={shift.rise()}>
-        <Icon name={icons.arrow_up_from_line}/>
-        <span>"Rise" <span class="wide-only">" overhead"</span></span>
+pub view Dashboard(band: Band) {
+  <div class="foreground" style.top="{band.bottom}px">
+    <footer class="dashboard">
+      <div class="readout">
+        <Tally count={painting.placed.spots.size}/>
+        <p role="status" class.objection={painting.notice is not none}>
+          if painting.notice is some(notice) {
+            {objection(notice)}
+          } else {
+            {prompt(painting.placed)}
+          }
+        </p>
+      </div>
+      <button
+        class="icon"
+        aria-label="Undo"
+        disabled={not painting.can_undo}
+        on.click={painting.undo()}
+      >
+        <Icon name={icons.undo_2}/>
       </button>
-    }
-  </footer>
+      if painting.placed.is_complete() {
+        <button class="primary" aria-label="Rise overhead" on.click={shift.rise()}>
+          <Icon name={icons.arrow_up_from_line}/>
+          <span>"Rise" <span class="wide-only">" overhead"</span></span>
+        </button>
+      }
+    </footer>
+  </div>
 }
 
 // The finished line in miniature: the crew's two dashes, and then hers, which fill as she marks.

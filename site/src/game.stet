@@ -21,6 +21,7 @@ pub var frame = Frame(1280, 800)
 pub var site = Worksite(saved.logbook.roads.size)
 
 pub live is_painting = @phase is :painting
+pub live marking_band = @frame.marking_band(@site.job.sight)
 
 pub fn enter(phase: Phase) { @phase = phase }
 

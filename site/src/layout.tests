@@ -1,0 +1,109 @@
+// The rules know the sizes of the stage and its bars only as numbers. These tests measure the page.
+import test_tabs { BoundingBox, BrowserTab, css }
+
+import ./draw/camera { Camera }
+import ./driver { open_with_log, status }
+import ./rules/frame { Frame, dashboard_height, visor_height }
+import ./worksite { Worksite }
+
+with test_tabs
+
+// Phones both ways up, each side of the style sheets' breakpoints, laptops and monitors.
+const windows = [
+  (280, 500), (320, 480), (320, 620), (360, 640), (390, 664), (480, 320), (559, 620), (560, 499),
+  (719, 619), (720, 620), (740, 360), (1000, 700), (1366, 650), (1920, 1050), (3440, 700),
+]
+
+// The bars, and whatever else has words or can be pressed, including anything that's added later.
+const furniture = ".visor, .dashboard, .briefing, .stage :is(button, a, input, h1, h2, p, svg)"
+
+fn bottom(box: BoundingBox) -> F64 { box.y + box.height }
+
+fn covering(tab: BrowserTab, site: Worksite, frame: Frame) -> List<BoundingBox> {
+  band = frame.marking_band(site.job.sight)
+  stage = tab.bounding_box(css("canvas"))
+  rows = BoundingBox { ..stage, y: stage.y + F64(band.top), height: F64(band.bottom - band.top) }
+  tab.bounding_boxes(css(furniture)).filter(box => box.overlaps(rows))
+}
+
+test "the stage and its bars have the sizes that the proofs rely on" {
+  tab = driver.open_game()
+  for (width, height) in windows {
+    tab.resize(width, height)
+    tab.scroll_by(css("canvas"), 0.0, 1000.0)
+    frame = Frame(width, height)
+    stage = tab.bounding_box(css("canvas"))
+    expect (stage.width, stage.height) == (F64(frame.width), F64(frame.height))
+    expect tab.bounding_box(css(".visor")) == BoundingBox { ..stage, height: F64(visor_height) }
+    dashboard = tab.bounding_box(css(".dashboard"))
+    expect dashboard.height == F64(dashboard_height)
+    expect bottom(dashboard) == bottom(stage)
+  }
+}
+
+test "nothing covers a row that takes a mark, before her first mark or after her last" {
+  set_time_limit(120s)
+
+  // These are the longest briefing, the nearest marks, a bend, the lowest hill and the highest.
+  number = each(0, 1, 2, 5, 16)
+  site = Worksite(number)
+  tab = open_with_log(List.filled(number, 0))
+  for is_finished in [false, true] {
+    if is_finished {
+      // A ninth mark is refused, which gives the dashboard its most to show.
+      for _ in 0..8 {
+        for key in ["up", "space"] { tab.press(key) }
+      }
+
+      tab.press("space")
+      expect status(tab) == "That's all of the marks. You can still drag one."
+    }
+
+    for (width, height) in windows {
+      tab.resize(width, height)
+      expect (width, height, covering(tab, site, Frame(width, height))) == (width, height, [])
+    }
+  }
+}
+
+test "the briefing can be read in full, and leaves the crew's dashes in view" {
+  set_time_limit(120s)
+  number = each(0, 3, 16)
+  site = Worksite(number)
+  tab = open_with_log(List.filled(number, 0))
+  for (width, height) in windows {
+    tab.resize(width, height)
+    camera = Camera.in_cab(Frame(width, height))
+    briefing = tab.bounding_box(css(".briefing"))
+    expect tab.bounding_boxes(css(".briefing *")).all(line => bottom(line) <= bottom(briefing))
+    expect bottom(briefing) <= camera.height() - F64(dashboard_height)
+    for corner in camera.outline(site.strip(site.along(-900), site.along(0), -0.11, 0.11)) {
+      expect not briefing.overlaps(BoundingBox {
+        x: corner.x,
+        y: corner.y,
+        width: 1.0,
+        height: 1.0,
+      })
+    }
+  }
+}
+
+test "in a short window the dashboard stays in view, and waits below the road if it has to" {
+  tab = driver.open_game()
+  tab.resize(740, 500)
+  expect bottom(tab.bounding_box(css(".dashboard"))) == 500.0
+
+  // The nearest row that takes a mark is 310 pixels from the top.
+  tab.resize(740, 360)
+  expect tab.is_visible("Turn your phone upright, or scroll down to see the crew's dashes.")
+  expect tab.bounding_box(css(".dashboard")).y == 311.0
+  tab.scroll_by(css("canvas"), 0.0, 100.0)
+  expect bottom(tab.bounding_box(css(".dashboard"))) == 360.0
+
+  // A click still lands on the row that's under it.
+  driver.drag(tab, 111.0 + 3600.0 / 20.0, 111.0 + 3600.0 / 24.0)
+  is_painted = [19.5, 20.5, 23.5, 24.6].map(
+    at => driver.is_yellow(tab.color_at(css("canvas"), 370.0 - 450.0 / at, 111.0 + 3600.0 / at))
+  )
+  expect is_painted == [false, true, true, false]
+}
