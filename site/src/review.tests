@@ -34,6 +34,27 @@ test "overhead, her dashes and the true ones are drawn to one scale" {
   }
 }
 
+// A test can't read a canvas, but in any font these four lengths differ in how wide they're
+// written.
+test "overhead, each dash's length is lettered over its middle" {
+  tab = open_game()
+  driver.mark(tab, [20.0, 24.0, 30.0, 37.5, 40.0, 50.0, 56.25, 72.0])
+  driver.rise(tab)
+  [four, seven_and_a_half, ten, nearly_sixteen] = [22.0, 33.75, 45.0, 64.125].map(along => {
+    middle = 45.0 + (along + 7.0) * 910.0 / 79.0
+    inked = List.filled_by(81, i => i - 40).filter(dx => [198.0, 204.0].any(y => {
+      color = tab.color_at(css("canvas"), middle + F64(dx), y)
+      color.r - color.b > 60
+    }))
+
+    [first, .., last] = inked else panic("nothing is lettered at {along} m")
+    expect (first + last).abs() <= 6
+    last - first
+  }) else panic("there are four dashes")
+
+  expect four + 5 < ten < seven_and_a_half < nearly_sixteen - 5
+}
+
 test "back in the cab she sees the true dashes, which were hidden, and can't move her own" {
   tab = open_game()
   driver.mark(tab, stretched)

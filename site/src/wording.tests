@@ -12,3 +12,11 @@ test "a road that's too short says so" {
   expect headline(landings) == "Dash 2 is 0.8 m long, the size of a skateboard."
   expect summary(landings).ends_with("10 m out there looked like 20.0 m.")
 }
+
+test "any length that she can paint reads back to within 5 cm" {
+  for length in 5..=16_000 {
+    number = meters(length).strip_suffix(" m") else panic("a length has its unit")
+    shown = number.to_float() else panic("{number} isn't a number")
+    expect (shown * 100.0 - F64(length)).abs() < 5.001
+  }
+}
