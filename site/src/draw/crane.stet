@@ -5,6 +5,7 @@ import ../rules/frame { Frame, visor_height }
 import ../rules/road { eye_height }
 import ../worksite { Worksite }
 import ./camera { Camera, Pixel }
+import ./land
 import ./space { Point, ease, mix }
 
 // The overhead view begins this many meters along the road, which is behind the truck.
@@ -17,7 +18,7 @@ const pivot_distance = 16.0
 pub fn is_sideways(frame: Frame) -> Bool { frame.width >= 720 }
 
 // The pixels that review.css covers at the bottom of the stage.
-fn panel_height(frame: Frame) -> F64 {
+pub fn panel_height(frame: Frame) -> F64 {
   if is_sideways(frame) { 190.0 } else { 236.0 }
 }
 
@@ -63,5 +64,5 @@ fn fitting_scale(frame: Frame, room: Pixel, size: Point) -> F64 {
     (room.y - 36.0, room.x)
   }
 
-  min(length / size.ahead, (breadth - 210.0) / (size.right + 6.0))
+  min(length / size.ahead, (breadth - 210.0) / (size.right + 2.0 * land.verge_edge))
 }

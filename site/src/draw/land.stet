@@ -4,6 +4,7 @@ import ./brush { Brush, rgb }
 import ./sky { haze }
 
 pub const half_width = 2.9
+pub const verge_edge = half_width + 0.7
 
 pub const road_start = -120.0
 pub const road_end = 295.0
@@ -30,7 +31,7 @@ pub fn draw_mist(brush: Brush) {
 }
 
 pub fn draw_road(brush: Brush, site: Worksite, from: F64, to: F64) {
-  brush.fill(site.strip(from, to, -half_width - 0.7, half_width + 0.7), verge.css())
+  brush.fill(site.strip(from, to, -verge_edge, verge_edge), verge.css())
   brush.fill(site.strip(from, to, -half_width, half_width), asphalt.css())
   for side in [-1.0, 1.0] {
     edge = side * (half_width - 0.2)
