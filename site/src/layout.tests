@@ -2,6 +2,7 @@
 import test_tabs { BoundingBox, BrowserTab, css }
 
 import ./draw/camera { Camera }
+import ./draw/crane
 import ./driver { open_with_log, status }
 import ./rules/frame { Frame, dashboard_height, visor_height }
 import ./worksite { Worksite }
@@ -106,4 +107,18 @@ test "in a short window the dashboard stays in view, and waits below the road if
     at => driver.is_yellow(tab.color_at(css("canvas"), 370.0 - 450.0 / at, 111.0 + 3600.0 / at))
   )
   expect is_painted == [false, true, true, false]
+}
+
+test "overhead, the verdict stays inside the space that the camera leaves for it" {
+  set_time_limit(120s)
+  tab = driver.open_game()
+  driver.mark(tab, [20.0, 24.0, 30.0, 36.0, 45.0, 50.0, 56.25, 156.0])
+  driver.rise(tab)
+  expect tab.texts(css(".review h2")) == ["Dash 4 is 100.3 m long, the size of a football field."]
+  for (width, height) in windows[..] + [(800, 620), (929, 620), (930, 620)] {
+    tab.resize(width, height)
+    tab.scroll_by(css("canvas"), 0.0, 1000.0)
+    covered = bottom(tab.bounding_box(css("canvas"))) - tab.bounding_box(css(".review")).y
+    expect covered <= crane.panel_height(Frame(width, height))
+  }
 }

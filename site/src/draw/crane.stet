@@ -17,9 +17,11 @@ const pivot_distance = 16.0
 // A wide window shows the road from left to right, and a narrow one from bottom to top.
 pub fn is_sideways(frame: Frame) -> Bool { frame.width >= 720 }
 
-// The pixels that review.css covers at the bottom of the stage.
+// The pixels that review.css covers at the bottom of the stage. Until the panel has its full width,
+// its headline may take two lines.
 pub fn panel_height(frame: Frame) -> F64 {
-  if is_sideways(frame) { 190.0 } else { 236.0 }
+  if not is_sideways(frame) { return 236.0 }
+  if frame.width < 930 { 214.0 } else { 190.0 }
 }
 
 // `lift` is 0 in the cab. At 1, the camera looks straight down on the road as far as `last_shown`.
