@@ -29,6 +29,15 @@ pub var notice: Notice? = none
 var gesture: Gesture? = none
 var history = History<Marks>.new()
 
+// Her marks belong to the road that's shown, which is bare until she has arrived.
+tested claim @placed.room == game.site.job.sight.spots.size
+tested claim if game.phase is :arriving { @placed.spots.is_empty() }
+
+// The dashes that are drawn and measured from above are the ones that were scored.
+tested claim if game.phase is :rising(landings) | :reviewing(landings) {
+  game.site.job.reaches(@placed) == landings
+}
+
 pub live can_undo = @history.can_undo()
 
 // The mark that she's holding, or that a press would pick up.
@@ -121,6 +130,7 @@ pub fn nudge_aim(rows: Int) {
 }
 
 pub fn mark_aim() {
+  if not game.is_painting { return }
   cancel()
   if @aim is some(row) { mark(row) } else { nudge_aim(1) }
 }

@@ -89,3 +89,12 @@ test "starting over in the middle of a rise ends in the cab" {
   expect whereabouts(tab) == "Road 1 of 6 · Straight, unlit"
   expect status(tab) == "Mark where dash 1 of 4 begins."
 }
+
+test "Space can't mark on the way down, though she was aiming when she started over" {
+  tab = driver.open_with_log([0])
+  tab.press("shift+up")
+  for label in ["How to play", "Start over", "Erase"] { tab.click(label) }
+  tab.press_in(css("canvas"), "space")
+  wait(3s)
+  expect status(tab) == "Mark where dash 1 of 4 begins."
+}
