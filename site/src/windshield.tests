@@ -115,6 +115,9 @@ test "a hill's drawn crest is the last row that takes a mark" {
   crest = drawn.first() else panic("the road is drawn near row {crest_row}")
   expect (crest - expected).abs() <= 1 and drawn.size == expected + 11 - crest
 
+  // Right above the road is the blue of the far hills, and not this hill's own green.
+  expect tab.color_at(css("canvas"), middle, F64(crest - 2)).b > 55
+
   // Only her last mark may go on the last row.
   for i in 0..7 { click_row(tab, crest + 150 - 15 * i) }
   click_row(tab, crest - 2)
