@@ -79,6 +79,7 @@ pub fn Sight.new(take stations: List<Station>, after: Int) -> Sight {
 
   var spots = List<Size>(), first_row = 0
   for at in 1..stations.size {
+    // The spots have kept up with the road, and no new row has been passed over.
     invariant spots.is_empty() or row_of(stations[at - 1]) == first_row + spots.size - 1
     invariant every i in 1..at {
       if after < i * station_gap and row_of(stations[i - 1]) < row_of(stations[i]) { spots.has(i) }
