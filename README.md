@@ -21,29 +21,48 @@ A road is a list of points on its center line, 5 cm apart. A mark is one of thos
 
 ### Proved
 
-These hold for any list of points, and are claims in site/src/rules.
+The first four hold for any list of points. All but the last two are claims in site/src/rules.
 
-**Every mark is exactly one visible point.** Each row that takes a mark has one point, which projects onto that row. No earlier part of the center line is in its line of sight (sight.stet). On a stage of at least 320 by 620 pixels, all of those rows fit between the visor and the dashboard, and moving by a pixel never skips one (frame.stet).
+**Every mark is exactly one visible point.** Each row that takes a mark has one point, which projects onto that row. No earlier part of the center line is in its line of sight (sight.stet). On a stage of at least 320 by 620 pixels, each of those rows has a pixel between the visor and the dashboard, and moving by a pixel never skips one (frame.stet). That the style sheets give the stage and its bars those sizes is only tested.
+
+**Road in plain sight takes a mark.** Every row beyond the crew's paint does, for as long as the road doesn't dip, leave the windshield, jump a row or pass 160 m (sight.stet, job.stet). That our roads do none of those before their crest or 160 m is only tested.
 
 **Dashes stay in order, and never overlap** each other or the crew's, as marks are added and dragged. A new mark is taken exactly when there's one left to make, it's beyond the last, and it leaves room for the rest. So there's always somewhere to put the next (marks.stet, job.stet).
 
 **No dash is asked for beyond a crest, or where a pixel would decide the score.** No mark can go past a crest. Each place that's asked for has a markable point less than 80 cm beyond it. Moving one mark by a row changes the road's score by at most 1 in 100 (sight.stet, job.stet). You may still paint much too far, up to the crest or 160 m. A pixel can be many meters out there, which changes the stretch, but those marks earn nothing either way.
 
-Also, each night has every shape of road both lit and unlit (route.stet), and logging a road never changes an earlier one (logbook.stet). The page calls its function that erases the logbook only after a yes (app.stet), which is proved under Stet's experimental model of pages.
+**The score and the stretch are as defined above.** Nearer marks never score less, and 100 needs every mark to be within 40 cm. The worst dash is the one whose length is furthest from 3 m, and the farther one in a tie (score.stet).
+
+**A night compares like with like.** It has each shape of road both lit and unlit, and its averages cover just its own six roads. The three lit roads are compared with the three unlit, and the bends and the hills with the straights. A cue helps or hurts exactly when those averages, rounded to whole points, are 5 or more apart. So if only the shape matters to your scores, the lampposts gain you nothing, and the other way around (findings.stet, route.stet).
+
+**Logging a road never changes an earlier one** (logbook.stet).
+
+**The words go with the right dash.** Each overhead label is made from the length of its own dash (draw/labels.stet), and the verdict calls every dash close to 3 m exactly when all are within 60 cm (wording.stet). Writing a length out in meters, and placing and drawing it, are only tested.
+
+**The page calls its function that erases the logbook only after a yes** (app.stet). This is proved under Stet's experimental model of pages.
+
+The proofs stop at the values that the rules return, and say nothing about a call that panics. None covers what the page draws, or which row a pointer event becomes.
+
+### Checked at run time
+
+- The planner checks each road for fairness as you arrive, and the page panics rather than offer an unfair one. That it accepts ours is tested for all 180 roads before the route repeats.
+- A saved logbook is checked as it's read, and is set aside if a road's marks are out of order.
 
 ### Only tested
 
-- The planner refuses a road that would be unfair. That it accepts ours is tested for all 180 roads before the route repeats.
 - That the lists of points have the right shapes and spacing, and that no tree stands in front of a mark. A lamppost can cross the far road on a bend, so paint is drawn over it.
-- That the canvas draws marks where the rules put them, from the cab and from overhead. The tests read pixels back on a straight road, and check the camera's arithmetic on the others.
-- The mouse, touch, the keys and Undo, with interrupted gestures, resizing, reloads, two tabs and full storage.
+- That a click leaves paint on its own row, on straights, bends and hills, and that a hill's drawn crest is within two pixels of the last row that takes a mark. These tests read pixels back from the canvas. From overhead they do so on a straight road, and check the camera's arithmetic on the others.
+- That no bar, briefing or button covers a row that takes a mark, and that the verdict stays in the space that's left for it. The page is measured in 15 sizes of window, with whatever fonts the tests' browser has. The help dialog does cover the road.
+- That each overhead bracket spans its own dash and leads to its own label, and that the lengths stay in view without overlapping, for generated marks and windows. A test can't read letters from a canvas, so it checks where the lengths are inked and how wide, on a straight road.
+- The mouse, touch, the keys and Undo, with interrupted gestures, resizing, reloads, two tabs and full storage. After each of their events, the tests check that the dashes shown from above are the ones that were scored.
 - The figures, sentences and strips of the verdict and the report, against answers worked out by hand.
 
-The lengths that are lettered on the canvas, and how the scenery looks, were only checked by eye.
+How the scenery looks was only checked by eye.
 
 ## Choices that the brief left open
 
-- A small window crops the picture and never shrinks it, since that would make a pixel worth more. One that's under 620 pixels high scrolls, so a phone is best held upright.
+- A small window crops the picture and never shrinks it, since that would make a pixel worth more. One that's under 620 pixels high scrolls, so a phone is best held upright. The dashboard stays in view as it scrolls, unless that would cover a row that takes a mark.
+- The briefing hangs in the sky. Where a hill leaves too little sky for it, it goes beside the crew's dashes.
 - Everyone gets the same roads in the same order, so friends can compare nights.
 - Lampposts come first in every other pair of roads, so that practice doesn't always favor them. Bends and hills always come after the straights, so practice does flatter those. The report is a toy, and says that six roads are a small sample.
 
