@@ -7,6 +7,13 @@ test "a good road isn't mocked" {
     == "You used 24.5 m of road for a 24 m job. You saw the distance as it is."
 }
 
+test "good dashes with bad gaps aren't praised, and the worst gap is named" {
+  expect headline([1300, 1600, 3000, 3300, 5000, 5300, 9000, 9300])
+    == "The gap before dash 4 is 37 m long."
+  expect headline([10, 310, 620, 920, 1230, 1530, 2000, 2300])
+    == "The gap before dash 1 is 0.1 m long."
+}
+
 test "a road that's too short says so" {
   landings: Landings = [150, 300, 450, 530, 750, 900, 1050, 1200]
   expect headline(landings) == "Dash 2 is 0.8 m long, the size of a skateboard."
