@@ -43,9 +43,13 @@ table likeness(length: Int) -> Str {
 }
 
 pub fn headline(landings: Landings) -> Text {
-  // She's never praised for a road that has a bad dash, or mocked for one that has none.
-  claim result.starts_with("Every dash")
-    == (every dash in 0..4 { score.length_error(landings, dash) <= 60 })
+  // She's never praised for a road that has a bad dash or gap, or mocked for one that has none.
+  claim result.starts_with("Every dash") == (every dash in 0..4 {
+    score.length_error(landings, dash) <= 60 and score.gap_error(landings, dash) <= 60
+  })
+
+  // The harm to rule out is praise beside a poor score.
+  claim if result.starts_with("Every dash") { score.score(landings) >= 70 }
 
   worst = score.worst_dash(landings)
   length = score.dashes(landings)[worst].length()

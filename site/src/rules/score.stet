@@ -10,7 +10,7 @@ pub const widest_miss = 1000
 // Where the mark with this index belongs.
 pub fn target(index: Size) -> Int { (index + 1) * dash_length }
 
-// How far a mark is from where it belongs. The claims go by this and `length_error`, which take
+// How far a mark is from where it belongs. The claims go by this and the two below, which take
 // their figures from the README, so that they share nothing with the code that they check.
 spec fn miss(index: Int, reach: Int) -> Int { (reach - 300 * (index + 1)).abs() }
 
@@ -19,6 +19,13 @@ pub spec fn length_error(landings: Landings, dash: Int) -> Int {
   require 0 <= dash < 4
 
   (landings[2 * dash + 1] - landings[2 * dash] - 300).abs()
+}
+
+// How far the gap before a dash is from 3 m.
+pub spec fn gap_error(landings: Landings, dash: Int) -> Int {
+  require 0 <= dash < 4
+
+  (landings[2 * dash] - (if dash == 0 { 0 } else { landings[2 * dash - 1] }) - 300).abs()
 }
 
 pub type Reach = Int where 0 < it <= 100_000
