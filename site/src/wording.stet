@@ -53,9 +53,20 @@ pub fn headline(landings: Landings) -> Text {
 
   worst = score.worst_dash(landings)
   length = score.dashes(landings)[worst].length()
-  if (length - dash_length).abs() <= 60 { return "Every dash is close to 3 m long." }
-  "Dash {worst + 1} is {meters(length)} long, the size of {likeness(length)}."
+  if not is_close(length) {
+    return "Dash {worst + 1} is {meters(length)} long, the size of {likeness(length)}."
+  }
+
+  next_dash = score.worst_gap(landings)
+  gap = score.gap_before(landings, next_dash)
+  if not is_close(gap) {
+    return "The gap before dash {next_dash + 1} is {meters(gap)} long."
+  }
+
+  "Every dash is close to 3 m long."
 }
+
+fn is_close(length: Int) -> Bool { (length - dash_length).abs() <= 60 }
 
 pub fn summary(landings: Landings) -> Text {
   used = meters(landings[mark_count - 1])

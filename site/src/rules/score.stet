@@ -140,3 +140,19 @@ pub fn worst_dash(landings: Landings) -> Size {
   errors = dashes(landings).map(dash => (dash.length() - dash_length).abs())
   errors.find_last_where(error => error == errors.max()) else panic("there are four dashes")
 }
+
+// The bare road between a dash and the one before it, which for her first is the crew's.
+pub fn gap_before(landings: Landings, dash: Size) -> Int {
+  require dash < mark_count / 2
+
+  if dash == 0 { landings[0] } else { landings[2 * dash] - landings[2 * dash - 1] }
+}
+
+// The index of the dash that follows the gap whose length is furthest from right.
+pub fn worst_gap(landings: Landings) -> Size {
+  claim result < mark_count / 2
+  claim every dash in 0..4 { gap_error(landings, dash) <= gap_error(landings, result) }
+
+  errors = List.filled_by(mark_count / 2, dash => (gap_before(landings, dash) - dash_length).abs())
+  errors.find_last_where(error => error == errors.max()) else panic("there are four gaps")
+}
