@@ -14,6 +14,11 @@ test "good dashes with bad gaps aren't praised, and the worst gap is named" {
     == "The gap before dash 1 is 0.1 m long."
 }
 
+test "a last mark that happens to be right isn't called a good eye" {
+  expect summary([10, 20, 30, 40, 50, 60, 70, 2400])
+    == "You used 24 m of road for a 24 m job. Overall, your errors canceled out."
+}
+
 test "a road that's too short says so" {
   landings: Landings = [150, 300, 450, 530, 750, 900, 1050, 1200]
   expect headline(landings) == "Dash 2 is 0.8 m long, the size of a skateboard."

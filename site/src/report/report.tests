@@ -50,6 +50,14 @@ test "the report has each road's figures, and the night's" {
   ]
 }
 
+test "a night of roads that are too long and too short isn't called a good eye" {
+  tab = open_with_log([290, -290, 290, -290, 290, -290])
+  expect tab.texts(css(".report dd")) == ["×1.0", "71/100"]
+  expect tab.texts(css(".report h2")) == ["Overall, your errors canceled out."]
+  expect open_with_log([50, -50, 50, -50, 50, -50]).texts(css(".report h2"))
+    == ["You saw the distance as it is."]
+}
+
 test "the strips share one scale" {
   tab = open_with_log(misses)
   strip = tab.bounding_boxes(css(".report svg"))[0]
