@@ -71,11 +71,15 @@ fn is_close(length: Int) -> Bool { (length - dash_length).abs() <= 60 }
 pub fn summary(landings: Landings) -> Text {
   used = meters(landings[mark_count - 1])
   "You used {used} of road for a {meters(score.target(mark_count - 1))} job. "
-    + perception(score.stretch(landings))
+    + perception(score.stretch(landings), score.score(landings))
 }
 
 // Someone who paints twice as far as she means to sees the road at half of its length.
-pub fn perception(stretch: F64) -> Text {
+pub fn perception(stretch: F64, points: Int) -> Text {
+  // Her eye is praised exactly when the whole is the right length, and her marks are within about a
+  // meter on average.
+  claim result.starts_with("You saw") == (0.95 <= stretch <= 1.05 and points >= 90)
+
   if 0.95 <= stretch <= 1.05 { return "You saw the distance as it is." }
   "To your eye, 10 m out there looked like {(10.0 / stretch).to_fixed(1)} m."
 }

@@ -31,7 +31,7 @@ view Findings(night: Size, roads: findings.WholeNight) {
   <header>
     <hgroup>
       <p>"Night {night + 1}, clocking off"</p>
-      <h2>{wording.perception(@overall.stretch)}</h2>
+      <h2>{wording.perception(@overall.stretch, @overall.score)}</h2>
     </hgroup>
     <dl class="figures">
       <div><dt>"Stretch"</dt><dd>{wording.times(@overall.stretch)}</dd></div>
