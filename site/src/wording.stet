@@ -80,6 +80,10 @@ pub fn perception(stretch: F64, points: Int) -> Text {
   // meter on average.
   claim result.starts_with("You saw") == (0.95 <= stretch <= 1.05 and points >= 90)
 
-  if 0.95 <= stretch <= 1.05 { return "You saw the distance as it is." }
+  if 0.95 <= stretch <= 1.05 {
+    if points < 90 { return "Overall, your errors canceled out." }
+    return "You saw the distance as it is."
+  }
+
   "To your eye, 10 m out there looked like {(10.0 / stretch).to_fixed(1)} m."
 }
