@@ -22,6 +22,24 @@ test "one stroke paints a dash, but a shaky click doesn't" {
   expect status(tab) == "Mark where dash 2 of 4 ends."
 }
 
+test "a stroke from a dash's far end to its near end paints it too" {
+  tab = open_game()
+  driver.point_at(tab, y_at(24.0))
+  tab.pointer_down()
+  driver.point_at(tab, y_at(20.0))
+  preview = tab.color_at(css("canvas"), driver.x_at(22.0), y_at(22.0))
+  tab.pointer_up()
+  expect status(tab) == "Mark where dash 2 of 4 begins."
+  expect [19.5, 20.5, 23.5, 24.6].map(at => is_yellow_at(tab, at)) == [false, true, true, false]
+  expect preview.r > 150
+
+  // One that runs back into the last dash leaves no mark.
+  drag(tab, y_at(36.0), y_at(22.5))
+  expect status(tab) == "Each mark goes beyond the last paint. Aim higher."
+  tab.click("Undo")
+  expect status(tab) == "Mark where dash 1 of 4 ends."
+}
+
 test "a click that can't be a mark says why, and marks nothing" {
   tab = open_game()
   drag(tab, 180.0, 180.0)
