@@ -109,3 +109,48 @@ test "the dash that she has begun follows the pointer, but a gap stays bare" {
   driver.point_at(tab, y_at(45.0))
   expect tab.color_at(css("canvas"), driver.x_at(28.0), y_at(28.0)).r < 110
 }
+
+type Way = clicks | stroke_away | stroke_back | taps | keys
+
+// A dash and the gap before it are measured in rows here. Eight of the longest end short of 160 m.
+type Rows = Int where 4 <= it <= 21
+data Plan { way: Way, gap: Rows, length: Rows }
+
+test "the dashes that are scored are the ones that she meant, whichever way she paints each" (
+  first: Plan,
+  second: Plan,
+  third: Plan,
+  fourth: Plan,
+) {
+  set_time_limit(120s)
+  tab = open_game()
+  tab.set_frame_rate(2)
+
+  // The crew's paint ends 200 rows below the horizon, which is 191 pixels from the top.
+  var below = 200, reaches = List<Text>()
+  for plan in [first, second, third, fourth] {
+    ends = [below - plan.gap, below - plan.gap - plan.length]
+    (near, far) = (F64(191 + ends[0]), F64(191 + ends[1]))
+    match plan.way {
+      :clicks => for y in [near, far] { drag(tab, y, y) }
+      :stroke_away => drag(tab, near, far)
+      :stroke_back => drag(tab, far, near)
+      :taps => for y in [near, far] {
+        tab.finger_down(css("canvas"), 700.0, y)
+        tab.finger_up()
+      }
+      :keys => for rows in [plan.gap, plan.length] {
+        for _ in 0..rows / 10 { tab.press("shift+up") }
+        for _ in 0..rows % 10 { tab.press("up") }
+        tab.press("space")
+      }
+    }
+
+    // A row is 3600 / n meters away, and a mark goes on the next 5 cm.
+    for n in ends { reaches.push("{72_000.ceil_div(n) * 5 - 1800}") }
+    below = ends[1]
+  }
+
+  tab.press("r")
+  expect tab.stored(:local, "logbook") == "\{\"roads\":[[{reaches.join(",")}]]}"
+}
