@@ -48,7 +48,7 @@ pub live gripped: Size? = match @gesture {
 }
 
 // The spot that the next mark would go on, if she's aiming where it may go.
-pub live aimed_spot: Int? = if @aim is some(row) and @gripped is none and obstacle(row) is none {
+pub live aimed_spot: Int? = if @aim is some(row) and @gripped is none and takes_mark(row) {
   game.site.job.sight.spot_on(row)
 } else {
   none
@@ -60,6 +60,15 @@ fn spot_toward(row: Int) -> Int { row - game.site.job.sight.first_row }
 fn obstacle(row: Int) -> Notice? {
   if spot_toward(row) >= @placed.room and not @placed.is_complete() { return :off_the_road }
   :refused(try @placed.refusal(spot_toward(row)))
+}
+
+// A stroke may also come back toward her, as far as the paint before it.
+fn takes_mark(row: Int) -> Bool {
+  if @gesture is some(:stroking(from)) and row < from {
+    return spot_toward(row) >= @placed.nearest_for(@placed.spots.size - 1)
+  }
+
+  obstacle(row) is none
 }
 
 // Far marks are only a few rows apart. So while there are more to make, a press beyond the last one
@@ -106,10 +115,17 @@ pub fn release(row: Int) {
   point_at(row)
   match @gesture.take() {
     some(:aiming) => mark(row)
-    some(:stroking(from)) if row - from >= shortest_stroke => mark(row)
+    some(:stroking(from)) if (row - from).abs() >= shortest_stroke => finish_stroke(from, row)
     some(:sliding(_, _, before)) if before != @placed => @history.record(before)
     else => return
   }
+}
+
+// The press has made a mark, but only now is it known which end of the dash that was.
+fn finish_stroke(from: Int, to: Int) {
+  @history.undo(edit @placed)
+  mark(min(from, to))
+  if @notice is none { mark(max(from, to)) }
 }
 
 // Drops a gesture that was interrupted, and puts back any mark that it had moved.

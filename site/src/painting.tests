@@ -1,3 +1,4 @@
+import random
 import test_tabs { css }
 
 import ./driver { drag, is_yellow_at, open_game, status, y_at }
@@ -112,26 +113,22 @@ test "the dash that she has begun follows the pointer, but a gap stays bare" {
 
 type Way = clicks | stroke_away | stroke_back | taps | keys
 
-// A dash and the gap before it are measured in rows here. Eight of the longest end short of 160 m.
-type Rows = Int where 4 <= it <= 21
-data Plan { way: Way, gap: Rows, length: Rows }
-
-test "the dashes that are scored are the ones that she meant, whichever way she paints each" (
-  first: Plan,
-  second: Plan,
-  third: Plan,
-  fourth: Plan,
-) {
+test "the dashes that are scored are the ones that she meant, whichever way she paints each" {
   set_time_limit(120s)
+  seed = each(0..10)
+  var rng = random.new(seed)
   tab = open_game()
-  tab.set_frame_rate(2)
 
   // The crew's paint ends 200 rows below the horizon, which is 191 pixels from the top.
   var below = 200, reaches = List<Text>()
-  for plan in [first, second, third, fourth] {
-    ends = [below - plan.gap, below - plan.gap - plan.length]
+  for dash in 0..4 {
+    // These are in rows. Eight of the longest end short of 160 m.
+    (gap, length) = (4 + rng.below(18), 4 + rng.below(18))
+    ends = [below - gap, below - gap - length]
     (near, far) = (F64(191 + ends[0]), F64(191 + ends[1]))
-    match plan.way {
+
+    // Each dash is painted in each way, going through the ways forward and then backward.
+    match Way.all[(seed + if seed < 5 { dash } else { -dash }) % 5] {
       :clicks => for y in [near, far] { drag(tab, y, y) }
       :stroke_away => drag(tab, near, far)
       :stroke_back => drag(tab, far, near)
@@ -139,7 +136,7 @@ test "the dashes that are scored are the ones that she meant, whichever way she 
         tab.finger_down(css("canvas"), 700.0, y)
         tab.finger_up()
       }
-      :keys => for rows in [plan.gap, plan.length] {
+      :keys => for rows in [gap, length] {
         for _ in 0..rows / 10 { tab.press("shift+up") }
         for _ in 0..rows % 10 { tab.press("up") }
         tab.press("space")

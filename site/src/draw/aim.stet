@@ -28,8 +28,9 @@ pub fn draw_aim(brush: Brush, site: Worksite, reaches: [Int], aim: Aim) {
   }
 
   brush.line(across, 1.0, wet_yellow.css(0.25))
-  if reaches.size % 2 == 1 and reaches.last() is some(from) {
-    paint.draw_dash(brush, site, Dash { from, to: reach }, wet_yellow.css(0.6))
+  if reaches.size % 2 == 1 and reaches.last() is some(begun) {
+    dash = Dash { from: min(begun, reach), to: max(begun, reach) }
+    paint.draw_dash(brush, site, dash, wet_yellow.css(0.6))
   }
 
   center = brush.camera.project(site.point(site.along(reach))) else return
