@@ -84,3 +84,15 @@ test "she can't rise until every mark is down, or change one on the way up" {
   wait(4s)
   expect tab.texts(css(".review dd")) == ["×2.3", "38/100"]
 }
+
+test "reaching for Undo after her last mark doesn't send her overhead" {
+  tab = open_game()
+  driver.mark(tab, stretched[..7])
+  undo = tab.bounding_box("Undo")
+  driver.mark(tab, stretched[7..])
+  tab.point_at(css(".stage"), undo.x + undo.width / 2.0, undo.y + undo.height / 2.0)
+  tab.pointer_down()
+  tab.pointer_up()
+  expect tab.stored(:local, "logbook") is none
+  expect driver.status(tab) == "Mark where dash 4 of 4 ends."
+}
