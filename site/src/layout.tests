@@ -67,6 +67,22 @@ test "nothing covers a row that takes a mark, before her first mark or after her
   }
 }
 
+test "while she paints, no button moves or gives its place to another" {
+  set_time_limit(120s)
+  tab = driver.open_game()
+  (width, height) = each((320, 620), (740, 360), (1000, 700))
+  tab.resize(width, height)
+  for _ in 0..8 {
+    before = tab.bounding_boxes(css(".stage button"))
+    undo = tab.bounding_box("Undo")
+    for key in ["up", "space"] { tab.press(key) }
+    after = tab.bounding_boxes(css(".stage button"))
+    expect before.all(box => after.has(box)) and tab.bounding_box("Undo") == undo
+  }
+
+  expect tab.is_visible("Rise overhead")
+}
+
 test "the briefing can be read in full, and leaves the crew's dashes in view" {
   set_time_limit(120s)
   number = each(0, 3, 16)
