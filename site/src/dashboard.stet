@@ -19,6 +19,13 @@ pub view Dashboard(band: Band) {
           }
         </p>
       </div>
+      // Rising can't be undone, so its button mustn't appear where Undo has been.
+      if painting.placed.is_complete() {
+        <button class="primary" aria-label="Rise overhead" on.click={shift.rise()}>
+          <Icon name={icons.arrow_up_from_line}/>
+          <span>"Rise" <span class="wide-only">" overhead"</span></span>
+        </button>
+      }
       <button
         class="icon"
         aria-label="Undo"
@@ -27,12 +34,6 @@ pub view Dashboard(band: Band) {
       >
         <Icon name={icons.undo_2}/>
       </button>
-      if painting.placed.is_complete() {
-        <button class="primary" aria-label="Rise overhead" on.click={shift.rise()}>
-          <Icon name={icons.arrow_up_from_line}/>
-          <span>"Rise" <span class="wide-only">" overhead"</span></span>
-        </button>
-      }
     </footer>
   </div>
 }
