@@ -138,3 +138,13 @@ test "overhead, the verdict stays inside the space that the camera leaves for it
     expect covered <= crane.panel_height(Frame(width, height))
   }
 }
+
+test "on a sideways phone, the verdict doesn't scroll the road away, now or on the next one" {
+  tab = driver.open_game()
+  driver.mark(tab, driver.stretched)
+  tab.resize(740, 340)
+  driver.rise(tab)
+  overhead = tab.bounding_box(css("canvas")).y
+  driver.drive_on(tab)
+  expect (overhead, tab.bounding_box(css("canvas")).y) == (0.0, 0.0)
+}
