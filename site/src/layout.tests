@@ -1,5 +1,5 @@
 // The rules know the sizes of the stage and its bars only as numbers. These tests measure the page.
-import test_tabs { BoundingBox, BrowserTab, css }
+import test_tabs { BoundingBox, BrowserTab, css, wait }
 
 import ./draw/camera { Camera }
 import ./draw/crane
@@ -20,10 +20,15 @@ const furniture = ".visor, .dashboard, .briefing, .stage :is(button, a, input, h
 
 fn bottom(box: BoundingBox) -> F64 { box.y + box.height }
 
-fn covering(tab: BrowserTab, site: Worksite, frame: Frame) -> List<BoundingBox> {
+// The part of the window that shows the rows that take a mark.
+fn marking_rows(tab: BrowserTab, site: Worksite, frame: Frame) -> BoundingBox {
   band = frame.marking_band(site.job.sight)
   stage = tab.bounding_box(css("canvas"))
-  rows = BoundingBox { ..stage, y: stage.y + F64(band.top), height: F64(band.bottom - band.top) }
+  BoundingBox { ..stage, y: stage.y + F64(band.top), height: F64(band.bottom - band.top) }
+}
+
+fn covering(tab: BrowserTab, site: Worksite, frame: Frame) -> List<BoundingBox> {
+  rows = marking_rows(tab, site, frame)
   tab.bounding_boxes(css(furniture)).filter(box => box.overlaps(rows))
 }
 
@@ -147,4 +152,50 @@ test "on a sideways phone, the verdict doesn't scroll the road away, now or on t
   overhead = tab.bounding_box(css("canvas")).y
   driver.drive_on(tab)
   expect (overhead, tab.bounding_box(css("canvas")).y) == (0.0, 0.0)
+}
+
+fn is_in_window(box: BoundingBox, height: Int) -> Bool {
+  0.0 <= box.y and bottom(box) <= F64(height)
+}
+
+fn mark_by_keys(tab: BrowserTab) {
+  for _ in 0..8 {
+    for key in ["shift+up", "shift+up", "space"] { tab.press(key) }
+  }
+}
+
+test "in a window that scrolls, each screen opens on what she has come to see" {
+  set_time_limit(120s)
+  (width, height) = each((320, 480), (375, 553), (480, 320), (560, 499), (740, 340), (1280, 520))
+  (frame, site) = (Frame(width, height), Worksite(5))
+  tab = open_with_log([0, 0, 0, 0, 0])
+  tab.set_frame_rate(2)
+  tab.resize(width, height)
+  var unseen = List<Text>()
+
+  tab.click("How to play")
+  if not is_in_window(tab.bounding_box(css(".help h2")), height) { unseen.push("the help") }
+  tab.click("Got it")
+
+  // She leaves each screen scrolled to its end.
+  mark_by_keys(tab)
+  tab.scroll_by(css(".stage"), 0.0, 1000.0)
+  driver.rise(tab)
+  expect tab.is_focused("Clock off")
+
+  // Her marks are 20 rows apart, and so is the first from the crew's paint.
+  alongs = List.filled_by(8, i => site.along(site.job.reach(20 * i + 19)))
+  camera = crane.camera_at(1.0, frame, site, alongs[7])
+  (stage, verdict) = (tab.bounding_box(css("canvas")), tab.bounding_box(css(".review")))
+  for i, along in alongs {
+    pixel = camera.project(site.point(along)) else panic("the road is below the camera")
+    if not (0.0 < stage.y + pixel.y < min(verdict.y, F64(height))) { unseen.push("mark {i}") }
+  }
+
+  tab.click("Clock off")
+  if not is_in_window(tab.bounding_box(css(".report h2")), height) { unseen.push("the report") }
+  tab.click("Work another night")
+  wait(3s)
+  if not is_in_window(marking_rows(tab, Worksite(6), frame), height) { unseen.push("the road") }
+  expect unseen == []
 }
