@@ -58,6 +58,7 @@ h1, h2 { letter-spacing: -0.01em }
   .whereabouts { font-size: 12px }
 }
 
+.help h2 { outline: none }
 .help p { margin-block: 0.7em; color: inherit }
 
 .figures { display: flex; gap: 28px; margin: 0 }

@@ -19,6 +19,14 @@ claim before saved.erase() { dialog.confirm returned true }
 view Page() {
   var is_helping = false
 
+  // A short window scrolls, and follows the focus down to a button. Each screen begins at its top.
+  task scroll_to_top {
+    restart on game.phase
+
+    await next_draw()
+    Window.scroll("html", 0, 0)
+  }
+
   <main class="stage dark" on.keydown={keys.hear_on_page(event)}>
     <Windshield/>
     <header class="visor">

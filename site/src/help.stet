@@ -12,7 +12,8 @@ pub view Help(on.close) {
   }
 
   <dialog.Dialog aria-label="How to play" class="help" on.close={on.close()}>
-    <h2>"How to play"</h2>
+    // With the focus on a button, a short window would open this scrolled to its end.
+    <h2 tabindex="-1" autofocus>"How to play"</h2>
     <p>
       "The crew's dashes are 3 m long, with 3 m between them. Add four more that would match if you "
       "walked out with a tape measure."
@@ -31,7 +32,7 @@ pub view Help(on.close) {
       if not saved.logbook.roads.is_empty() {
         <button on.click={start_over()}>"Start over"</button>
       }
-      <button class="primary" autofocus on.click={on.close()}>"Got it"</button>
+      <button class="primary" on.click={on.close()}>"Got it"</button>
     </footer>
   </dialog.Dialog>
 }
