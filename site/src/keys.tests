@@ -1,4 +1,4 @@
-import test_tabs
+import test_tabs { css }
 import ./driver { is_yellow_at, open_game, status }
 
 with test_tabs
@@ -36,4 +36,15 @@ test "Space presses a button that has the focus, and keys in the help don't pain
   tab.press("up")
   tab.click("Got it")
   expect not tab.is_visible("Aim farther") and status(tab) == "Mark where dash 1 of 4 begins."
+}
+
+test "the arrows don't aim at road that she has scrolled out of the window" {
+  tab = open_game()
+  tab.resize(740, 340)
+  tab.scroll_by(css("canvas"), 0.0, 1000.0)
+  tab.hover(css(".readout"))
+  for _ in 0..10 { tab.press("shift+up") }
+
+  // She's aiming 100 rows below the horizon, which is 111 pixels down the stage.
+  expect tab.bounding_box(css("canvas")).y + 211.0 > 0.0
 }
