@@ -199,3 +199,21 @@ test "in a window that scrolls, each screen opens on what she has come to see" {
   if not is_in_window(marking_rows(tab, Worksite(6), frame), height) { unseen.push("the road") }
   expect unseen == []
 }
+
+test "any key that aims or changes a mark brings every row that takes one into the window" {
+  set_time_limit(120s)
+
+  // A straight road's rows reach lowest, and this hill's highest.
+  (number, width, height) = each((0, 480, 280), (16, 740, 340), (16, 320, 480))
+  site = Worksite(number)
+  tab = open_with_log(List.filled(number, 0))
+  tab.resize(width, height)
+  for scroll in [-1000.0, 1000.0] {
+    for key in ["shift+up", "up", "down", "shift+down", "space", "ctrl+z"] {
+      tab.scroll_by(css(".stage"), 0.0, scroll)
+      tab.press(key)
+      rows = marking_rows(tab, site, Frame(width, height))
+      expect (key, is_in_window(rows, height)) == (key, true)
+    }
+  }
+}
