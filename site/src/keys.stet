@@ -36,6 +36,9 @@ pub fn hear_on_road(event: KeyEvent) {
 
 fn obey(order: Order) {
   Window.focus("windshield")
+
+  // Unlike a pointer, a key can reach road that she has scrolled out of the window.
+  Window.scroll_into_view("marking-band")
   match order {
     :farther => painting.nudge_aim(1)
     :nearer => painting.nudge_aim(-1)

@@ -9,6 +9,9 @@ canvas {
   -webkit-tap-highlight-color: transparent;
 }
 
+/* This shows nothing. The keys scroll to it. */
+#marking-band { position: absolute; inset-inline: 0; pointer-events: none }
+
 .painting { cursor: crosshair }
 .gripping { cursor: ns-resize }
 

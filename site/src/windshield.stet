@@ -50,6 +50,11 @@ pub view Windshield() {
     on.pointercancel={interrupt(event)}
     on.pointerleave={if @held_pointer is none { painting.stop_aiming() }}
   ></canvas>
+  <div
+    id="marking-band"
+    style.top="{game.marking_band.top}px"
+    style.height="{game.marking_band.bottom - game.marking_band.top}px"
+  ></div>
 }
 
 fn aim_on(row: Int) -> Aim {
