@@ -217,3 +217,9 @@ test "any key that aims or changes a mark brings every row that takes one into t
     }
   }
 }
+
+test "on a hill in a short window, she's told to scroll" {
+  tab = open_with_log([0, 0, 0, 0])
+  tab.resize(740, 340)
+  expect is_in_window(tab.bounding_box(css(".cramped")), 340)
+}
