@@ -223,3 +223,29 @@ test "on a hill in a short window, she's told to scroll" {
   tab.resize(740, 340)
   expect is_in_window(tab.bounding_box(css(".cramped")), 340)
 }
+
+test "whenever something that she needs is below the window, a hint in the window says so" {
+  set_time_limit(120s)
+  number = each(0, 16)
+  tab = open_with_log(List.filled(number, 0))
+  tab.set_frame_rate(2)
+  for needed in [".dashboard, .briefing", ".dashboard", ".review"] {
+    if needed == ".dashboard" { mark_by_keys(tab) }
+    if needed == ".review" { driver.rise(tab) }
+    for (width, height) in windows[..] + [(320, 340), (400, 300), (900, 510), (900, 540)] {
+      tab.resize(width, height)
+      tab.scroll_by(css(".stage"), 0.0, -1000.0)
+
+      // The crew's first dash ends 300 rows below the horizon. At least 30 of its rows have to
+      // show.
+      shows_crew = Frame(width, height).y_of(-300 - 30) < F64(height - dashboard_height)
+      if shows_crew and tab.bounding_boxes(css(needed)).all(box => is_in_window(box, height)) {
+        continue
+      }
+
+      expect (width, height, tab.is_visible(css(".cramped"))) == (width, height, true)
+      expect is_in_window(tab.bounding_box(css(".cramped")), height)
+      expect width < 320 or not tab.overflows_horizontally(css("html, .visor"))
+    }
+  }
+}
