@@ -50,12 +50,23 @@ h1, h2 { letter-spacing: -0.01em }
   white-space: nowrap;
 }
 
+.cramped { display: none; margin: 0 auto 0 0; color: var(--wet-paint); font-size: 13px; line-height: 1.15 }
 .whereabouts { margin: 0; color: #aeb8cc; font-size: 14px; white-space: nowrap }
 
 @media (width < 560px) {
   .visor { gap: 6px; padding-left: 10px }
   .visor h1 { width: 7.6em; flex: none; font-size: 11px; line-height: 1.15; white-space: normal }
   .whereabouts { font-size: 12px }
+}
+
+/* The visor is all that every short window shows, so the hint goes there, in the title's place. */
+@media (height < 540px) {
+  .cramped { display: block }
+  .visor h1 { position: absolute; clip-path: inset(50%) }
+}
+
+@media (orientation: portrait), (width < 480px), (pointer: fine) {
+  .sideways { display: none }
 }
 
 .help h2 { outline: none }

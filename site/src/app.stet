@@ -31,6 +31,9 @@ view Page() {
     <Windshield/>
     <header class="visor">
       <h1>"Paint the Lane Lines"</h1>
+      <p class="cramped">
+        "Scroll down for more" <span class="sideways">", or turn your phone upright"</span>
+      </p>
       if game.phase is not :reporting(_) {
         <p class="whereabouts">{wording.whereabouts(game.site.stop)}</p>
       }

@@ -22,9 +22,6 @@
 h2 { margin: 0; font-size: 21px; line-height: 1.25 }
 p { margin: 2px 0 0; color: #c3cbdc; font-size: 15px; line-height: 1.3 }
 
-.cramped { display: none; color: var(--wet-paint) }
-@media (height < 500px) and (width >= 480px) { .cramped { display: block } }
-
 @media (width < 720px), (height < 500px) {
   .briefing { padding: 6px 10px }
   h2 { font-size: 14px }

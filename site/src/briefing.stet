@@ -25,7 +25,6 @@ pub view Briefing(stop: Stop, band: Band) {
         <p>"No lampposts here. It's just you and the headlights."</p>
       }
     }
-    <p class="cramped">"Turn your phone upright, or scroll down to see the crew's dashes."</p>
   </div>
 }
 

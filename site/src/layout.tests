@@ -117,7 +117,7 @@ test "in a short window the dashboard stays in view, and waits below the road if
 
   // The nearest row that takes a mark is 310 pixels from the top.
   tab.resize(740, 360)
-  expect tab.is_visible("Turn your phone upright, or scroll down to see the crew's dashes.")
+  expect tab.has_text(css(".visor"), "Scroll down for more")
   expect tab.bounding_box(css(".dashboard")).y == 311.0
   tab.scroll_by(css("canvas"), 0.0, 100.0)
   expect bottom(tab.bounding_box(css(".dashboard"))) == 360.0
