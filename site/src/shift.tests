@@ -29,6 +29,15 @@ test "a road counts as soon as she rises, so a reload is no second try" {
   expect tab.stored(:local, "logbook") == first_road
 }
 
+test "a reload keeps the marks that she has made so far, and Undo still takes them back" {
+  tab = open_game()
+  driver.mark(tab, stretched[..3])
+  tab.reload()
+  expect status(tab) == "Mark where dash 2 of 4 ends." and driver.is_yellow_at(tab, 22.0)
+  tab.click("Undo")
+  expect status(tab) == "Mark where dash 2 of 4 begins."
+}
+
 test "a road that two tabs paint is logged once" {
   (first, second) = (open_game(), open_game())
   driver.mark(first, stretched)
