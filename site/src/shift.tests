@@ -1,4 +1,4 @@
-import test_tabs { css, wait }
+import test_tabs { BrowserTab, css, wait }
 
 import ./driver { open_game, status, stretched, whereabouts }
 
@@ -36,6 +36,40 @@ test "a reload keeps the marks that she has made so far, and Undo still takes th
   expect status(tab) == "Mark where dash 2 of 4 ends." and driver.is_yellow_at(tab, 22.0)
   tab.click("Undo")
   expect status(tab) == "Mark where dash 2 of 4 begins."
+}
+
+// Does something, reloads, and checks that she's where she was.
+fn survives_reload(tab: BrowserTab, step: fn()) {
+  step()
+  before = (whereabouts(tab), status(tab))
+  tab.reload()
+  expect (whereabouts(tab), status(tab)) == before
+}
+
+test "a reload after any step neither loses a mark nor brings one back" {
+  set_time_limit(120s)
+  tab = open_game()
+  for distance in [21.0, 24.0, 30.0, 36.0, 40.0] {
+    survives_reload(tab, () => driver.mark(tab, [distance]))
+  }
+
+  survives_reload(tab, () => tab.click("Undo"))
+  survives_reload(tab, () => driver.drag(tab, driver.y_at(21.0), driver.y_at(20.0)))
+  survives_reload(tab, () => driver.drag(tab, driver.y_at(45.0), driver.y_at(50.0)))
+  survives_reload(tab, () => driver.mark(tab, [60.0, 72.0]))
+  driver.rise(tab)
+  expect tab.stored(:local, "logbook") == first_road
+
+  // Her marks follow her neither to the next road, nor back to the first when she starts over.
+  tab.reload()
+  expect status(tab) == "Mark where dash 1 of 4 begins."
+  survives_reload(tab, () => driver.mark(tab, [30.0]))
+  survives_reload(tab, () => {
+    for label in ["How to play", "Start over", "Erase"] { tab.click(label) }
+    wait(3s)
+  })
+
+  expect status(tab) == "Mark where dash 1 of 4 begins."
 }
 
 test "a road that two tabs paint is logged once" {
