@@ -3,6 +3,7 @@ import extra/undo { History }
 
 import ./game
 import ./rules/marks { Marks, Refusal }
+import ./saved
 
 // A press within this many rows of a mark picks it up.
 const grip_rows = 10
@@ -18,7 +19,7 @@ type Gesture =
   | stroking(from: Int)
   | sliding(index: Size, offset: Int, before: Marks)
 
-pub var placed = game.site.job.blank_marks()
+pub var placed = resume()
 
 // The row that she's pointing at.
 pub var aim: Int? = none
@@ -27,7 +28,13 @@ pub var aim: Int? = none
 pub var notice: Notice? = none
 
 var gesture: Gesture? = none
-var history = History<Marks>.new()
+var history = history_of(@placed)
+
+task keep_draft {
+  restart on @placed
+
+  saved.keep_draft(game.site.stop.number, @placed.spots)
+}
 
 // Her marks belong to the road that's shown, which is bare until she has arrived.
 tested claim @placed.room == game.site.job.sight.spots.size
@@ -52,6 +59,23 @@ pub live aimed_spot: Int? = if @aim is some(row) and @gripped is none and takes_
   game.site.job.sight.spot_on(row)
 } else {
   none
+}
+
+// The marks that she had made before a reload. Saved ones that don't fit the road are set aside.
+fn resume() -> Marks {
+  var marks = game.site.job.blank_marks()
+  for spot in saved.draft_of(game.site.stop.number) {
+    if marks.add(spot) is not none { return game.site.job.blank_marks() }
+  }
+
+  marks
+}
+
+// A history in which these marks were made one at a time, so that Undo can take them back.
+fn history_of(marks: Marks) -> History<Marks> {
+  var steps = History<Marks>.new(), so_far = Marks(marks.room)
+  for spot in marks.spots { steps.change(edit so_far, it => _ = it.add(spot)) }
+  steps
 }
 
 // Counts spots as if they went on past both ends of the road.

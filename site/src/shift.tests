@@ -102,6 +102,21 @@ test "a logbook with marks out of order is set aside" {
   expect whereabouts(tab) == "Road 1 of 6 · Straight, unlit"
 }
 
+test "saved marks are taken up only if they fit the road" {
+  tab = open_game()
+  for (spots, prompt) in [
+    ("5,9", "Mark where dash 2 of 4 begins."),
+    ("9,5", "Mark where dash 1 of 4 begins."),
+    ("5,900", "Mark where dash 1 of 4 begins."),
+    ("-1", "Mark where dash 1 of 4 begins."),
+    ("1,2,3,4,5,6,7,8,9", "Mark where dash 1 of 4 begins."),
+  ] {
+    tab.store(:session, "draft", "\{\"road\":0,\"spots\":[{spots}]}")
+    tab.reload()
+    expect status(tab) == prompt
+  }
+}
+
 test "with reduced motion, the camera cuts straight to overhead" {
   tab = open_game()
   tab.set_reduced_motion(true)
