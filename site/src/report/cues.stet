@@ -36,7 +36,10 @@ pub view Cues(roads: WholeNight) {
         </div>
       }
     </div>
-    <p>"Six roads are a small sample, and practice helps too. See whether another night agrees."</p>
+    <p>
+      "Six roads are a small sample. The straights come first every night, so what you gain by "
+      "practice is counted for the bends and hills."
+    </p>
   </section>
 }
 

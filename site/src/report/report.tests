@@ -82,6 +82,17 @@ test "the report says which cues helped" {
   expect tab.bounding_boxes(css(".track div"))[0].width.is_near(0.7 * track, 1.0)
 }
 
+test "the report warns that practice alone can make bends and hills seem to help" {
+  // Each road scores three points more than the last.
+  tab = open_with_log([500, 470, 440, 410, 380, 350])
+  expect tab.texts(css(".cue h4")) == [
+    "Lampposts made no clear difference.",
+    "Bends gained you 6 points.",
+    "Hills gained you 12 points.",
+  ]
+  expect tab.has_text(css(".report"), "practice is counted for the bends and hills")
+}
+
 test "the report survives its logbook being cleared by another tab" {
   tab = open_with_log(misses)
   tab.store(:local, "logbook", none)
