@@ -3,10 +3,10 @@
 A night crew has painted two dashes on an empty road. You paint the next four from the driver's seat, and then the camera rises to show what distance did to your spacing. A night is six roads: a straight, a bend and a hill, each with and without lampposts. Its report says how much you compress distance, and which cues helped.
 
 - **Mouse:** click where each dash begins and ends, or drag from one end to the other. Drag a mark to adjust it.
-- **Touch:** slide a finger up beside the road, and lift it to mark. Once all eight marks are down, you can drag them.
-- **Keyboard:** ↑ and ↓ aim (faster with Shift), Space marks, Ctrl+Z undoes, and R rises.
+- **Touch:** slide a finger up beside the road, and lift it to mark. Once all eight marks are down, you can drag them. In a window under 540 pixels high, sliding scrolls the page, so tap to mark and use Undo to adjust.
+- **Keyboard:** ↑ and ↓ aim (faster with Shift), Space marks, Ctrl+Z undoes, and R rises. To move a mark, undo it and make it again.
 
-Dashes and gaps should be 3 m long. A mark earns 100 points, less 10 for each meter that it's off, and a road's **score** is the average. Its **stretch** is the road that you used, divided by the 24 m that the job needed. A cue counts as helping or hurting at 5 points or more. A road is saved in the browser when you rise, and only the first try at it counts.
+Dashes and gaps should be 3 m long. A mark earns 100 points, less 10 for each meter that it's off, and a road's **score** is the average. Its **stretch** is the road that you used, divided by the 24 m that the job needed. A cue counts as helping or hurting at 5 points or more. A road is saved in the browser when you rise, and only the first try at it counts. Until then, its marks outlast a reload, but not the closing of their tab.
 
 It's written in Stet, whose pages are experimental. It has been tried only in Chromium, with simulated touch. Running it needs Node 22.15 or later, and the page tests need Chromium.
 
@@ -15,9 +15,16 @@ It's written in Stet, whose pages are experimental. It has been tried only in Ch
     stet test           # runs the tests
     stet release        # writes the site to site/dist
 
+## Open questions
+
+- **Should practice be kept out of the cues' results?** The straights come first every night. A player who ignores every cue and gains 3 points a road is told that bends gained her 6 and hills 12. One who loses 30 on her first road alone is told that all three cues helped. The report warns of the order. A warm-up road and a mirrored order would cancel most of this, but saved logbooks would need converting.
+- **Should a cue be judged by the stretch as well as the score?** A mark earns nothing once it's 10 m off, so roads of ×1.6 and ×5.4 can both score 32, and a cue that made that difference is said to make none. But at 160 m a pixel moves the stretch by almost 0.3, and the brief says that a pixel mustn't decide the score.
+- **Should the score count lengths as well as places?** Four specks of 10 cm, each in the middle of its dash's place, score 86. And since marks go by rows, the best that can be done on most roads is 99.
+- **Should a try that doesn't count say so?** If another tab has logged the same road or started over, the verdict looks as usual, and the road isn't saved.
+
 ## The rules
 
-A road is a list of points on its center line, 5 cm apart. A mark is one of those points, chosen by a row of pixels, so it doesn't matter how far left or right you click. A pixel here is a CSS pixel.
+A road is a list of points on its center line, 5 cm apart as seen from above. A mark is one of those points, chosen by a row of pixels, so it doesn't matter how far left or right you click. A pixel here is a CSS pixel.
 
 ### Proved
 
@@ -33,26 +40,27 @@ The first four hold for any list of points. All but the last two are claims in s
 
 **The score and the stretch are as defined above.** Nearer marks never score less, and 100 needs every mark to be within 40 cm. The worst dash is the one whose length is furthest from 3 m, and the farther one in a tie (score.stet).
 
-**A night compares like with like.** It has each shape of road both lit and unlit, and its averages cover just its own six roads. The three lit roads are compared with the three unlit, and the bends and the hills with the straights. A cue helps or hurts exactly when those averages, rounded to whole points, are 5 or more apart. So if only the shape matters to your scores, the lampposts gain you nothing, and the other way around (findings.stet, route.stet).
+**A night sets each cue against roads that lack it.** It has each shape of road both lit and unlit, and its averages cover just its own six roads. The three lit roads are compared with the three unlit, and the bends and the hills with the straights. A cue helps or hurts exactly when those averages, rounded to whole points, are 5 or more apart. So if only the shape matters to your scores, the lampposts gain you nothing, and the other way around (findings.stet, route.stet). That doesn't hold for practice, as the first open question says.
 
 **Logging a road never changes an earlier one** (logbook.stet).
 
-**The words go with the right dash.** Each overhead label is made from the length of its own dash (draw/labels.stet), and the verdict calls every dash close to 3 m exactly when all are within 60 cm (wording.stet). Writing a length out in meters, and placing and drawing it, are only tested.
+**The words go with the right dash.** Each overhead label is made from the length of its own dash (draw/labels.stet). The verdict calls every dash close to 3 m exactly when all the dashes and gaps are within 60 cm of that, and such a road scores at least 70. You're told that you saw the distance as it is exactly when the stretch is within 5% of right and the score is at least 90 (wording.stet). Which figures the other sentences give, writing a length out in meters, and placing and drawing it, are only tested.
 
-**The page calls its function that erases the logbook only after a yes** (app.stet). This is proved under Stet's experimental model of pages.
+**The page calls its function that erases the logbook only after a yes** (app.stet). This is proved under Stet's experimental model of pages. It doesn't stop another function in saved.stet from overwriting the logbook.
 
 The proofs stop at the values that the rules return, and say nothing about a call that panics. None covers what the page draws, or which row a pointer event becomes.
 
 ### Checked at run time
 
 - The planner checks each road for fairness as you arrive, and the page panics rather than offer an unfair one. That it accepts ours is tested for all 180 roads before the route repeats.
-- A saved logbook is checked as it's read, and is set aside if a road's marks are out of order.
+- A saved logbook is checked as it's read, and is set aside if a road's marks are out of order. So are an unfinished road's marks, if they're out of order or don't fit it.
 
 ### Only tested
 
 - That the lists of points have the right shapes and spacing, and that no tree stands in front of a mark. A lamppost can cross the far road on a bend, so paint is drawn over it.
 - That a click leaves paint on its own row, on straights, bends and hills, and that a hill's drawn crest is within two pixels of the last row that takes a mark. These tests read pixels back from the canvas. From overhead they do so on a straight road, and check the camera's arithmetic on the others.
-- That no bar, briefing or button covers a row that takes a mark, and that the verdict stays in the space that's left for it. The page is measured in 15 sizes of window, with whatever fonts the tests' browser has. The help dialog does cover the road.
+- That no bar, briefing or button covers a row that takes a mark, and that the verdict stays in the space that's left for it. The page is measured in 15 sizes of window, with whatever fonts the tests' browser has. The help dialog does cover the road. In a window from 500 to 620 pixels high the verdict is pinned in view, and can cover the near end of the road until you scroll.
+- That in a window that scrolls, each screen opens on what you came to see, the keys bring the rows that take a mark into view, and a hint says when there's more below. And that no button moves while you paint.
 - That each overhead bracket spans its own dash and leads to its own label, and that the lengths stay in view without overlapping, for generated marks and windows. A test can't read letters from a canvas, so it checks where the lengths are inked and how wide, on a straight road.
 - The mouse, touch, the keys and Undo, with interrupted gestures, resizing, reloads, two tabs and full storage. After each of their events, the tests check that the dashes shown from above are the ones that were scored.
 - The figures, sentences and strips of the verdict and the report, against answers worked out by hand.
@@ -61,10 +69,10 @@ How the scenery looks was only checked by eye.
 
 ## Choices that the brief left open
 
-- A small window crops the picture and never shrinks it, since that would make a pixel worth more. One that's under 620 pixels high scrolls, so a phone is best held upright. The dashboard stays in view as it scrolls, unless that would cover a row that takes a mark.
+- A small window crops the picture and never shrinks it, since that would make a pixel worth more. One that's under 620 pixels high scrolls, so a phone is best held upright. The dashboard stays in view as it scrolls, unless that would cover a row that takes a mark, as it would under about 400 pixels. Under 540, the visor says to scroll.
 - The briefing hangs in the sky. Where a hill leaves too little sky for it, it goes beside the crew's dashes.
 - Everyone gets the same roads in the same order, so friends can compare nights.
-- Lampposts come first in every other pair of roads, so that practice doesn't always favor them. Bends and hills always come after the straights, so practice does flatter those. The report is a toy, and says that six roads are a small sample.
+- Lampposts come first in every other pair of roads, so that practice doesn't always favor them. The report is a toy, and says that six roads are a small sample.
 
 ## The code
 

@@ -34,7 +34,7 @@ pub fn camera_at(lift: F64, frame: Frame, site: Worksite, last_shown: F64) -> Ca
   (subject, size) = bounds(site, last_shown)
   height = seat.focal() / fitting_scale(frame, room, size)
 
-  // The camera backs away before it tilts far, which keeps all of the dashes in the picture.
+  // The camera backs away before it tilts far, which keeps the nearer dashes in the picture.
   rise = ease(lift, 0.0, 1.0)
   pivot = Point { ahead: pivot_distance }
   Camera {

@@ -115,8 +115,8 @@ pub fn Comparison.effect(self) -> Effect {
   if @gain() > 0 { :helped } else { :hurt }
 }
 
-// The harm to rule out is a cue that gets the credit for something else. If only the shape of a
-// road mattered to her, the lampposts gain her nothing.
+// The harm to rule out is a cue that gets the credit for another. If only the shape of a road
+// mattered to her, the lampposts gain her nothing. Nothing here rules out credit for practice.
 pub proof fn lampposts_get_no_credit_for_shapes(night: WholeNight) {
   require every i in [0, 2, 4] { points(night[i]) == points(night[i + 1]) }
   claim compare(night, :lampposts).gain() == 0

@@ -1,7 +1,8 @@
 // The shape of a road, surveyed from the driver's eye.
 import math { pi, tau }
 
-// A road is surveyed at stations that are this many centimeters apart, measured along it.
+// A road is surveyed at stations that are this many centimeters apart, measured along it on a
+// map. A hill's slope adds less than 1% to that.
 pub const station_gap = 5
 
 const station_count = 6000
