@@ -110,6 +110,24 @@ test "the briefing can be read in full, and leaves the crew's dashes in view" {
   }
 }
 
+// The parts of the dashboard that lie over a briefing that's shown.
+fn over_briefing(tab: BrowserTab) -> List<BoundingBox> {
+  if not tab.is_visible(css(".briefing")) { return [] }
+  briefing = tab.bounding_box(css(".briefing"))
+  tab.bounding_boxes(css(".dashboard, .dashboard *")).filter(box => box.overlaps(briefing))
+}
+
+test "on a sideways phone, the dashboard doesn't lie over a hill's briefing" {
+  tab = open_with_log([0, 0, 0, 0])
+  tab.resize(844, 390)
+  for scroll in [0.0, 115.0, 115.0] {
+    tab.scroll_by(css(".stage"), 0.0, scroll)
+    expect over_briefing(tab) == []
+  }
+
+  expect tab.bounding_box(css(".stage")).y == -230.0
+}
+
 test "in a short window the dashboard stays in view, and waits below the road if it has to" {
   tab = driver.open_game()
   tab.resize(740, 500)
