@@ -1,4 +1,5 @@
 // The rules know the sizes of the stage and its bars only as numbers. These tests measure the page.
+import random
 import test_tabs { BoundingBox, BrowserTab, css, wait }
 
 import ./draw/camera { Camera }
@@ -126,6 +127,22 @@ test "on a sideways phone, the dashboard doesn't lie over a hill's briefing" {
   }
 
   expect tab.bounding_box(css(".stage")).y == -230.0
+}
+
+test "in any window and at any scroll, a briefing is clear of the dashboard or isn't shown" {
+  set_time_limit(120s)
+
+  // These are the longest briefing, a bend, and the hills whose briefings hang highest and lowest.
+  tab = open_with_log(List.filled(each(0, 3, 17, 16), 0))
+  var rng = random.new(1)
+  drawn = List.filled_by(12, i => (280 + rng.below(800), 300 + 30 * i + rng.below(30)))
+  for (width, height) in windows[..] + drawn + [(320, 540), (720, 540)] {
+    tab.resize(width, height)
+    for scroll in [-1000.0, F64(rng.below(200)), 1000.0] {
+      tab.scroll_by(css(".stage"), 0.0, scroll)
+      expect (width, height, over_briefing(tab)) == (width, height, [])
+    }
+  }
 }
 
 test "in a short window the dashboard stays in view, and waits below the road if it has to" {
