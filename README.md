@@ -59,7 +59,7 @@ The proofs stop at the values that the rules return, and say nothing about a cal
 
 - That the lists of points have the right shapes and spacing, and that no tree stands in front of a mark. A lamppost can cross the far road on a bend, so paint is drawn over it.
 - That a click leaves paint on its own row, on straights, bends and hills, and that a hill's drawn crest is within two pixels of the last row that takes a mark. These tests read pixels back from the canvas. From overhead they do so on a straight road, and check the camera's arithmetic on the others.
-- That no bar, briefing or button covers a row that takes a mark, and that the verdict stays in the space that's left for it. The page is measured in 15 sizes of window, with whatever fonts the tests' browser has. The help dialog does cover the road. In a window from 500 to 620 pixels high the verdict is pinned in view, and can cover the near end of the road until you scroll.
+- That no bar, briefing or button covers a row that takes a mark, that the dashboard never lies over a briefing, and that the verdict stays in the space that's left for it. The page is measured in 15 sizes of window, with whatever fonts the tests' browser has. The help dialog does cover the road. In a window from 500 to 620 pixels high the verdict is pinned in view, and can cover the near end of the road until you scroll.
 - That in a window that scrolls, each screen opens on what you came to see, the keys bring the rows that take a mark into view, and a hint says when there's more below. And that no button moves while you paint.
 - That each overhead bracket spans its own dash and leads to its own label, and that the lengths stay in view without overlapping, for generated marks and windows. A test can't read letters from a canvas, so it checks where the lengths are inked and how wide, on a straight road.
 - The mouse, touch, the keys and Undo, with interrupted gestures, resizing, reloads, two tabs and full storage. After each of their events, the tests check that the dashes shown from above are the ones that were scored.
@@ -70,7 +70,7 @@ How the scenery looks was only checked by eye.
 ## Choices that the brief left open
 
 - A small window crops the picture and never shrinks it, since that would make a pixel worth more. One that's under 620 pixels high scrolls, so a phone is best held upright. The dashboard stays in view as it scrolls, unless that would cover a row that takes a mark, as it would under about 400 pixels. Under 540, the visor says to scroll.
-- The briefing hangs in the sky. Where a hill leaves too little sky for it, it goes beside the crew's dashes.
+- The briefing hangs in the sky. Where a hill leaves too little sky for it, it goes beside the crew's dashes. In a window under 540 pixels high the dashboard needs that space, so there a hill has no briefing.
 - Everyone gets the same roads in the same order, so friends can compare nights.
 - Lampposts come first in every other pair of roads, so that practice doesn't always favor them. The report is a toy, and says that six roads are a small sample.
 

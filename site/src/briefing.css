@@ -13,10 +13,17 @@
   pointer-events: none;
 }
 
+/* And this one stops short of the dashboard, which follows the bottom of the window. */
 .low {
-  inset: calc(var(--band-bottom) + 6px) 8px auto calc(50% + 24px);
-  max-height: none;
+  --top: calc(var(--band-bottom) + 6px);
+  inset: var(--top) 8px auto calc(50% + 24px);
+  max-height: calc(100dvh - var(--dashboard-height) - var(--top));
   margin-left: 0;
+}
+
+/* A short window leaves too little room between the two. */
+@media (height < 540px) {
+  .low { display: none }
 }
 
 h2 { margin: 0; font-size: 21px; line-height: 1.25 }

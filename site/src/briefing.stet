@@ -1,5 +1,5 @@
 // A word from the foreman, which shows until she makes her first mark.
-import ./rules/frame { Band }
+import ./rules/frame { Band, dashboard_height }
 import ./rules/road { Shape }
 import ./rules/route { Stop }
 
@@ -13,6 +13,7 @@ pub view Briefing(stop: Stop, band: Band) {
     class.low={band.top < least_sky}
     style.--band-top="{band.top}px"
     style.--band-bottom="{band.bottom}px"
+    style.--dashboard-height="{dashboard_height}px"
   >
     if stop.number == 0 {
       <h2>"The crew painted two dashes. You paint four more."</h2>

@@ -94,8 +94,13 @@ test "the briefing can be read in full, and leaves the crew's dashes in view" {
   number = each(0, 3, 16)
   site = Worksite(number)
   tab = open_with_log(List.filled(number, 0))
-  for (width, height) in windows {
+  for (width, height) in windows[..] + [(320, 540), (720, 540)] {
     tab.resize(width, height)
+
+    // Only a hill's is ever left out, and only in a short window.
+    is_shown = site.stop.layout.shape != :hill or height >= 540
+    expect (width, height, tab.is_visible(css(".briefing"))) == (width, height, is_shown)
+    if not is_shown { continue }
     camera = Camera.in_cab(Frame(width, height))
     briefing = tab.bounding_box(css(".briefing"))
     expect tab.bounding_boxes(css(".briefing *")).all(line => bottom(line) <= bottom(briefing))
