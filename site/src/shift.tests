@@ -83,6 +83,24 @@ test "a road that two tabs paint is logged once" {
   expect second.stored(:local, "logbook") == first_road
 }
 
+fn agree_to_start_over(tab: BrowserTab) {
+  for label in ["How to play", "Start over", "Erase"] { tab.click(label) }
+}
+
+test "a try from before another tab started over leaves that tab's road alone" {
+  stale = driver.open_with_log([0, 0, 0])
+  driver.mark(stale, stretched)
+  fresh = open_game()
+  agree_to_start_over(fresh)
+  wait(3s)
+  driver.mark(fresh, stretched)
+  driver.rise(fresh)
+  driver.rise(stale)
+  expect stale.stored(:local, "logbook") == first_road
+  driver.drive_on(stale)
+  expect whereabouts(stale) == "Road 2 of 6 · Straight, lampposts"
+}
+
 test "she can play on when nothing can be saved" {
   tab = open_game()
   tab.set_storage_full(true)
