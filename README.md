@@ -42,11 +42,9 @@ The first four hold for any list of points. All but the last two are claims in s
 
 **A night sets each cue against roads that lack it.** It has each shape of road both lit and unlit, and its averages cover just its own six roads. The three lit roads are compared with the three unlit, and the bends and the hills with the straights. A cue helps or hurts exactly when those averages, rounded to whole points, are 5 or more apart. So if only the shape matters to your scores, the lampposts gain you nothing, and the other way around (findings.stet, route.stet). That doesn't hold for practice, as the first open question says.
 
-**Logging a road never changes an earlier one** (logbook.stet).
-
 **The words go with the right dash.** Each overhead label is made from the length of its own dash (draw/labels.stet). The verdict calls every dash close to 3 m exactly when all the dashes and gaps are within 60 cm of that, and such a road scores at least 70. You're told that you saw the distance as it is exactly when the stretch is within 5% of right and the score is at least 90 (wording.stet). Which figures the other sentences give, writing a length out in meters, and placing and drawing it, are only tested.
 
-**The page calls its function that erases the logbook only after a yes** (app.stet). This is proved under Stet's experimental model of pages. It doesn't stop another function in saved.stet from overwriting the logbook.
+**A logged road keeps its marks until you agree to erase it.** The page calls `saved.erase` only after a yes. Its only other ways to write to storage are `saved.amend` and `draft.keep` (app.stet), and each change that's passed to `saved.amend` keeps every logged road (logbook.stet). This is proved under Stet's experimental model of pages. Those three functions are a line each, and that they write just what they should is only tested.
 
 The proofs stop at the values that the rules return, and say nothing about a call that panics. None covers what the page draws, or which row a pointer event becomes.
 

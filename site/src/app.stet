@@ -3,6 +3,7 @@ import widgets/dialog
 
 import ./briefing { Briefing }
 import ./dashboard { Dashboard }
+import ./draft
 import ./game
 import ./help { Help }
 import ./keys
@@ -15,6 +16,9 @@ import ./wording
 
 // Her logbook is never erased unless she has agreed to that.
 claim before saved.erase() { dialog.confirm returned true }
+
+// Every other write to it goes through saved.amend, which keeps each road that's logged.
+claim never uses Storage.set except [saved.erase, saved.amend, draft.keep]
 
 view Page() {
   var is_helping = false

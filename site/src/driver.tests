@@ -1,4 +1,5 @@
 // Helpers for page tests. They work out where things are by hand, and not with the page's code.
+import json
 import test_tabs { BrowserTab, TestColor, css, open_blank_tab, wait }
 
 // In this window the picture isn't enlarged, and the horizon is 191 pixels from the top.
@@ -52,12 +53,22 @@ pub fn drive_on(tab: BrowserTab) {
   wait(3s)
 }
 
-// Opens the game with a road logged for each of these misses. All of a road's marks are that many
-// centimeters too far, so it scores 100 less a tenth of the miss.
+// A road for each of these misses. All of its marks are that many centimeters too far, so it scores
+// 100 less a tenth of the miss.
+pub fn roads_of(misses: [Int]) -> List<List<Int>> {
+  misses.map(miss => List.filled_by(8, i => 300 * (i + 1) + miss))
+}
+
+pub fn log_of(misses: [Int]) -> Text { "\{\"roads\":{json.encode(roads_of(misses))}}" }
+
 pub fn open_with_log(misses: [Int]) -> BrowserTab {
-  roads = misses.map(miss => List.filled_by(8, i => "{300 * (i + 1) + miss}").join(","))
   tab = open_game()
-  tab.store(:local, "logbook", "\{\"roads\":[[{roads.join("],[")}]]}")
+  tab.store(:local, "logbook", log_of(misses))
   tab.reload()
   tab
+}
+
+pub fn logged_roads(tab: BrowserTab) -> List<List<Int>> {
+  text = tab.stored(:local, "logbook") else return []
+  json.parse(text).at("roads").decode<List<List<Int>>>() catch e { panic("{e}") }
 }

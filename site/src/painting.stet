@@ -1,9 +1,9 @@
 // The marks on the road that she's working on, and the gestures that make them.
 import extra/undo { History }
 
+import ./draft
 import ./game
 import ./rules/marks { Marks, Refusal }
-import ./saved
 
 // A press within this many rows of a mark picks it up.
 const grip_rows = 10
@@ -33,7 +33,7 @@ var history = history_of(@placed)
 task keep_draft {
   restart on @placed
 
-  saved.keep_draft(game.site.stop.number, @placed.spots)
+  draft.keep(game.site.stop.number, @placed.spots)
 }
 
 // Her marks belong to the road that's shown, which is bare until she has arrived.
@@ -64,7 +64,7 @@ pub live aimed_spot: Int? = if @aim is some(row) and @gripped is none and takes_
 // The marks that she had made before a reload. Saved ones that don't fit the road are set aside.
 fn resume() -> Marks {
   var marks = game.site.job.blank_marks()
-  for spot in saved.draft_of(game.site.stop.number) {
+  for spot in draft.spots_on(game.site.stop.number) {
     if marks.add(spot) is not none { return game.site.job.blank_marks() }
   }
 

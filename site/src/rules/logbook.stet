@@ -16,6 +16,15 @@ pub fn Logbook.record(edit self, number: Size, landings: Landings) {
   if number == @roads.size { @roads.push(landings) }
 }
 
+// The harm to rule out is a write that loses or alters a logged road. The claim is proved for each
+// change that the page passes in.
+pub fn Logbook.amend(edit self, change: pure fn(edit Logbook)) {
+  claim @roads.size >= old @roads.size
+  claim every number, landings in old @roads { @roads[number] == landings }
+
+  change(edit self)
+}
+
 pub fn Logbook.finished_nights(self) -> Size { @roads.size / roads_per_night }
 
 // The night that she has just finished, if she hasn't painted a road since.
