@@ -25,3 +25,18 @@ test "five points is a clear difference, and four isn't" {
   )
   expect effects == [:hurt, :unclear, :unclear, :helped]
 }
+
+// A new player's first night, on which she gets these scores.
+fn first_night(scores: [Int]) -> WholeNight {
+  var logbook = Logbook {}
+  for number, points in scores { logbook.record(number, late_by(1000 - 10 * points)) }
+  roads_of(logbook, 0)
+}
+
+test "a player who ignores every cue and gains 3 points a road is told that none helped" {
+  night = first_night([40, 43, 46, 49, 52, 55])
+  found = Cue.all.map(cue => compare(night, cue))
+  expect found.map(pair => pair.effect()) == [:unclear, :unclear, :unclear]
+  expect found.map(pair => (pair.present.score, pair.absent.score))
+    == [(48, 47), (48, 48), (48, 48)]
+}
