@@ -116,7 +116,7 @@ pub fn Comparison.effect(self) -> Effect {
 }
 
 // The harm to rule out is a cue that gets the credit for another. If only the shape of a road
-// mattered to her, the lampposts gain her nothing. Nothing here rules out credit for practice.
+// mattered to her, the lampposts gain her nothing.
 pub proof fn lampposts_get_no_credit_for_shapes(night: WholeNight) {
   require every i in [0, 2, 4] { points(night[i]) == points(night[i + 1]) }
   claim compare(night, :lampposts).gain() == 0
@@ -129,4 +129,16 @@ pub proof fn shapes_get_no_credit_for_lampposts(night: WholeNight, lit: Int, unl
   }
 
   claim compare(night, :bends).gain() == 0 and compare(night, :hills).gain() == 0
+}
+
+// Nor does a cue get the credit for practice, or the blame for tiredness, so long as it's steady.
+pub proof fn cues_get_no_credit_for_practice(logbook: Logbook, night: Size, step: Int) {
+  require night < logbook.finished_nights()
+
+  spec roads = roads_of(logbook, night)
+
+  require every i in 1..6 { points(roads[i]) == points(roads[i - 1]) + step }
+
+  claim compare(roads, :bends).gain() == 0 and compare(roads, :hills).gain() == 0
+  claim if step.abs() <= 10 { compare(roads, :lampposts).effect() == :unclear }
 }
