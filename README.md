@@ -1,6 +1,6 @@
 # Paint the Lane Lines
 
-A night crew has painted two dashes on an empty road. You paint the next four from the driver's seat, and then the camera rises to show what distance did to your spacing. A night is six roads: a straight, a bend and a hill, each with and without lampposts. Its report says how much you compress distance, and which cues helped.
+A night crew has painted two dashes on an empty road. You paint the next four from the driver's seat, and then the camera rises to show what distance did to your spacing. A night is six roads: bend, straight, hill, hill, straight, bend, with lampposts on one of each shape. Its report says how much you compress distance, and which cues helped.
 
 - **Mouse:** click where each dash begins and ends, or drag from one end to the other. Drag a mark to adjust it.
 - **Touch:** slide a finger up beside the road, and lift it to mark. Once all eight marks are down, you can drag them. In a window under 540 pixels high, sliding scrolls the page, so tap to mark and use Undo to adjust.
@@ -17,7 +17,6 @@ It's written in Stet, whose pages are experimental. It has been tried only in Ch
 
 ## Open questions
 
-- **Should practice be kept out of the cues' results?** The straights come first every night. A player who ignores every cue and gains 3 points a road is told that bends gained her 6 and hills 12. One who loses 30 on her first road alone is told that all three cues helped. The report warns of the order. A warm-up road and a mirrored order would cancel most of this, but saved logbooks would need converting.
 - **Should a cue be judged by the stretch as well as the score?** A mark earns nothing once it's 10 m off, so roads of ×1.6 and ×5.4 can both score 32, and a cue that made that difference is said to make none. But at 160 m a pixel moves the stretch by almost 0.3, and the brief says that a pixel mustn't decide the score.
 - **Should the score count lengths as well as places?** Four specks of 10 cm, each in the middle of its dash's place, score 86. And since marks go by rows, the best that can be done on most roads is 99.
 - **Should a try that doesn't count say so?** If another tab has logged the same road or started over, the verdict looks as usual, and the road isn't saved.
@@ -40,17 +39,19 @@ The first four hold for any list of points. All but the last two are claims in s
 
 **The score and the stretch are as defined above.** Nearer marks never score less, and 100 needs every mark to be within 40 cm. The worst dash is the one whose length is furthest from 3 m, and the farther one in a tie (score.stet).
 
-**A night sets each cue against roads that lack it.** It has each shape of road both lit and unlit, and its averages cover just its own six roads. The three lit roads are compared with the three unlit, and the bends and the hills with the straights. A cue helps or hurts exactly when those averages, rounded to whole points, are 5 or more apart. So if only the shape matters to your scores, the lampposts gain you nothing, and the other way around (findings.stet, route.stet). That doesn't hold for practice, as the first open question says.
+**A night sets each cue against roads that lack it.** It has each shape of road both lit and unlit, and its averages cover just its own six roads. The three lit roads are compared with the three unlit, and the bends and the hills with the straights. A cue helps or hurts exactly when those averages, rounded to whole points, are 5 or more apart. So if only the shape matters to your scores, the lampposts gain you nothing, and the other way around (findings.stet, route.stet).
+
+**Steady practice is credited to no cue.** If your score rises or falls by the same amount on every road of a night in the new order, bends and hills gain you nothing, and the lampposts make no clear difference unless that amount is over 10 points (findings.stet). Practice that isn't steady can still leak in: a bad first road counts against bends, for one. An old logbook keeps the old order for just the nights that it has begun, and logging a road changes no night's order (logbook.stet).
 
 **The words go with the right dash.** Each overhead label is made from the length of its own dash (draw/labels.stet). The verdict calls every dash close to 3 m exactly when all the dashes and gaps are within 60 cm of that, and such a road scores at least 70. You're told that you saw the distance as it is exactly when the stretch is within 5% of right and the score is at least 90 (wording.stet). Which figures the other sentences give, writing a length out in meters, and placing and drawing it, are only tested.
 
-**A logged road keeps its marks until you agree to erase it.** The page calls `saved.erase` only after a yes. Its only other ways to write to storage are `saved.amend` and `draft.keep` (app.stet), and each change that's passed to `saved.amend` keeps every logged road (logbook.stet). This is proved under Stet's experimental model of pages. Those three functions are a line each, and that they write just what they should is only tested.
+**A logged road keeps its marks, its shape and its light until you agree to erase it.** The page calls `saved.erase` only after a yes. Its only other ways to write to storage are `saved.amend` and `draft.keep` (app.stet), and each change that's passed to `saved.amend` keeps every logged road (logbook.stet). This is proved under Stet's experimental model of pages. Those three functions are a line each, and that they write just what they should is only tested.
 
 The proofs stop at the values that the rules return, and say nothing about a call that panics. None covers what the page draws, or which row a pointer event becomes.
 
 ### Checked at run time
 
-- The planner checks each road for fairness as you arrive, and the page panics rather than offer an unfair one. That it accepts ours is tested for all 180 roads before the route repeats.
+- The planner checks each road for fairness as you arrive, and the page panics rather than offer an unfair one. That it accepts ours is tested in both orders, for all 180 roads before the route repeats.
 - A saved logbook is checked as it's read, and is set aside if a road's marks are out of order. So are an unfinished road's marks, if they're out of order or don't fit it.
 
 ### Only tested
@@ -70,7 +71,8 @@ How the scenery looks was only checked by eye.
 - A small window crops the picture and never shrinks it, since that would make a pixel worth more. One that's under 620 pixels high scrolls, so a phone is best held upright. The dashboard stays in view as it scrolls, unless that would cover a row that takes a mark, as it would under about 400 pixels. Under 540, the visor says to scroll.
 - The briefing hangs in the sky. Where a hill leaves too little sky for it, it goes beside the crew's dashes. In a window under 540 pixels high the dashboard needs that space, so there a hill has no briefing.
 - Everyone gets the same roads in the same order, so friends can compare nights.
-- Lampposts come first in every other pair of roads, so that practice doesn't always favor them. The report is a toy, and says that six roads are a small sample.
+- The lit roads are 2, 3 and 6 on odd nights, and 1, 4 and 5 on even ones, so that practice doesn't always favor them. The report is a toy, and says that six roads are a small sample.
+- Nights used to go straight, straight, bend, bend, hill, hill. A logbook from then still opens, with the same figures. A night that has a road logged in that old order is finished in it, and its report warns that practice was counted for the bends and hills.
 
 ## The code
 

@@ -1,11 +1,11 @@
 import test_tabs { css }
 
-import ./driver { open_game, x_at, y_at }
+import ./driver { open_straight, x_at, y_at }
 
 with test_tabs
 
 test "the crew's dashes are drawn from 9 to 12 m, and from 15 to 18" {
-  tab = open_game()
+  tab = open_straight()
   is_white = [8.8, 9.2, 11.8, 12.2, 14.8, 15.2, 17.8, 18.3].map(
     distance => tab.color_at(css("canvas"), x_at(distance), y_at(distance)).b > 200
   )
@@ -13,7 +13,7 @@ test "the crew's dashes are drawn from 9 to 12 m, and from 15 to 18" {
 }
 
 test "the briefing says what to do, and clears the view at her first mark" {
-  tab = open_game()
+  tab = driver.open_game()
   expect tab.is_visible("The crew painted two dashes. You paint four more.")
   driver.mark(tab, [21.0])
   expect not tab.is_visible("The crew painted two dashes. You paint four more.")
@@ -36,7 +36,7 @@ test "every screen fits the smallest window" {
 }
 
 test "marks keep their places on the road when the window is resized" {
-  tab = open_game()
+  tab = open_straight()
   driver.mark(tab, driver.stretched[..7])
 
   // This window enlarges the picture by half, and puts the horizon at 328.
@@ -48,8 +48,8 @@ test "marks keep their places on the road when the window is resized" {
 }
 
 test "on a hill she can mark above the horizon, but not above the crest" {
-  // The fifth road's crest is 13 rows above the horizon.
-  tab = driver.open_with_log([0, 0, 0, 0])
+  // The fourth road's crest is 13 rows above the horizon.
+  tab = driver.open_road(3)
   driver.drag(tab, 191.0 - 14.0, 191.0 - 14.0)
   expect driver.status(tab) == "You can't paint that far. Aim lower, on the road."
   driver.drag(tab, 191.0 - 5.0, 191.0 - 5.0)
@@ -63,10 +63,10 @@ test "nothing that she does at random breaks the page" {
   tab.run_random_steps(40)
 }
 
-test "the road that's called lit has lamps, and the one before it doesn't" {
+test "the road that's called lit has lamps, and one that's called unlit doesn't" {
   // The first lamp is 1.6 m above the eye and 1.75 m to its right, beside the second dash.
   for (tab, distance, is_lit) in [
-    (open_game(), 15.0, false),
+    (open_straight(), 15.0, false),
     (driver.open_with_log([0]), 14.65, true),
   ] {
     color = tab.color_at(css("canvas"), 500.0 + 1750.0 / distance, 191.0 - 1600.0 / distance)

@@ -2,14 +2,22 @@
 import json { Json }
 import storage
 
-data Draft { road: Size = 0, spots: List<Size> = [] }
+import ./rules/route { Order, Stop }
+
+// A draft from before the new order lacks `order`.
+data Draft { road: Size = 0, order: Order = :straights_first, spots: List<Size> = [] }
 Draft is Json
 
 // A failure to save is reported when it matters, which is when she rises.
 live slot = storage.slot("draft", Draft {}, area: :session, shows_notice: false)
 
-pub fn keep(road: Size, spots: [Size]) { @slot.set(Draft { road, spots }) }
+fn draft_on(stop: Stop, spots: [Size]) -> Draft {
+  Draft { road: stop.number, order: stop.order, spots }
+}
 
-pub fn spots_on(road: Size) -> List<Size> {
-  if @slot.value.road == road { @slot.value.spots } else { [] }
+pub fn keep(stop: Stop, spots: [Size]) { @slot.set(draft_on(stop, spots)) }
+
+pub fn spots_on(stop: Stop) -> List<Size> {
+  spots = @slot.value.spots
+  if @slot.value == draft_on(stop, spots) { spots } else { [] }
 }

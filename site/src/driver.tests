@@ -2,14 +2,21 @@
 import json
 import test_tabs { BrowserTab, TestColor, css, open_blank_tab, wait }
 
-// In this window the picture isn't enlarged, and the horizon is 191 pixels from the top.
-pub fn open_game() -> BrowserTab {
+// Saves the logbook, if one is given, and opens the game. In this window the picture isn't
+// enlarged, and the horizon is 191 pixels from the top.
+pub fn open_game(logbook: Str? = none) -> BrowserTab {
   tab = open_blank_tab()
+  if logbook is not none { tab.store(:local, "logbook", logbook) }
   tab.resize(1000, 700)
   tab.set_frame_rate(10)
   tab.visit("/")
   tab
 }
+
+// Opens the first unlit straight on which the crew's paint runs from 9 m to 18.
+pub fn open_straight() -> BrowserTab { open_road(straight_road) }
+
+pub const straight_road = 40
 
 // Where the center line of a straight road is drawn, at a distance in meters.
 pub fn x_at(distance: F64) -> F64 { 500.0 - 450.0 / distance }
@@ -34,7 +41,7 @@ pub fn is_yellow_at(tab: BrowserTab, distance: F64) -> Bool {
   is_yellow(tab.color_at(css("canvas"), x_at(distance), y_at(distance)))
 }
 
-// These distances fall exactly on rows. On the first road they're 2, 6, 12, 18, 27, 32, 42 and 54 m
+// These distances fall exactly on rows. On that straight they're 2, 6, 12, 18, 27, 32, 42 and 54 m
 // beyond the crew's paint, and earn 90, 100, 70, 40 and then nothing.
 pub const stretched = [20.0, 24.0, 30.0, 36.0, 45.0, 50.0, 60.0, 72.0]
 
@@ -59,14 +66,15 @@ pub fn roads_of(misses: [Int]) -> List<List<Int>> {
   misses.map(miss => List.filled_by(8, i => 300 * (i + 1) + miss))
 }
 
-pub fn log_of(misses: [Int]) -> Text { "\{\"roads\":{json.encode(roads_of(misses))}}" }
-
-pub fn open_with_log(misses: [Int]) -> BrowserTab {
-  tab = open_game()
-  tab.store(:local, "logbook", log_of(misses))
-  tab.reload()
-  tab
+pub fn log_of(misses: [Int]) -> Text {
+  "\{\"roads\":{json.encode(roads_of(misses))},\"old_nights\":0}"
 }
+
+// This is what the page saved when the straights came first.
+pub fn old_log_of(misses: [Int]) -> Text { "\{\"roads\":{json.encode(roads_of(misses))}}" }
+
+pub fn open_with_log(misses: [Int]) -> BrowserTab { open_game(logbook: log_of(misses)) }
+pub fn open_road(number: Size) -> BrowserTab { open_with_log(List.filled(number, 0)) }
 
 pub fn logged_roads(tab: BrowserTab) -> List<List<Int>> {
   text = tab.stored(:local, "logbook") else return []

@@ -1,5 +1,6 @@
 // Where the truck is, and what's going on there.
 import ./rules/frame { Frame }
+import ./rules/route { Stop }
 import ./rules/score { Landings }
 import ./saved
 import ./worksite { Worksite }
@@ -18,15 +19,15 @@ pub var phase: Phase = if saved.logbook.night_just_ended() is some(night) {
 }
 
 pub var frame = Frame(1280, 800)
-pub var site = Worksite(saved.logbook.roads.size)
+pub var site = Worksite(saved.logbook.next_stop())
 
 pub live is_painting = @phase is :painting
 pub live marking_band = @frame.marking_band(@site.job.sight)
 
 pub fn enter(phase: Phase) { @phase = phase }
 
-pub fn drive_to(number: Size) {
-  @site = Worksite(number)
+pub fn drive_to(stop: Stop) {
+  @site = Worksite(stop)
   @phase = :arriving
 }
 

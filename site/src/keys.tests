@@ -1,10 +1,10 @@
 import test_tabs { css }
-import ./driver { is_yellow_at, open_game, status }
+import ./driver { is_yellow_at, open_straight, status }
 
 with test_tabs
 
 test "the arrows aim and Space marks" {
-  tab = open_game()
+  tab = open_straight()
 
   // The crew's paint ends 200 rows below the horizon. These marks are 180 and 150 below it.
   for key in ["shift+up", "shift+up", "up", "down", "space"] { tab.press(key) }
@@ -15,7 +15,7 @@ test "the arrows aim and Space marks" {
 }
 
 test "a held arrow keeps aiming and stops on the road, but a held Space marks once" {
-  tab = open_game()
+  tab = open_straight()
   tab.key_down("up")
   for _ in 0..19 { tab.key_repeat("up") }
   tab.key_up("up")
@@ -29,7 +29,7 @@ test "a held arrow keeps aiming and stops on the road, but a held Space marks on
 }
 
 test "Space presses a button that has the focus, and keys in the help don't paint" {
-  tab = open_game()
+  tab = open_straight()
   tab.press("up")
   tab.press_in("How to play", "space")
   expect tab.is_visible("Aim farther")
@@ -39,7 +39,7 @@ test "Space presses a button that has the focus, and keys in the help don't pain
 }
 
 test "the arrows don't aim at road that she has scrolled out of the window" {
-  tab = open_game()
+  tab = open_straight()
   tab.resize(740, 340)
   tab.scroll_by(css("canvas"), 0.0, 1000.0)
   tab.hover(css(".readout"))

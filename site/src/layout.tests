@@ -4,9 +4,9 @@ import test_tabs { BoundingBox, BrowserTab, css, wait }
 
 import ./draw/camera { Camera }
 import ./draw/crane
-import ./driver { open_with_log, status }
+import ./driver { open_road, status }
 import ./rules/frame { Frame, dashboard_height, visor_height }
-import ./worksite { Worksite }
+import ./worksite { Worksite, new_site }
 
 with test_tabs
 
@@ -34,7 +34,7 @@ fn covering(tab: BrowserTab, site: Worksite, frame: Frame) -> List<BoundingBox> 
 }
 
 test "the stage and its bars have the sizes that the proofs rely on" {
-  tab = driver.open_game()
+  tab = driver.open_straight()
   for (width, height) in windows {
     tab.resize(width, height)
     tab.scroll_by(css("canvas"), 0.0, 1000.0)
@@ -52,9 +52,9 @@ test "nothing covers a row that takes a mark, before her first mark or after her
   set_time_limit(120s)
 
   // These are the longest briefing, the nearest marks, a bend, the lowest hill and the highest.
-  number = each(0, 1, 2, 5, 16)
-  site = Worksite(number)
-  tab = open_with_log(List.filled(number, 0))
+  number = each(0, 1, 5, 2, 15)
+  site = new_site(number)
+  tab = open_road(number)
   for is_finished in [false, true] {
     if is_finished {
       // A ninth mark is refused, which gives the dashboard its most to show.
@@ -75,7 +75,7 @@ test "nothing covers a row that takes a mark, before her first mark or after her
 
 test "while she paints, no button moves or gives its place to another" {
   set_time_limit(120s)
-  tab = driver.open_game()
+  tab = driver.open_straight()
   (width, height) = each((320, 620), (740, 360), (1000, 700))
   tab.resize(width, height)
   for _ in 0..8 {
@@ -91,9 +91,9 @@ test "while she paints, no button moves or gives its place to another" {
 
 test "the briefing can be read in full, and leaves the crew's dashes in view" {
   set_time_limit(120s)
-  number = each(0, 3, 16)
-  site = Worksite(number)
-  tab = open_with_log(List.filled(number, 0))
+  number = each(0, 1, 11, 15)
+  site = new_site(number)
+  tab = open_road(number)
   for (width, height) in windows[..] + [(320, 540), (720, 540)] {
     tab.resize(width, height)
 
@@ -124,7 +124,7 @@ fn over_briefing(tab: BrowserTab) -> List<BoundingBox> {
 }
 
 test "on a sideways phone, the dashboard doesn't lie over a hill's briefing" {
-  tab = open_with_log([0, 0, 0, 0])
+  tab = open_road(3)
   tab.resize(844, 390)
   for scroll in [0.0, 115.0, 115.0] {
     tab.scroll_by(css(".stage"), 0.0, scroll)
@@ -138,7 +138,7 @@ test "in any window and at any scroll, a briefing is clear of the dashboard or i
   set_time_limit(120s)
 
   // These are the longest briefing, a bend, and the hills whose briefings hang highest and lowest.
-  tab = open_with_log(List.filled(each(0, 3, 17, 16), 0))
+  tab = open_road(each(0, 5, 2, 15))
   var rng = random.new(1)
   drawn = List.filled_by(12, i => (280 + rng.below(800), 300 + 30 * i + rng.below(30)))
   for (width, height) in windows[..] + drawn + [(320, 540), (720, 540)] {
@@ -151,7 +151,7 @@ test "in any window and at any scroll, a briefing is clear of the dashboard or i
 }
 
 test "in a short window the dashboard stays in view, and waits below the road if it has to" {
-  tab = driver.open_game()
+  tab = driver.open_straight()
   tab.resize(740, 500)
   expect bottom(tab.bounding_box(css(".dashboard"))) == 500.0
 
@@ -172,7 +172,7 @@ test "in a short window the dashboard stays in view, and waits below the road if
 
 test "overhead, the verdict stays inside the space that the camera leaves for it" {
   set_time_limit(120s)
-  tab = driver.open_game()
+  tab = driver.open_straight()
   driver.mark(tab, [20.0, 24.0, 30.0, 36.0, 45.0, 50.0, 56.25, 156.0])
   driver.rise(tab)
   expect tab.texts(css(".review h2")) == ["Dash 4 is 100.3 m long, the size of a football field."]
@@ -185,7 +185,7 @@ test "overhead, the verdict stays inside the space that the camera leaves for it
 }
 
 test "on a sideways phone, the verdict doesn't scroll the road away, now or on the next one" {
-  tab = driver.open_game()
+  tab = driver.open_straight()
   driver.mark(tab, driver.stretched)
   tab.resize(740, 340)
   driver.rise(tab)
@@ -207,8 +207,8 @@ fn mark_by_keys(tab: BrowserTab) {
 test "in a window that scrolls, each screen opens on what she has come to see" {
   set_time_limit(120s)
   (width, height) = each((320, 480), (375, 553), (480, 320), (560, 499), (740, 340), (1280, 520))
-  (frame, site) = (Frame(width, height), Worksite(5))
-  tab = open_with_log([0, 0, 0, 0, 0])
+  (frame, site) = (Frame(width, height), new_site(5))
+  tab = open_road(5)
   tab.set_frame_rate(2)
   tab.resize(width, height)
   var unseen = List<Text>()
@@ -236,7 +236,7 @@ test "in a window that scrolls, each screen opens on what she has come to see" {
   if not is_in_window(tab.bounding_box(css(".report h2")), height) { unseen.push("the report") }
   tab.click("Work another night")
   wait(3s)
-  if not is_in_window(marking_rows(tab, Worksite(6), frame), height) { unseen.push("the road") }
+  if not is_in_window(marking_rows(tab, new_site(6), frame), height) { unseen.push("the road") }
   expect unseen == []
 }
 
@@ -244,9 +244,9 @@ test "any key that aims or changes a mark brings every row that takes one into t
   set_time_limit(120s)
 
   // A straight road's rows reach lowest, and this hill's highest.
-  (number, width, height) = each((0, 480, 280), (16, 740, 340), (16, 320, 480))
-  site = Worksite(number)
-  tab = open_with_log(List.filled(number, 0))
+  (number, width, height) = each((1, 480, 280), (15, 740, 340), (15, 320, 480))
+  site = new_site(number)
+  tab = open_road(number)
   tab.resize(width, height)
   for scroll in [-1000.0, 1000.0] {
     for key in ["shift+up", "up", "down", "shift+down", "space", "ctrl+z"] {
@@ -259,15 +259,15 @@ test "any key that aims or changes a mark brings every row that takes one into t
 }
 
 test "on a hill in a short window, she's told to scroll" {
-  tab = open_with_log([0, 0, 0, 0])
+  tab = open_road(3)
   tab.resize(740, 340)
   expect is_in_window(tab.bounding_box(css(".cramped")), 340)
 }
 
 test "whenever something that she needs is below the window, a hint in the window says so" {
   set_time_limit(120s)
-  number = each(0, 16)
-  tab = open_with_log(List.filled(number, 0))
+  number = each(1, 15)
+  tab = open_road(number)
   tab.set_frame_rate(2)
   for needed in [".dashboard, .briefing", ".dashboard", ".review"] {
     if needed == ".dashboard" { mark_by_keys(tab) }

@@ -33,7 +33,7 @@ var history = history_of(@placed)
 task keep_draft {
   restart on @placed
 
-  draft.keep(game.site.stop.number, @placed.spots)
+  draft.keep(game.site.stop, @placed.spots)
 }
 
 // Her marks belong to the road that's shown, which is bare until she has arrived.
@@ -64,7 +64,7 @@ pub live aimed_spot: Int? = if @aim is some(row) and @gripped is none and takes_
 // The marks that she had made before a reload. Saved ones that don't fit the road are set aside.
 fn resume() -> Marks {
   var marks = game.site.job.blank_marks()
-  for spot in draft.spots_on(game.site.stop.number) {
+  for spot in draft.spots_on(game.site.stop) {
     if marks.add(spot) is not none { return game.site.job.blank_marks() }
   }
 

@@ -1,12 +1,12 @@
 import random
 import test_tabs { css }
 
-import ./driver { drag, is_yellow_at, open_game, status, y_at }
+import ./driver { drag, is_yellow_at, open_straight, status, y_at }
 
 with test_tabs
 
 test "two clicks paint a dash between them, and nowhere else" {
-  tab = open_game()
+  tab = open_straight()
   expect status(tab) == "Mark where dash 1 of 4 begins."
   driver.mark(tab, [20.0])
   expect status(tab) == "Mark where dash 1 of 4 ends."
@@ -16,7 +16,7 @@ test "two clicks paint a dash between them, and nowhere else" {
 }
 
 test "one stroke paints a dash, but a shaky click doesn't" {
-  tab = open_game()
+  tab = open_straight()
   drag(tab, y_at(20.0), y_at(24.0))
   expect is_yellow_at(tab, 22.0)
   drag(tab, y_at(30.0), y_at(30.0) - 2.0)
@@ -24,7 +24,7 @@ test "one stroke paints a dash, but a shaky click doesn't" {
 }
 
 test "a stroke from a dash's far end to its near end paints it too" {
-  tab = open_game()
+  tab = open_straight()
   driver.point_at(tab, y_at(24.0))
   tab.pointer_down()
   driver.point_at(tab, y_at(20.0))
@@ -42,7 +42,7 @@ test "a stroke from a dash's far end to its near end paints it too" {
 }
 
 test "a click that can't be a mark says why, and marks nothing" {
-  tab = open_game()
+  tab = open_straight()
   drag(tab, 180.0, 180.0)
   expect status(tab) == "You can't paint that far. Aim lower, on the road."
   driver.mark(tab, [144.0])
@@ -57,7 +57,7 @@ test "a click that can't be a mark says why, and marks nothing" {
 }
 
 test "a double click or a right click doesn't make an extra mark" {
-  tab = open_game()
+  tab = open_straight()
   driver.mark(tab, [20.0, 20.0])
   driver.point_at(tab, y_at(24.0))
   tab.right_click(css("canvas"))
@@ -65,7 +65,7 @@ test "a double click or a right click doesn't make an extra mark" {
 }
 
 test "a dragged mark stops at its neighbor, and Undo takes back the drag and then the mark" {
-  tab = open_game()
+  tab = open_straight()
   driver.mark(tab, [20.0, 24.0, 30.0])
   drag(tab, y_at(24.0), y_at(60.0))
   expect is_yellow_at(tab, 28.0) and not is_yellow_at(tab, 33.0)
@@ -77,7 +77,7 @@ test "a dragged mark stops at its neighbor, and Undo takes back the drag and the
 }
 
 test "a finger marks where it lifts, and a second finger is ignored" {
-  tab = open_game()
+  tab = open_straight()
   driver.mark(tab, [20.0])
   tab.finger_down(css("canvas"), 700.0, y_at(20.0))
   tab.finger_down(css("canvas"), 300.0, y_at(60.0), finger: 2)
@@ -89,7 +89,7 @@ test "a finger marks where it lifts, and a second finger is ignored" {
 }
 
 test "an interrupted touch marks nothing, and puts back a mark that it had moved" {
-  tab = open_game()
+  tab = open_straight()
   tab.finger_down(css("canvas"), 700.0, y_at(20.0))
   tab.cancel_touch()
   expect status(tab) == "Mark where dash 1 of 4 begins."
@@ -102,7 +102,7 @@ test "an interrupted touch marks nothing, and puts back a mark that it had moved
 }
 
 test "the dash that she has begun follows the pointer, but a gap stays bare" {
-  tab = open_game()
+  tab = open_straight()
   driver.mark(tab, [20.0])
   driver.point_at(tab, y_at(30.0))
   expect tab.color_at(css("canvas"), driver.x_at(22.0), y_at(22.0)).r > 150
@@ -117,10 +117,10 @@ test "the dashes that are scored are the ones that she meant, whichever way she 
   set_time_limit(120s)
   seed = each(0..10)
   var rng = random.new(seed)
-  tab = open_game()
+  tab = open_straight()
 
   // The crew's paint ends 200 rows below the horizon, which is 191 pixels from the top.
-  var below = 200, reaches = List<Text>()
+  var below = 200, reaches = List<Int>()
   for dash in 0..4 {
     // These are in rows. Eight of the longest end short of 160 m.
     (gap, length) = (4 + rng.below(18), 4 + rng.below(18))
@@ -144,10 +144,10 @@ test "the dashes that are scored are the ones that she meant, whichever way she 
     }
 
     // A row is 3600 / n meters away, and a mark goes on the next 5 cm.
-    for n in ends { reaches.push("{72_000.ceil_div(n) * 5 - 1800}") }
+    for n in ends { reaches.push(72_000.ceil_div(n) * 5 - 1800) }
     below = ends[1]
   }
 
   tab.press("r")
-  expect tab.stored(:local, "logbook") == "\{\"roads\":[[{reaches.join(",")}]]}"
+  expect driver.logged_roads(tab)[driver.straight_road..] == [reaches]
 }

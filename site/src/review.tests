@@ -1,11 +1,11 @@
 import test_tabs { BrowserTab, css, wait }
 
-import ./driver { is_teal, is_yellow, is_yellow_at, open_game, stretched, y_at }
+import ./driver { is_teal, is_yellow, is_yellow_at, open_straight, stretched, y_at }
 
 with test_tabs
 
 fn reviewed_road() -> BrowserTab {
-  tab = open_game()
+  tab = open_straight()
   driver.mark(tab, stretched)
   driver.rise(tab)
   tab
@@ -37,7 +37,7 @@ test "overhead, her dashes and the true ones are drawn to one scale" {
 // A test can't read a canvas, but in any font these four lengths differ in how wide they're
 // written.
 test "overhead, each dash's length is lettered over its middle" {
-  tab = open_game()
+  tab = open_straight()
   driver.mark(tab, [20.0, 24.0, 30.0, 37.5, 40.0, 50.0, 56.25, 72.0])
   driver.rise(tab)
   [four, seven_and_a_half, ten, nearly_sixteen] = [22.0, 33.75, 45.0, 64.125].map(along => {
@@ -56,7 +56,7 @@ test "overhead, each dash's length is lettered over its middle" {
 }
 
 test "back in the cab she sees the true dashes, which were hidden, and can't move her own" {
-  tab = open_game()
+  tab = open_straight()
   driver.mark(tab, stretched)
   expect not is_teal(tab.color_at(css("canvas"), 500.0 + 550.0 / 22.5, y_at(22.5)))
   driver.rise(tab)
@@ -68,7 +68,7 @@ test "back in the cab she sees the true dashes, which were hidden, and can't mov
 }
 
 test "she can't rise until every mark is down, or change one on the way up" {
-  tab = open_game()
+  tab = open_straight()
   driver.mark(tab, stretched[..7])
   expect not tab.is_visible("Rise overhead")
   tab.press("r")
@@ -86,13 +86,13 @@ test "she can't rise until every mark is down, or change one on the way up" {
 }
 
 test "reaching for Undo after her last mark doesn't send her overhead" {
-  tab = open_game()
+  tab = open_straight()
   driver.mark(tab, stretched[..7])
   undo = tab.bounding_box("Undo")
   driver.mark(tab, stretched[7..])
   tab.point_at(css(".stage"), undo.x + undo.width / 2.0, undo.y + undo.height / 2.0)
   tab.pointer_down()
   tab.pointer_up()
-  expect tab.stored(:local, "logbook") is none
+  expect driver.logged_roads(tab).size == driver.straight_road
   expect driver.status(tab) == "Mark where dash 4 of 4 ends."
 }

@@ -2,13 +2,14 @@
 import storage
 
 import ./rules/logbook { Logbook }
+import ./rules/route { Stop }
 import ./rules/score { Landings }
 
 live slot = storage.slot("logbook", Logbook {})
 
 pub live logbook = @slot.value
 
-pub fn record(number: Size, landings: Landings) { amend(it => it.record(number, landings)) }
+pub fn record(stop: Stop, landings: Landings) { amend(it => it.record(stop, landings)) }
 
 // By the claims in app.stet, these two are the only ways to write the logbook.
 fn amend(change: pure fn(edit Logbook)) { @slot.change(it => it.amend(change)) }

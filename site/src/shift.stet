@@ -13,7 +13,7 @@ pub action rise() {
   painting.cancel()
   painting.stop_aiming()
   landings = game.site.job.landings(painting.placed)
-  saved.record(game.site.stop.number, landings)
+  saved.record(game.site.stop, landings)
   game.enter(:rising(landings))
   await flight.glide(1.0, 3200.0)
   game.enter(:reviewing(landings))
@@ -23,7 +23,7 @@ pub action rise() {
 pub action drive_on() {
   restart if running
 
-  game.drive_to(saved.logbook.roads.size)
+  game.drive_to(saved.logbook.next_stop())
   painting.start_afresh()
   flight.set_lift(1.0)
   await flight.glide(0.0, 2200.0)

@@ -1,14 +1,15 @@
 import test_tabs { BrowserTab, css, wait }
 
-import ./driver { open_game, status, stretched, whereabouts }
+import ./driver { logged_roads, open_game, status, stretched, whereabouts }
 
 with test_tabs
 
-const first_road = `{"roads":[[200,600,1200,1800,2700,3200,4200,5400]]}`
+// By its survey, this is where the first road crosses the rows of the `stretched` marks.
+const first_road: List<Int> = [205, 610, 1225, 1840, 2760, 3270, 4275, 5480]
 
 test "the next road starts blank, and can't be painted on the way down" {
   tab = open_game()
-  expect whereabouts(tab) == "Road 1 of 6 · Straight, unlit"
+  expect whereabouts(tab) == "Road 1 of 6 · Bend, unlit"
   driver.mark(tab, stretched)
   driver.rise(tab)
   tab.click("Next road")
@@ -26,11 +27,11 @@ test "a road counts as soon as she rises, so a reload is no second try" {
   tab.click("Rise overhead")
   tab.reload()
   expect whereabouts(tab) == "Road 2 of 6 · Straight, lampposts"
-  expect tab.stored(:local, "logbook") == first_road
+  expect logged_roads(tab) == [first_road]
 }
 
 test "a reload keeps the marks that she has made so far, and Undo still takes them back" {
-  tab = open_game()
+  tab = driver.open_straight()
   driver.mark(tab, stretched[..3])
   tab.reload()
   expect status(tab) == "Mark where dash 2 of 4 ends." and driver.is_yellow_at(tab, 22.0)
@@ -58,7 +59,7 @@ test "a reload after any step neither loses a mark nor brings one back" {
   survives_reload(tab, () => driver.drag(tab, driver.y_at(45.0), driver.y_at(50.0)))
   survives_reload(tab, () => driver.mark(tab, [60.0, 72.0]))
   driver.rise(tab)
-  expect tab.stored(:local, "logbook") == first_road
+  expect logged_roads(tab) == [first_road]
 
   // Her marks follow her neither to the next road, nor back to the first when she starts over.
   tab.reload()
@@ -80,7 +81,7 @@ test "a road that two tabs paint is logged once" {
   driver.rise(second)
   driver.drive_on(second)
   expect whereabouts(second) == "Road 2 of 6 · Straight, lampposts"
-  expect second.stored(:local, "logbook") == first_road
+  expect logged_roads(second) == [first_road]
 }
 
 fn agree_to_start_over(tab: BrowserTab) {
@@ -96,7 +97,7 @@ test "a try from before another tab started over leaves that tab's road alone" {
   driver.mark(fresh, stretched)
   driver.rise(fresh)
   driver.rise(stale)
-  expect stale.stored(:local, "logbook") == first_road
+  expect logged_roads(stale) == [first_road]
   driver.drive_on(stale)
   expect whereabouts(stale) == "Road 2 of 6 · Straight, lampposts"
 }
@@ -110,14 +111,14 @@ test "she can play on when nothing can be saved" {
     driver.drive_on(tab)
   }
 
-  expect whereabouts(tab) == "Road 3 of 6 · Bend, lampposts"
+  expect whereabouts(tab) == "Road 3 of 6 · Hill, lampposts"
 }
 
 test "a logbook with marks out of order is set aside" {
   tab = open_game()
   tab.store(:local, "logbook", `{"roads":[[600,200,1200,1800,2700,3200,4200,5400]]}`)
   tab.reload()
-  expect whereabouts(tab) == "Road 1 of 6 · Straight, unlit"
+  expect whereabouts(tab) == "Road 1 of 6 · Bend, unlit"
 }
 
 test "saved marks are taken up only if they fit the road" {
@@ -129,10 +130,20 @@ test "saved marks are taken up only if they fit the road" {
     ("-1", "Mark where dash 1 of 4 begins."),
     ("1,2,3,4,5,6,7,8,9", "Mark where dash 1 of 4 begins."),
   ] {
-    tab.store(:session, "draft", "\{\"road\":0,\"spots\":[{spots}]}")
+    tab.store(:session, "draft", "\{\"road\":0,\"order\":\"out_and_back\",\"spots\":[{spots}]}")
     tab.reload()
     expect status(tab) == prompt
   }
+}
+
+test "marks from before the new order are taken up only on the road that they were made on" {
+  // The first road was a straight, and is now a bend. The ninth hasn't changed.
+  (road, prompt) =
+    each((0, "Mark where dash 1 of 4 begins."), (8, "Mark where dash 2 of 4 begins."))
+  tab = open_game(logbook: driver.old_log_of(List.filled(road, 0)))
+  tab.store(:session, "draft", "\{\"road\":{road},\"spots\":[5,9]}")
+  tab.reload()
+  expect status(tab) == prompt
 }
 
 test "with reduced motion, the camera cuts straight to overhead" {
@@ -154,7 +165,7 @@ test "starting over asks first, and then erases the logbook" {
   tab.click("Erase")
   wait(3s)
   tab.reload()
-  expect whereabouts(tab) == "Road 1 of 6 · Straight, unlit"
+  expect whereabouts(tab) == "Road 1 of 6 · Bend, unlit"
 }
 
 test "starting over in the middle of a rise ends in the cab" {
@@ -162,7 +173,7 @@ test "starting over in the middle of a rise ends in the cab" {
   driver.mark(tab, stretched)
   for label in ["Rise overhead", "How to play", "Start over", "Erase"] { tab.click(label) }
   wait(5s)
-  expect whereabouts(tab) == "Road 1 of 6 · Straight, unlit"
+  expect whereabouts(tab) == "Road 1 of 6 · Bend, unlit"
   expect status(tab) == "Mark where dash 1 of 4 begins."
 }
 

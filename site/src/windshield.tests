@@ -2,7 +2,7 @@
 // its survey, without the page's camera or its spots.
 import test_tabs { BrowserTab, TestColor, css }
 
-import ./driver { open_with_log, status }
+import ./driver { status }
 import ./rules/road { Station }
 import ./rules/route
 
@@ -25,7 +25,7 @@ fn Screen.y_of(self, station: Station) -> F64 {
 }
 
 fn open_road(number: Size, screen: Screen, pixel_ratio: F64 = 1.0) -> BrowserTab {
-  tab = open_with_log(List.filled(number, 0))
+  tab = driver.open_road(number)
   tab.resize(screen.width, screen.height, pixel_ratio: pixel_ratio)
   tab
 }
@@ -55,12 +55,12 @@ test "on a bend or a hill, each click leaves paint on its own row, and a dash jo
   set_time_limit(120s)
 
   // These are the gentlest bend and the tightest, one each way, and the lowest and highest hills.
-  number = each(2, 15, 5, 16)
+  number = each(0, 17, 2, 15)
   (screen, pixel_ratio) = each((phone, 2.0), (tablet, 1.0))
   tab = open_road(number, screen, pixel_ratio: pixel_ratio)
 
   // Her clicks run from 19 m away to the top of the road, or to 160 m.
-  stations = route.stop(number).layout.survey()[380..3200]
+  stations = route.stop(number, :out_and_back).layout.survey()[380..3200]
   row_height = screen.focal / 1000.0
   top = stations.map(station => screen.y_of(station)).min() else panic("a road has stations")
   nearest = screen.y_of(stations[0]).floor().to_int_clamped()
@@ -104,7 +104,7 @@ test "a hill's drawn crest is the last row that takes a mark" {
   set_time_limit(120s)
 
   // These are the three heights of hill, without lamps to tint the asphalt.
-  (number, crest_row) = each((4, 13), (11, 26), (16, 38))
+  (number, crest_row) = each((3, 13), (8, 26), (15, 38))
   screen = each(phone, tablet)
   tab = open_road(number, screen)
   middle = F64(screen.width) / 2.0

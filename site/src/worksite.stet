@@ -6,8 +6,7 @@ import ./rules/route { Stop }
 
 pub data Worksite { stop: Stop, job: Job }
 
-pub fn Worksite.new(number: Size) -> Worksite {
-  stop = route.stop(number)
+pub fn Worksite.new(stop: Stop) -> Worksite {
   job = Job.plan(stop.layout.survey(), stop.start) else panic("every road on the route is fair")
   Worksite { stop, job }
 }

@@ -1,5 +1,6 @@
 import random
 import ../rules/frame { Frame, visor_height }
+import ../worksite { old_site }
 
 fn overhead(site: Worksite, frame: Frame, reaches: [Int]) -> Overlay {
   last_shown = site.along(max(2400, reaches[7]))
@@ -21,7 +22,7 @@ fn lead(overlay: Overlay, reach: Int, pixel: Pixel) -> F64 {
 }
 
 test "each dash has its own length beside it" {
-  site = Worksite(each(0, 2, 15, 16))
+  site = old_site(each(0, 2, 15, 16))
   reaches: List<Int> = [200, 600, 1200, 1245, 2700, 3255, 4200, 5400]
   overlay = overhead(site, each(Frame(320, 620), Frame(1000, 700)), reaches)
   measures = overlay.lengths(reaches)
@@ -39,7 +40,7 @@ test "each dash has its own length beside it" {
 
 test "a hill's crest is labeled at the last spot, and no other road has one" {
   reaches: List<Int> = [200, 600, 1200, 1800, 2700, 3200, 4200, 7000]
-  (level, hill) = (Worksite(each(0, 2)), Worksite(4))
+  (level, hill) = (old_site(each(0, 2)), old_site(4))
   expect overhead(level, Frame(1000, 700), reaches).crest() is none
   overlay = overhead(hill, Frame(1000, 700), reaches)
   crest = overlay.crest() else panic("a hill has a crest")
@@ -144,7 +145,7 @@ test "the labels can be read and told apart, wherever she marks" (
   seed: u32,
 ) {
   set_time_limit(120s)
-  site = Worksite(number)
+  site = old_site(number)
   room = site.job.sight.spots.size
   var rng = random.new(seed)
 
@@ -170,5 +171,5 @@ test "labels that once overlapped, crossed or left the picture no longer do" {
     (3, Frame(320, 620), [9525, 9895, 10_285, 10_690, 11_115, 11_560, 12_040, 12_555]),
     (3, Frame(1366, 650), [6325, 6520, 6720, 6935, 7165, 7405, 7660, 7930]),
   ]
-  for (number, frame, reaches) in cases { expect flaws(Worksite(number), frame, reaches) == [] }
+  for (number, frame, reaches) in cases { expect flaws(old_site(number), frame, reaches) == [] }
 }

@@ -1,5 +1,7 @@
+import ../worksite { new_site, old_site }
+
 fn lamp_distances(number: Size) -> List<F64> {
-  posts = arrange(Worksite(number))
+  posts = arrange(old_site(number))
     .filter_map(prop => if prop.kind is :lamppost(along, side) and side > 0.0 {
       along
     } else {
@@ -15,7 +17,8 @@ test "a lit road has a lamppost every 12 m from the crew's second dash, and an u
 }
 
 test "no tree stands between the driver and a spot" {
-  site = Worksite(each(0..12))
+  number = each(0..12)
+  site = each(old_site(number), new_site(number))
   for prop in arrange(site) {
     :tree(size) = prop.kind else continue
     for spot in site.job.sight.spots {

@@ -37,8 +37,11 @@ pub view Cues(roads: WholeNight) {
       }
     </div>
     <p>
-      "Six roads are a small sample. The straights come first every night, so what you gain by "
-      "practice is counted for the bends and hills."
+      "Six roads are a small sample."
+      if roads[0].stop.order == :straights_first {
+        " The straights came first on this night, so what you gained by practice is counted for the "
+        "bends and hills."
+      }
     </p>
   </section>
 }

@@ -1,37 +1,46 @@
-import test_tabs { css, wait }
+import test_tabs { BrowserTab, css, wait }
 
-import ../driver { open_game, open_with_log, whereabouts }
+import ../driver { old_log_of, open_game, open_with_log, whereabouts }
 
 with test_tabs
 
-// These score 60, 90, 40, 0, 70 and 81.
-const misses = [400, 100, 600, 2400, 300, 190]
+// These score 0, 90, 81, 70, 60 and 40.
+const misses = [2400, 100, 190, 300, 400, 600]
+
+const first_night: List<Text> = [
+  "Road 1 of 6 · Bend, unlit",
+  "Road 2 of 6 · Straight, lampposts",
+  "Road 3 of 6 · Hill, lampposts",
+  "Road 4 of 6 · Hill, unlit",
+  "Road 5 of 6 · Straight, unlit",
+  "Road 6 of 6 · Bend, lampposts",
+]
+
+// Paints the rest of a night and clocks off. Returns what the visor called each road.
+fn work_roads(tab: BrowserTab, count: Int) -> List<Text> {
+  var visited = List<Text>()
+  for road in 1..=count {
+    visited.push(whereabouts(tab))
+    driver.mark(tab, driver.stretched)
+    driver.rise(tab)
+    if road < count { driver.drive_on(tab) }
+  }
+
+  tab.click("Clock off")
+  visited
+}
 
 test "a night visits six kinds of road, and ends in its report" {
   set_time_limit(120s)
   tab = open_game()
   tab.set_frame_rate(2)
-  var visited = List<Text>()
-  for road in 0..6 {
-    visited.push(whereabouts(tab))
-    driver.mark(tab, driver.stretched)
-    driver.rise(tab)
-    if road < 5 { driver.drive_on(tab) }
-  }
+  expect work_roads(tab, 6) == first_night
 
-  expect visited == [
-    "Road 1 of 6 · Straight, unlit",
-    "Road 2 of 6 · Straight, lampposts",
-    "Road 3 of 6 · Bend, lampposts",
-    "Road 4 of 6 · Bend, unlit",
-    "Road 5 of 6 · Hill, unlit",
-    "Road 6 of 6 · Hill, lampposts",
-  ]
-  tab.click("Clock off")
-  expect tab.texts(css(".report li"))[1] == "Straight, unlit ×2.3 38 pts"
+  // On the fifth road the crew's paint ends 15 cm farther on than the helper's.
+  expect tab.texts(css(".report li"))[5] == "Straight, unlit ×2.2 38 pts"
   tab.click("Work another night")
   wait(3s)
-  expect whereabouts(tab) == "Road 1 of 6 · Straight, lampposts"
+  expect whereabouts(tab) == "Road 1 of 6 · Bend, lampposts"
 }
 
 test "the report has each road's figures, and the night's" {
@@ -41,12 +50,12 @@ test "the report has each road's figures, and the night's" {
   expect tab.texts(css(".report dd")) == ["×1.3", "57/100"]
   expect tab.texts(css(".report li")) == [
     "Evenly spaced",
-    "Straight, unlit ×1.2 60 pts",
-    "Straight, lampposts ×1.0 90 pts",
-    "Bend, lampposts ×1.3 40 pts",
     "Bend, unlit ×2.0 0 pts",
-    "Hill, unlit ×1.1 70 pts",
+    "Straight, lampposts ×1.0 90 pts",
     "Hill, lampposts ×1.1 81 pts",
+    "Hill, unlit ×1.1 70 pts",
+    "Straight, unlit ×1.2 60 pts",
+    "Bend, lampposts ×1.3 40 pts",
   ]
 }
 
@@ -65,7 +74,7 @@ test "the strips share one scale" {
 
   // A strip runs from 10.5 m before the end of the crew's paint to 49.5 m after it.
   meter = strip.width / 60.0
-  for (index, from) in [(0, 3.0), (3, 21.0), (4, 7.0), (19, 45.0)] {
+  for (index, from) in [(0, 3.0), (3, 21.0), (20, 7.0), (7, 45.0)] {
     expect dashes[index].x.is_near(strip.x + (from + 10.5) * meter, 1.0)
     expect dashes[index].width.is_near(3.0 * meter, 1.0)
   }
@@ -82,15 +91,53 @@ test "the report says which cues helped" {
   expect tab.bounding_boxes(css(".track div"))[0].width.is_near(0.7 * track, 1.0)
 }
 
-test "the report warns that practice alone can make bends and hills seem to help" {
-  // Each road scores three points more than the last.
-  tab = open_with_log([500, 470, 440, 410, 380, 350])
+// These score 40, 43, 46, 49, 52 and 55.
+const improving = [600, 570, 540, 510, 480, 450]
+
+test "practice alone makes no cue seem to help" {
+  tab = open_with_log(improving)
+  expect tab.texts(css(".cue")) == [
+    "Lampposts made no clear difference. Lit 48 pts, ×1.2 Unlit 47 pts, ×1.2",
+    "Bends made no clear difference. Bend 48 pts, ×1.2 Straight 48 pts, ×1.2",
+    "Hills made no clear difference. Hill 48 pts, ×1.2 Straight 48 pts, ×1.2",
+  ]
+  expect tab.texts(css(".cues + p")) == ["Six roads are a small sample."]
+}
+
+test "an old night's report keeps its figures, and warns of its order" {
+  tab = open_game(logbook: old_log_of(improving))
   expect tab.texts(css(".cue h4")) == [
     "Lampposts made no clear difference.",
     "Bends gained you 6 points.",
     "Hills gained you 12 points.",
   ]
   expect tab.has_text(css(".report"), "practice is counted for the bends and hills")
+  tab.click("Work another night")
+  wait(3s)
+  expect whereabouts(tab) == "Road 1 of 6 · Bend, lampposts"
+}
+
+test "a night that was begun in the old order is finished in it, and the next is in the new" {
+  set_time_limit(120s)
+  tab = open_game(logbook: old_log_of(improving + [0, 0]))
+  tab.set_frame_rate(2)
+  expect work_roads(tab, 4) == [
+    "Road 3 of 6 · Bend, unlit",
+    "Road 4 of 6 · Bend, lampposts",
+    "Road 5 of 6 · Hill, lampposts",
+    "Road 6 of 6 · Hill, unlit",
+  ]
+  expect tab.has_text(css(".report"), "The straights came first on this night")
+  expect tab.texts(css("tbody tr"))[1] == "Night 1 48 ×1.2 +1 +6 +12"
+  tab.click("Work another night")
+  wait(3s)
+  expect whereabouts(tab) == "Road 1 of 6 · Bend, unlit"
+  driver.mark(tab, driver.stretched)
+  driver.rise(tab)
+  tab.reload()
+  expect work_roads(tab, 5) == first_night[1..]
+  expect tab.texts(css(".cues + p")) == ["Six roads are a small sample."]
+  expect tab.texts(css("tbody tr"))[2] == "Night 1 48 ×1.2 +1 +6 +12"
 }
 
 test "the report survives its logbook being cleared by another tab" {
@@ -98,12 +145,12 @@ test "the report survives its logbook being cleared by another tab" {
   tab.store(:local, "logbook", none)
   tab.click("Work another night")
   wait(3s)
-  expect whereabouts(tab) == "Road 1 of 6 · Straight, unlit"
+  expect whereabouts(tab) == "Road 1 of 6 · Bend, unlit"
 }
 
 test "from the second night on, the report compares the nights" {
   expect not open_with_log(misses).is_visible("Night by night")
-  tab = open_with_log(misses + [100, 400, 800, 600, 190, 300])
+  tab = open_with_log(misses + [600, 400, 300, 190, 100, 800])
   expect tab.is_visible("Night by night")
   expect tab.texts(css("tbody tr")) == ["Night 2 60 ×1.2 +20 -45 +1", "Night 1 57 ×1.3 +27 -55 +1"]
 }

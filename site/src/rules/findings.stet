@@ -2,7 +2,7 @@
 import ./logbook { Logbook }
 import ./marks { mark_count }
 import ./road { Shape }
-import ./route { Stop, roads_per_night }
+import ./route { Order, Stop, roads_per_night }
 import ./score { Landings }
 
 // Scores that are closer than this could easily be luck.
@@ -10,14 +10,25 @@ const clear_difference = 5
 
 pub data PaintedRoad { stop: Stop, landings: Landings }
 
+// Where in a night the two roads of a shape come.
+table places(order: Order, shape: Shape) -> (Size, Size) {
+  :straights_first | :straight => (0, 1)
+  :straights_first | :bend     => (2, 3)
+  :straights_first | :hill     => (4, 5)
+  :out_and_back    | :bend     => (0, 5)
+  :out_and_back    | :straight => (1, 4)
+  :out_and_back    | :hill     => (2, 3)
+}
+
 // A night is two straights, two bends and two hills, and one road of each pair is lit.
 pub type WholeNight = List<PaintedRoad>
-  where it.size == 6
-    and is_pair(it[0].stop, it[1].stop, :straight)
-    and is_pair(it[2].stop, it[3].stop, :bend)
-    and is_pair(it[4].stop, it[5].stop, :hill)
+  where it.size == 6 and has_pair(it, :straight) and has_pair(it, :bend) and has_pair(it, :hill)
 
-fn is_pair(first: Stop, second: Stop, shape: Shape) -> Bool {
+fn has_pair(roads: [PaintedRoad], shape: Shape) -> Bool {
+  require roads.size == 6
+
+  (early, late) = places(roads[0].stop.order, shape)
+  (first, second) = (roads[early].stop, roads[late].stop)
   first.layout.shape == shape and second.layout.shape == shape and first.is_lit != second.is_lit
 }
 
@@ -25,13 +36,13 @@ fn is_pair(first: Stop, second: Stop, shape: Shape) -> Bool {
 pub fn roads_of(logbook: Logbook, night: Size) -> WholeNight {
   require night < logbook.finished_nights()
   claim every i, road in result {
-    identical(road.stop, route.stop(6 * night + i))
+    identical(road.stop, route.stop(6 * night + i, logbook.order_of(night)))
       and road.landings == logbook.roads[6 * night + i]
   }
 
   first = night * roads_per_night
   roads = List.filled_by(roads_per_night, i => PaintedRoad {
-    stop: route.stop(first + i),
+    stop: logbook.stop(first + i),
     landings: logbook.roads[first + i],
   })
 
@@ -69,36 +80,63 @@ pub type Effect = helped | hurt | unclear
 
 pub data Comparison { present: Average, absent: Average }
 
-// The lit or the unlit road of each pair.
+spec fn pair(night: WholeNight, shape: Shape) -> [PaintedRoad] {
+  (early, late) = places(night[0].stop.order, shape)
+  [night[early], night[late]]
+}
+
+// The lit or the unlit road of a pair.
+spec fn one_of(night: WholeNight, shape: Shape, is_lit: Bool) -> PaintedRoad {
+  (early, late) = places(night[0].stop.order, shape)
+  night[if night[early].stop.is_lit == is_lit { early } else { late }]
+}
+
 spec fn one_of_each_shape(night: WholeNight, is_lit: Bool) -> [PaintedRoad] {
-  [0, 2, 4].map(i => if night[i].stop.is_lit == is_lit { night[i] } else { night[i + 1] })
+  [one_of(night, :straight, is_lit), one_of(night, :bend, is_lit), one_of(night, :hill, is_lit)]
 }
 
 // Lit roads are compared with unlit ones, and bends and hills with the straight roads.
 pub fn compare(night: WholeNight, cue: Cue) -> Comparison {
   claim is_average_of(result.present, match cue {
     :lampposts => one_of_each_shape(night, true)
-    :bends => night[2..4]
-    :hills => night[4..6]
+    :bends => pair(night, :bend)
+    :hills => pair(night, :hill)
   })
 
   claim is_average_of(result.absent, match cue {
     :lampposts => one_of_each_shape(night, false)
-    :bends | :hills => night[0..2]
+    :bends | :hills => pair(night, :straight)
   })
 
-  present = night.filter(road => match cue {
-    :lampposts => road.stop.is_lit
-    :bends => road.stop.layout.shape == :bend
-    :hills => road.stop.layout.shape == :hill
-  })
+  (present, absent) = match cue {
+    :lampposts => (average_by_light(night, true), average_by_light(night, false))
+    :bends => (average_by_shape(night, :bend), average_by_shape(night, :straight))
+    :hills => (average_by_shape(night, :hill), average_by_shape(night, :straight))
+  }
 
-  absent = night.filter(road => match cue {
-    :lampposts => not road.stop.is_lit
-    :bends | :hills => road.stop.layout.shape == :straight
-  })
+  Comparison { present, absent }
+}
 
-  Comparison { present: average(present), absent: average(absent) }
+fn average_by_light(night: WholeNight, is_lit: Bool) -> Average {
+  claim is_average_of(result, one_of_each_shape(night, is_lit))
+
+  roads = night.filter(road => road.stop.is_lit == is_lit)
+  spec meant = one_of_each_shape(night, is_lit)
+  prove roads.size == 3
+  prove roads.sum(points) == meant.sum(points)
+  prove roads.sum(length) == meant.sum(length)
+  average(roads)
+}
+
+fn average_by_shape(night: WholeNight, shape: Shape) -> Average {
+  claim is_average_of(result, pair(night, shape))
+
+  roads = night.filter(road => road.stop.layout.shape == shape)
+  spec meant = pair(night, shape)
+  prove roads.size == 2
+  prove roads.sum(points) == meant.sum(points)
+  prove roads.sum(length) == meant.sum(length)
+  average(roads)
 }
 
 pub fn Comparison.gain(self) -> Int {
@@ -118,7 +156,10 @@ pub fn Comparison.effect(self) -> Effect {
 // The harm to rule out is a cue that gets the credit for another. If only the shape of a road
 // mattered to her, the lampposts gain her nothing.
 pub proof fn lampposts_get_no_credit_for_shapes(night: WholeNight) {
-  require every i in [0, 2, 4] { points(night[i]) == points(night[i + 1]) }
+  require every shape: Shape {
+    points(pair(night, shape)[0]) == points(pair(night, shape)[1])
+  }
+
   claim compare(night, :lampposts).gain() == 0
 }
 
@@ -131,9 +172,9 @@ pub proof fn shapes_get_no_credit_for_lampposts(night: WholeNight, lit: Int, unl
   claim compare(night, :bends).gain() == 0 and compare(night, :hills).gain() == 0
 }
 
-// Nor does a cue get the credit for practice, or the blame for tiredness, so long as it's steady.
+// Nor, in the new order, does a cue get the credit for steady practice, or the blame for tiring.
 pub proof fn cues_get_no_credit_for_practice(logbook: Logbook, night: Size, step: Int) {
-  require night < logbook.finished_nights()
+  require night < logbook.finished_nights() and logbook.order_of(night) == :out_and_back
 
   spec roads = roads_of(logbook, night)
 
@@ -141,4 +182,12 @@ pub proof fn cues_get_no_credit_for_practice(logbook: Logbook, night: Size, step
 
   claim compare(roads, :bends).gain() == 0 and compare(roads, :hills).gain() == 0
   claim if step.abs() <= 10 { compare(roads, :lampposts).effect() == :unclear }
+
+  // The lit roads' total is one step from the unlit roads', so their averages are a third of one
+  // apart.
+  spec lead =
+    one_of_each_shape(roads, true).sum(points) - one_of_each_shape(roads, false).sum(points)
+  prove roads[0].stop.is_lit == roads[3].stop.is_lit
+    and roads[0].stop.is_lit == roads[4].stop.is_lit
+  prove lead == step or lead == -step
 }

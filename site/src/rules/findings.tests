@@ -1,7 +1,8 @@
 // Every mark is this many centimeters too far, so the road scores 100 less a tenth of that.
 fn late_by(miss: Int) -> Landings { List.filled_by(8, i => 300 * (i + 1) + miss) }
 
-// The second night's roads score 90, 60, 20, 40, 81 and 70. Its first, fourth and fifth are lit.
+// In the old order, the second night's roads score 90, 60, 20, 40, 81 and 70. Its first, fourth and
+// fifth are lit.
 fn second_night() -> WholeNight {
   roads_of(Logbook { roads: [0, 0, 0, 0, 0, 0, 100, 400, 800, 600, 190, 300, 0].map(late_by) }, 1)
 }
@@ -29,7 +30,10 @@ test "five points is a clear difference, and four isn't" {
 // A new player's first night, on which she gets these scores.
 fn first_night(scores: [Int]) -> WholeNight {
   var logbook = Logbook {}
-  for number, points in scores { logbook.record(number, late_by(1000 - 10 * points)) }
+  for points in scores {
+    logbook.record(logbook.next_stop(), late_by(1000 - 10 * points))
+  }
+
   roads_of(logbook, 0)
 }
 
@@ -39,4 +43,11 @@ test "a player who ignores every cue and gains 3 points a road is told that none
   expect found.map(pair => pair.effect()) == [:unclear, :unclear, :unclear]
   expect found.map(pair => (pair.present.score, pair.absent.score))
     == [(48, 47), (48, 48), (48, 48)]
+}
+
+test "in the new order, each cue is compared with the roads that lack it" {
+  found = Cue.all.map(cue => compare(first_night([50, 60, 80, 70, 50, 60]), cue))
+  expect found.map(pair => (pair.present.score, pair.absent.score))
+    == [(67, 57), (55, 55), (75, 55)]
+  expect found.map(pair => pair.effect()) == [:helped, :unclear, :helped]
 }

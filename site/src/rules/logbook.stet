@@ -1,26 +1,53 @@
 // Every road that she has painted.
 import json { Json }
 
-import ./route { roads_per_night }
+import ./route { Order, Stop, roads_per_night }
 import ./score { Landings }
 
-// A road's position in the list is its number on the route.
-pub data Logbook { roads: List<Landings> = [] }
+// A road's position in the list is its number on the route. The first `old_nights` nights have the
+// straights first. A logbook from before the new order lacks that field.
+pub data Logbook { roads: List<Landings> = [], old_nights: Size? = none }
 pub Logbook is Json
 
-// Only her first try at a road counts, since she's shown the answer after it.
-pub fn Logbook.record(edit self, number: Size, landings: Landings) {
-  claim if number == old @roads.size { @roads == old @roads + [landings] }
-  claim if number != old @roads.size { identical(self, old self) }
+fn Logbook.first_new_night(self) -> Size { @old_nights else @roads.size.ceil_div(roads_per_night) }
 
-  if number == @roads.size { @roads.push(landings) }
+pub fn Logbook.order_of(self, night: Size) -> Order {
+  // An old logbook keeps the old order for just the nights that it has begun.
+  claim (result == :straights_first)
+    == if @old_nights is some(count) { night < count } else { 6 * night < @roads.size }
+
+  if night < @first_new_night() { :straights_first } else { :out_and_back }
 }
 
-// The harm to rule out is a write that loses or alters a logged road. The claim is proved for each
-// change that the page passes in.
+pub fn Logbook.stop(self, number: Size) -> Stop {
+  route.stop(number, @order_of(number / roads_per_night))
+}
+
+pub fn Logbook.next_stop(self) -> Stop { @stop(@roads.size) }
+
+// Only her first try at a road counts, since she's shown the answer after it. Nor does one count if
+// another tab has started over, and left a different road at that number.
+pub fn Logbook.record(edit self, painted: Stop, landings: Landings) {
+  spec is_next = painted == (old self).next_stop()
+  claim if is_next {
+    @roads == old @roads + [landings] and @stop(old @roads.size) == painted
+  }
+
+  claim if not is_next { identical(self, old self) }
+  claim every night: Size { @order_of(night) == (old self).order_of(night) }
+
+  if painted != @next_stop() { return }
+  @old_nights = @first_new_night()
+  @roads.push(landings)
+}
+
+// The harm to rule out is a write that loses a logged road, or alters its marks, shape or light.
+// The claims are proved for each change that the page passes in.
 pub fn Logbook.amend(edit self, change: pure fn(edit Logbook)) {
   claim @roads.size >= old @roads.size
-  claim every number, landings in old @roads { @roads[number] == landings }
+  claim every number, landings in old @roads {
+    @roads[number] == landings and identical(@stop(number), (old self).stop(number))
+  }
 
   change(edit self)
 }

@@ -7,34 +7,40 @@ pub const roads_per_night = 6
 // The truck parks a little differently each time, so the answers aren't on the same rows.
 const starts: List<Start> = [900, 865, 925, 880, 915]
 
-pub data Stop { number: Size, layout: Layout, is_lit: Bool, start: Start }
+// She improves as she goes. In the new order each shape's two roads are equally far from the middle
+// of the night, so that no shape gets the credit for that. The old order is kept for the nights
+// that were begun in it.
+pub type Order = straights_first | out_and_back
 
-pub fn shape_of(number: Size) -> Shape {
-  match number % roads_per_night / 2 {
-    0 => :straight
-    1 => :bend
-    else => :hill
+pub data Stop { number: Size, order: Order, layout: Layout, is_lit: Bool, start: Start }
+
+pub fn shape_of(number: Size, order: Order) -> Shape {
+  shapes: [Shape; 6] = match order {
+    :straights_first => [:straight, :straight, :bend, :bend, :hill, :hill]
+    :out_and_back => [:bend, :straight, :hill, :hill, :straight, :bend]
   }
+
+  shapes[number % roads_per_night]
 }
 
-// She improves as she goes. So that the lampposts don't get the credit for that, they come first in
-// every other pair.
+// So that the lampposts don't get the credit either, they come first in every other pair of roads.
 pub fn is_lit(number: Size) -> Bool { number % 2 != number / 2 % 2 }
 
-pub fn stop(number: Size) -> Stop {
+pub fn stop(number: Size, order: Order) -> Stop {
   variation = F64(number / roads_per_night % 3) / 2.0
   Stop {
     number,
-    layout: Layout { shape: shape_of(number), variation, is_mirrored: number % 2 == 1 },
+    order,
+    layout: Layout { shape: shape_of(number, order), variation, is_mirrored: number % 2 == 1 },
     is_lit: is_lit(number),
     start: starts[number % starts.size],
   }
 }
 
 // A night is a fair comparison, since it has each shape of road both with and without lampposts.
-pub proof fn each_night_has_every_kind(night: u32, shape: Shape, has_lamps: Bool) {
+pub proof fn each_night_has_every_kind(night: u32, order: Order, shape: Shape, has_lamps: Bool) {
   spec first = Int(night) * roads_per_night
   claim any i in 0..roads_per_night {
-    shape_of(first + i) == shape and is_lit(first + i) == has_lamps
+    shape_of(first + i, order) == shape and is_lit(first + i) == has_lamps
   }
 }

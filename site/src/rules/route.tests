@@ -2,14 +2,17 @@ import ./job { Job }
 
 const cycle = 180
 
-test "the route repeats after 180 roads" (number: u32) {
-  expect Stop { ..stop(Int(number) + cycle), number } == stop(number)
+fn every_stop() -> List<Stop> {
+  Order.all.flat_map(order => List.filled_by(cycle, number => stop(number, order)))
+}
+
+test "the route repeats after 180 roads" (number: u32, order: Order) {
+  expect Stop { ..stop(Int(number) + cycle, order), number } == stop(number, order)
 }
 
 test "every road on the route is fair, with room to go three times too far" {
-  for number in 0..cycle {
-    place = stop(number)
-    job = Job.plan(place.layout.survey(), place.start) else panic("road {number} isn't fair")
+  for place in every_stop() {
+    job = Job.plan(place.layout.survey(), place.start) else panic("road {place.number} isn't fair")
     expect job.reach(job.sight.spots.size - 1) > 7200
   }
 }
@@ -17,10 +20,9 @@ test "every road on the route is fair, with room to go three times too far" {
 // The claims allow the spots to end where a road dips by a hair, leaves the windshield or jumps a
 // row. This checks that none of ours does that before its real crest or the end of the paint.
 test "on every road, the rows that take a mark run from the crew's paint to the top of the road" {
-  for number in 0..cycle {
-    place = stop(number)
+  for place in every_stop() {
     stations = place.layout.survey()
-    job = Job.plan(stations, place.start) else panic("road {number} isn't fair")
+    job = Job.plan(stations, place.start) else panic("road {place.number} isn't fair")
 
     // These are the first 160 m. The crew's paint is 9 m long.
     rows = stations[..3201].map(station => (1000 * station.up).floor_div(station.ahead))
