@@ -7,6 +7,19 @@ with test_tabs
 // By its survey, this is where the first road crosses the rows of the `stretched` marks.
 const first_road: List<Int> = [205, 610, 1225, 1840, 2760, 3270, 4275, 5480]
 
+test "a new player first paints a warm-up, which isn't logged and doesn't come back" {
+  tab = open_game()
+  expect whereabouts(tab) == "Warm-up"
+  driver.mark(tab, stretched[..3])
+  tab.reload()
+  expect (whereabouts(tab), status(tab)) == ("Warm-up", "Mark where dash 2 of 4 ends.")
+  driver.mark(tab, stretched[3..])
+  driver.rise(tab)
+  if each(true, false) { driver.drive_on(tab) } else { tab.reload() }
+  expect whereabouts(tab) == "Road 1 of 6 · Bend, unlit"
+  expect status(tab) == "Mark where dash 1 of 4 begins." and logged_roads(tab) == []
+}
+
 test "the next road starts blank, and can't be painted on the way down" {
   tab = open_game()
   expect whereabouts(tab) == "Road 1 of 6 · Bend, unlit"
