@@ -1,6 +1,6 @@
 # Paint the Lane Lines
 
-A night crew has painted two dashes on an empty road. You paint the next four from the driver's seat, and then the camera rises to show what distance did to your spacing. A night is six roads: bend, straight, hill, hill, straight, bend, with lampposts on one of each shape. Its report says how much you compress distance, and which cues helped.
+A night crew has painted two dashes on an empty road. You paint the next four from the driver's seat, and then the camera rises to show what distance did to your spacing. A night is six roads: bend, straight, hill, hill, straight, bend, with lampposts on one of each shape. Its report says how much you compress distance, and which cues helped. A new player first paints a warm-up, which is in no report.
 
 - **Mouse:** click where each dash begins and ends, or drag from one end to the other. Drag a mark to adjust it.
 - **Touch:** slide a finger up beside the road, and lift it to mark. Once all eight marks are down, you can drag them. In a window under 540 pixels high, sliding scrolls the page, so tap to mark and use Undo to adjust.
@@ -41,9 +41,11 @@ The first four hold for any list of points. All but the last two are claims in s
 
 **A night sets each cue against roads that lack it.** It has each shape of road both lit and unlit, and its averages cover just its own six roads. The three lit roads are compared with the three unlit, and the bends and the hills with the straights. A cue helps or hurts exactly when those averages, rounded to whole points, are 5 or more apart. So if only the shape matters to your scores, the lampposts gain you nothing, and the other way around (findings.stet, route.stet).
 
-**Steady practice is credited to no cue.** If your score rises or falls by the same amount on every road of a night in the new order, bends and hills gain you nothing, and the lampposts make no clear difference unless that amount is over 10 points (findings.stet). Practice that isn't steady can still leak in: a bad first road counts against bends, for one. An old logbook keeps the old order for just the nights that it has begun, and logging a road changes no night's order (logbook.stet).
+**Steady practice is credited to no cue.** If your score rises or falls by the same amount on every road of a night in the new order, bends and hills gain you nothing, and the lampposts make no clear difference unless that amount is over 10 points (findings.stet). Practice that isn't steady can still leak in: the warm-up takes the first shock, but one bad road still counts against its own shape and light. An old logbook keeps the old order for just the nights that it has begun, and logging a road changes no night's order (logbook.stet).
 
 **The words go with the right dash.** Each overhead label is made from the length of its own dash (draw/labels.stet). The verdict calls every dash close to 3 m exactly when all the dashes and gaps are within 60 cm of that, and such a road scores at least 70. You're told that you saw the distance as it is exactly when the stretch is within 5% of right and the score is at least 90 (wording.stet). Which figures the other sentences give, writing a length out in meters, and placing and drawing it, are only tested.
+
+**The warm-up is never logged as a road.** It's the next road exactly when the logbook has neither a road nor a warm-up, and no write but erasing brings it back (logbook.stet).
 
 **A logged road keeps its marks, its shape and its light until you agree to erase it.** The page calls `saved.erase` only after a yes. Its only other ways to write to storage are `saved.amend` and `draft.keep` (app.stet), and each change that's passed to `saved.amend` keeps every logged road (logbook.stet). This is proved under Stet's experimental model of pages. Those three functions are a line each, and that they write just what they should is only tested.
 
@@ -51,7 +53,7 @@ The proofs stop at the values that the rules return, and say nothing about a cal
 
 ### Checked at run time
 
-- The planner checks each road for fairness as you arrive, and the page panics rather than offer an unfair one. That it accepts ours is tested in both orders, for all 180 roads before the route repeats.
+- The planner checks each road for fairness as you arrive, and the page panics rather than offer an unfair one. That it accepts ours is tested in both orders, for the warm-up and all 180 roads before the route repeats.
 - A saved logbook is checked as it's read, and is set aside if a road's marks are out of order. So are an unfinished road's marks, if they're out of order or don't fit it.
 
 ### Only tested
@@ -70,6 +72,7 @@ How the scenery looks was only checked by eye.
 
 - A small window crops the picture and never shrinks it, since that would make a pixel worth more. One that's under 620 pixels high scrolls, so a phone is best held upright. The dashboard stays in view as it scrolls, unless that would cover a row that takes a mark, as it would under about 400 pixels. Under 540, the visor says to scroll.
 - The briefing hangs in the sky. Where a hill leaves too little sky for it, it goes beside the crew's dashes. In a window under 540 pixels high the dashboard needs that space, so there a hill has no briefing.
+- The warm-up is an unlit straight. Once you've risen from it, only starting over or handing over brings it back, and the help offers to start over from then on. A logbook that has a road needs no warm-up.
 - Everyone gets the same roads in the same order, so friends can compare nights.
 - The lit roads are 2, 3 and 6 on odd nights, and 1, 4 and 5 on even ones, so that practice doesn't always favor them. The report is a toy, and says that six roads are a small sample.
 - Nights used to go straight, straight, bend, bend, hill, hill. A logbook from then still opens, with the same figures. A night that has a road logged in that old order is finished in it, and its report warns that practice was counted for the bends and hills.

@@ -15,6 +15,8 @@ test "the crew's dashes are drawn from 9 to 12 m, and from 15 to 18" {
 test "the briefing says what to do, and clears the view at her first mark" {
   tab = driver.open_game()
   expect tab.is_visible("The crew painted two dashes. You paint four more.")
+  expect tab.texts(css(".briefing p"))
+    == ["Match their length and gaps, then see it from above. This warm-up doesn't count."]
   driver.mark(tab, [21.0])
   expect not tab.is_visible("The crew painted two dashes. You paint four more.")
 }

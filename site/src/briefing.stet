@@ -15,9 +15,9 @@ pub view Briefing(stop: Stop, band: Band) {
     style.--band-bottom="{band.bottom}px"
     style.--dashboard-height="{dashboard_height}px"
   >
-    if stop.number == 0 {
+    if stop.is_warm_up {
       <h2>"The crew painted two dashes. You paint four more."</h2>
-      <p>"Match their length and gaps, then see it from above."</p>
+      <p>"Match their length and gaps, then see it from above. This warm-up doesn't count."</p>
     } else {
       <h2>{title(stop.layout.shape)}</h2>
       if stop.is_lit {

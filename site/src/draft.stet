@@ -5,14 +5,20 @@ import storage
 import ./rules/route { Order, Stop }
 
 // A draft from before the new order lacks `order`.
-data Draft { road: Size = 0, order: Order = :straights_first, spots: List<Size> = [] }
+data Draft {
+  road: Size = 0,
+  order: Order = :straights_first,
+  is_warm_up: Bool = false,
+  spots: List<Size> = [],
+}
+
 Draft is Json
 
 // A failure to save is reported when it matters, which is when she rises.
 live slot = storage.slot("draft", Draft {}, area: :session, shows_notice: false)
 
 fn draft_on(stop: Stop, spots: [Size]) -> Draft {
-  Draft { road: stop.number, order: stop.order, spots }
+  Draft { road: stop.number, order: stop.order, is_warm_up: stop.is_warm_up, spots }
 }
 
 pub fn keep(stop: Stop, spots: [Size]) { @slot.set(draft_on(stop, spots)) }

@@ -67,7 +67,7 @@ pub fn roads_of(misses: [Int]) -> List<List<Int>> {
 }
 
 pub fn log_of(misses: [Int]) -> Text {
-  "\{\"roads\":{json.encode(roads_of(misses))},\"old_nights\":0}"
+  "\{\"roads\":{json.encode(roads_of(misses))},\"old_nights\":0,\"is_warmed_up\":true}"
 }
 
 // This is what the page saved when the straights came first.
@@ -75,6 +75,11 @@ pub fn old_log_of(misses: [Int]) -> Text { "\{\"roads\":{json.encode(roads_of(mi
 
 pub fn open_with_log(misses: [Int]) -> BrowserTab { open_game(logbook: log_of(misses)) }
 pub fn open_road(number: Size) -> BrowserTab { open_with_log(List.filled(number, 0)) }
+
+// Opens the road with this number, or the warm-up for none.
+pub fn open_road_or_warm_up(number: Size?) -> BrowserTab {
+  if number is some(road) { open_road(road) } else { open_game() }
+}
 
 pub fn logged_roads(tab: BrowserTab) -> List<List<Int>> {
   text = tab.stored(:local, "logbook") else return []

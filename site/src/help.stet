@@ -29,7 +29,7 @@ pub view Help(on.close) {
     </p>
     <shortcuts.Sheet commands={keys.all_commands}/>
     <footer>
-      if not saved.logbook.roads.is_empty() {
+      if not saved.logbook.is_blank() {
         <button on.click={start_over()}>"Start over"</button>
       }
       <button class="primary" on.click={on.close()}>"Got it"</button>

@@ -4,9 +4,9 @@ import test_tabs { BoundingBox, BrowserTab, css, wait }
 
 import ./draw/camera { Camera }
 import ./draw/crane
-import ./driver { open_road, status }
+import ./driver { open_road, open_road_or_warm_up, status }
 import ./rules/frame { Frame, dashboard_height, visor_height }
-import ./worksite { Worksite, new_site }
+import ./worksite { Worksite, new_site, site_or_warm_up }
 
 with test_tabs
 
@@ -52,9 +52,9 @@ test "nothing covers a row that takes a mark, before her first mark or after her
   set_time_limit(120s)
 
   // These are the longest briefing, the nearest marks, a bend, the lowest hill and the highest.
-  number = each(0, 1, 5, 2, 15)
-  site = new_site(number)
-  tab = open_road(number)
+  number: Size? = each(none, 1, 0, 2, 15)
+  site = site_or_warm_up(number)
+  tab = open_road_or_warm_up(number)
   for is_finished in [false, true] {
     if is_finished {
       // A ninth mark is refused, which gives the dashboard its most to show.
@@ -91,9 +91,9 @@ test "while she paints, no button moves or gives its place to another" {
 
 test "the briefing can be read in full, and leaves the crew's dashes in view" {
   set_time_limit(120s)
-  number = each(0, 1, 11, 15)
-  site = new_site(number)
-  tab = open_road(number)
+  number: Size? = each(none, 0, 1, 15)
+  site = site_or_warm_up(number)
+  tab = open_road_or_warm_up(number)
   for (width, height) in windows[..] + [(320, 540), (720, 540)] {
     tab.resize(width, height)
 
@@ -138,7 +138,7 @@ test "in any window and at any scroll, a briefing is clear of the dashboard or i
   set_time_limit(120s)
 
   // These are the longest briefing, a bend, and the hills whose briefings hang highest and lowest.
-  tab = open_road(each(0, 5, 2, 15))
+  tab = open_road_or_warm_up(each(none, 0, 2, 15))
   var rng = random.new(1)
   drawn = List.filled_by(12, i => (280 + rng.below(800), 300 + 30 * i + rng.below(30)))
   for (width, height) in windows[..] + drawn + [(320, 540), (720, 540)] {

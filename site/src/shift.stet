@@ -34,7 +34,7 @@ pub action drive_on() {
 pub action start_over() {
   skip if running
 
-  detail = "This erases every road that you've painted, and goes back to the first one."
+  detail = "This erases every road that you've painted, and goes back to the warm-up."
   if await dialog.confirm("Start over?", detail: detail, accept: "Erase", is_destructive: true) {
     rise.stop()
     saved.erase()

@@ -1,6 +1,6 @@
 import test_tabs { BrowserTab, css, wait }
 
-import ./driver { logged_roads, open_game, status, stretched, whereabouts }
+import ./driver { logged_roads, open_game, open_road, status, stretched, whereabouts }
 
 with test_tabs
 
@@ -21,7 +21,7 @@ test "a new player first paints a warm-up, which isn't logged and doesn't come b
 }
 
 test "the next road starts blank, and can't be painted on the way down" {
-  tab = open_game()
+  tab = open_road(0)
   expect whereabouts(tab) == "Road 1 of 6 · Bend, unlit"
   driver.mark(tab, stretched)
   driver.rise(tab)
@@ -35,7 +35,7 @@ test "the next road starts blank, and can't be painted on the way down" {
 }
 
 test "a road counts as soon as she rises, so a reload is no second try" {
-  tab = open_game()
+  tab = open_road(0)
   driver.mark(tab, stretched)
   tab.click("Rise overhead")
   tab.reload()
@@ -62,7 +62,7 @@ fn survives_reload(tab: BrowserTab, step: fn()) {
 
 test "a reload after any step neither loses a mark nor brings one back" {
   set_time_limit(120s)
-  tab = open_game()
+  tab = open_road(0)
   for distance in [21.0, 24.0, 30.0, 36.0, 40.0] {
     survives_reload(tab, () => driver.mark(tab, [distance]))
   }
@@ -74,12 +74,12 @@ test "a reload after any step neither loses a mark nor brings one back" {
   driver.rise(tab)
   expect logged_roads(tab) == [first_road]
 
-  // Her marks follow her neither to the next road, nor back to the first when she starts over.
+  // Her marks follow her neither to the next road, nor back to the warm-up when she starts over.
   tab.reload()
   expect status(tab) == "Mark where dash 1 of 4 begins."
   survives_reload(tab, () => driver.mark(tab, [30.0]))
   survives_reload(tab, () => {
-    for label in ["How to play", "Start over", "Erase"] { tab.click(label) }
+    agree_to_start_over(tab)
     wait(3s)
   })
 
@@ -87,7 +87,7 @@ test "a reload after any step neither loses a mark nor brings one back" {
 }
 
 test "a road that two tabs paint is logged once" {
-  (first, second) = (open_game(), open_game())
+  (first, second) = (open_road(0), open_road(0))
   driver.mark(first, stretched)
   driver.mark(second, [21.0, 24.0, 27.0, 30.0, 33.0, 36.0, 39.0, 42.0])
   driver.rise(first)
@@ -109,6 +109,9 @@ test "a try from before another tab started over leaves that tab's road alone" {
   wait(3s)
   driver.mark(fresh, stretched)
   driver.rise(fresh)
+  driver.drive_on(fresh)
+  driver.mark(fresh, stretched)
+  driver.rise(fresh)
   driver.rise(stale)
   expect logged_roads(stale) == [first_road]
   driver.drive_on(stale)
@@ -118,7 +121,7 @@ test "a try from before another tab started over leaves that tab's road alone" {
 test "she can play on when nothing can be saved" {
   tab = open_game()
   tab.set_storage_full(true)
-  for _ in 0..2 {
+  for _ in 0..3 {
     driver.mark(tab, stretched)
     driver.rise(tab)
     driver.drive_on(tab)
@@ -127,15 +130,20 @@ test "she can play on when nothing can be saved" {
   expect whereabouts(tab) == "Road 3 of 6 · Hill, lampposts"
 }
 
+test "an old logbook opens on the warm-up only if it has no road" {
+  (count, name) = each((0, "Warm-up"), (1, "Road 2 of 6 · Straight, lampposts"))
+  expect whereabouts(open_game(logbook: driver.old_log_of(List.filled(count, 0)))) == name
+}
+
 test "a logbook with marks out of order is set aside" {
   tab = open_game()
   tab.store(:local, "logbook", `{"roads":[[600,200,1200,1800,2700,3200,4200,5400]]}`)
   tab.reload()
-  expect whereabouts(tab) == "Road 1 of 6 · Bend, unlit"
+  expect whereabouts(tab) == "Warm-up"
 }
 
 test "saved marks are taken up only if they fit the road" {
-  tab = open_game()
+  tab = open_road(0)
   for (spots, prompt) in [
     ("5,9", "Mark where dash 2 of 4 begins."),
     ("9,5", "Mark where dash 1 of 4 begins."),
@@ -150,7 +158,7 @@ test "saved marks are taken up only if they fit the road" {
 }
 
 test "marks from before the new order are taken up only on the road that they were made on" {
-  // The first road was a straight, and is now a bend. The ninth hasn't changed.
+  // The first road has given way to the warm-up. The ninth hasn't changed.
   (road, prompt) =
     each((0, "Mark where dash 1 of 4 begins."), (8, "Mark where dash 2 of 4 begins."))
   tab = open_game(logbook: driver.old_log_of(List.filled(road, 0)))
@@ -178,7 +186,7 @@ test "starting over asks first, and then erases the logbook" {
   tab.click("Erase")
   wait(3s)
   tab.reload()
-  expect whereabouts(tab) == "Road 1 of 6 · Bend, unlit"
+  expect whereabouts(tab) == "Warm-up"
 }
 
 test "starting over in the middle of a rise ends in the cab" {
@@ -186,14 +194,14 @@ test "starting over in the middle of a rise ends in the cab" {
   driver.mark(tab, stretched)
   for label in ["Rise overhead", "How to play", "Start over", "Erase"] { tab.click(label) }
   wait(5s)
-  expect whereabouts(tab) == "Road 1 of 6 · Bend, unlit"
+  expect whereabouts(tab) == "Warm-up"
   expect status(tab) == "Mark where dash 1 of 4 begins."
 }
 
 test "Space can't mark on the way down, though she was aiming when she started over" {
   tab = driver.open_with_log([0])
   tab.press("shift+up")
-  for label in ["How to play", "Start over", "Erase"] { tab.click(label) }
+  agree_to_start_over(tab)
   tab.press_in(css("canvas"), "space")
   wait(3s)
   expect status(tab) == "Mark where dash 1 of 4 begins."

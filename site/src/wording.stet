@@ -23,6 +23,7 @@ pub fn road_name(stop: Stop) -> Text {
 }
 
 pub fn whereabouts(stop: Stop) -> Text {
+  if stop.is_warm_up { return "Warm-up" }
   "Road {stop.number % roads_per_night + 1} of {roads_per_night} · {road_name(stop)}"
 }
 

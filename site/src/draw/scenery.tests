@@ -1,3 +1,4 @@
+import ../rules/route
 import ../worksite { new_site, old_site }
 
 fn lamp_distances(number: Size) -> List<F64> {
@@ -17,8 +18,8 @@ test "a lit road has a lamppost every 12 m from the crew's second dash, and an u
 }
 
 test "no tree stands between the driver and a spot" {
-  number = each(0..12)
-  site = each(old_site(number), new_site(number))
+  sites = List.filled_by(12, old_site) + List.filled_by(12, new_site) + [Worksite(route.warm_up)]
+  site = sites[each(0..25)]
   for prop in arrange(site) {
     :tree(size) = prop.kind else continue
     for spot in site.job.sight.spots {

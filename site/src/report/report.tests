@@ -34,7 +34,8 @@ test "a night visits six kinds of road, and ends in its report" {
   set_time_limit(120s)
   tab = open_game()
   tab.set_frame_rate(2)
-  expect work_roads(tab, 6) == first_night
+  expect work_roads(tab, 7) == ["Warm-up"] + first_night
+  expect tab.count(css(".report li:not(.truth)")) == 6
 
   // On the fifth road the crew's paint ends 15 cm farther on than the helper's.
   expect tab.texts(css(".report li"))[5] == "Straight, unlit ×2.2 38 pts"
@@ -145,7 +146,7 @@ test "the report survives its logbook being cleared by another tab" {
   tab.store(:local, "logbook", none)
   tab.click("Work another night")
   wait(3s)
-  expect whereabouts(tab) == "Road 1 of 6 · Bend, unlit"
+  expect whereabouts(tab) == "Warm-up"
 }
 
 test "from the second night on, the report compares the nights" {

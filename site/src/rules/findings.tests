@@ -27,10 +27,10 @@ test "five points is a clear difference, and four isn't" {
   expect effects == [:hurt, :unclear, :unclear, :helped]
 }
 
-// A new player's first night, on which she gets these scores.
+// A new player's first night, on which she gets these scores after a warm-up that scores 30.
 fn first_night(scores: [Int]) -> WholeNight {
   var logbook = Logbook {}
-  for points in scores {
+  for points in [30] + scores {
     logbook.record(logbook.next_stop(), late_by(1000 - 10 * points))
   }
 
@@ -50,4 +50,10 @@ test "in the new order, each cue is compared with the roads that lack it" {
   expect found.map(pair => (pair.present.score, pair.absent.score))
     == [(67, 57), (55, 55), (75, 55)]
   expect found.map(pair => pair.effect()) == [:helped, :unclear, :helped]
+}
+
+test "a poor warm-up is in no figure of the night" {
+  night = first_night([60, 60, 60, 60, 60, 60])
+  expect average(night).score == 60
+  expect Cue.all.map(cue => compare(night, cue).gain()) == [0, 0, 0]
 }

@@ -6,7 +6,12 @@ import ./score { Landings }
 
 // A road's position in the list is its number on the route. The first `old_nights` nights have the
 // straights first. A logbook from before the new order lacks that field.
-pub data Logbook { roads: List<Landings> = [], old_nights: Size? = none }
+pub data Logbook {
+  roads: List<Landings> = [],
+  old_nights: Size? = none,
+  is_warmed_up: Bool = false,
+}
+
 pub Logbook is Json
 
 fn Logbook.first_new_night(self) -> Size { @old_nights else @roads.size.ceil_div(roads_per_night) }
@@ -23,13 +28,22 @@ pub fn Logbook.stop(self, number: Size) -> Stop {
   route.stop(number, @order_of(number / roads_per_night))
 }
 
-pub fn Logbook.next_stop(self) -> Stop { @stop(@roads.size) }
+// An old logbook can have roads and no warm-up.
+pub fn Logbook.is_blank(self) -> Bool { @roads.is_empty() and not @is_warmed_up }
+
+pub fn Logbook.next_stop(self) -> Stop {
+  claim result.is_warm_up == (@roads.is_empty() and not @is_warmed_up)
+
+  if @is_blank() { route.warm_up } else { @stop(@roads.size) }
+}
 
 // Only her first try at a road counts, since she's shown the answer after it. Nor does one count if
 // another tab has started over, and left a different road at that number.
 pub fn Logbook.record(edit self, painted: Stop, landings: Landings) {
   spec is_next = painted == (old self).next_stop()
-  claim if is_next {
+  claim if painted.is_warm_up { @roads == old @roads }
+  claim if painted == route.warm_up { not @next_stop().is_warm_up }
+  claim if is_next and not painted.is_warm_up {
     @roads == old @roads + [landings] and @stop(old @roads.size) == painted
   }
 
@@ -38,7 +52,7 @@ pub fn Logbook.record(edit self, painted: Stop, landings: Landings) {
 
   if painted != @next_stop() { return }
   @old_nights = @first_new_night()
-  @roads.push(landings)
+  if painted.is_warm_up { @is_warmed_up = true } else { @roads.push(landings) }
 }
 
 // The harm to rule out is a write that loses a logged road, or alters its marks, shape or light.
@@ -48,6 +62,9 @@ pub fn Logbook.amend(edit self, change: pure fn(edit Logbook)) {
   claim every number, landings in old @roads {
     @roads[number] == landings and identical(@stop(number), (old self).stop(number))
   }
+
+  // Nor does any change bring the warm-up back.
+  claim if @next_stop().is_warm_up { (old self).next_stop().is_warm_up }
 
   change(edit self)
 }

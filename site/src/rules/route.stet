@@ -12,7 +12,25 @@ const starts: List<Start> = [900, 865, 925, 880, 915]
 // that were begun in it.
 pub type Order = straights_first | out_and_back
 
-pub data Stop { number: Size, order: Order, layout: Layout, is_lit: Bool, start: Start }
+pub data Stop {
+  number: Size,
+  order: Order,
+  layout: Layout,
+  is_lit: Bool,
+  start: Start,
+  is_warm_up: Bool = false,
+}
+
+// A new player learns the game on this road, which belongs to no night. It's parked unlike the
+// first road and the first night's straights, so that it gives none of their answers away.
+pub const warm_up = Stop {
+  number: 0,
+  order: :out_and_back,
+  layout: Layout { shape: :straight },
+  is_lit: false,
+  start: 880,
+  is_warm_up: true,
+}
 
 pub fn shape_of(number: Size, order: Order) -> Shape {
   shapes: [Shape; 6] = match order {

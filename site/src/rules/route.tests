@@ -3,7 +3,7 @@ import ./job { Job }
 const cycle = 180
 
 fn every_stop() -> List<Stop> {
-  Order.all.flat_map(order => List.filled_by(cycle, number => stop(number, order)))
+  Order.all.flat_map(order => List.filled_by(cycle, number => stop(number, order))) + [warm_up]
 }
 
 test "the route repeats after 180 roads" (number: u32, order: Order) {
@@ -34,4 +34,9 @@ test "on every road, the rows that take a mark run from the crew's paint to the 
 test "the lampposts come second, first, second, and the other way on the next night" {
   expect List.filled_by(6, is_lit) == [false, true, true, false, false, true]
   expect List.filled_by(6, i => is_lit(6 + i)) == [true, false, false, true, true, false]
+}
+
+test "the warm-up is an unlit straight, parked unlike the first road and that night's straights" {
+  expect warm_up.layout.shape == :straight and not warm_up.is_lit
+  expect warm_up.start != stop(each(0, 1, 4), :out_and_back).start
 }
