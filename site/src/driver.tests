@@ -85,3 +85,8 @@ pub fn logged_roads(tab: BrowserTab) -> List<List<Int>> {
   text = tab.stored(:local, "logbook") else return []
   json.parse(text).at("roads").decode<List<List<Int>>>() catch e { panic("{e}") }
 }
+
+pub fn is_told_it_doesnt_count(tab: BrowserTab) -> Bool {
+  tab.texts(css(".verdict p"))
+    .has("This try doesn't count, because your logbook changed in another tab.")
+}

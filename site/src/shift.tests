@@ -86,14 +86,18 @@ test "a reload after any step neither loses a mark nor brings one back" {
   expect status(tab) == "Mark where dash 1 of 4 begins."
 }
 
-test "a road that two tabs paint is logged once" {
+test "a road that two tabs paint is logged once, and the second is told so" {
   (first, second) = (open_road(0), open_road(0))
   driver.mark(first, stretched)
   driver.mark(second, [21.0, 24.0, 27.0, 30.0, 33.0, 36.0, 39.0, 42.0])
   driver.rise(first)
   driver.rise(second)
-  driver.drive_on(second)
-  expect whereabouts(second) == "Road 2 of 6 · Straight, lampposts"
+  expect not driver.is_told_it_doesnt_count(first) and driver.is_told_it_doesnt_count(second)
+  for tab in [first, second] {
+    driver.drive_on(tab)
+    expect whereabouts(tab) == "Road 2 of 6 · Straight, lampposts"
+  }
+
   expect logged_roads(second) == [first_road]
 }
 
@@ -113,6 +117,7 @@ test "a try from before another tab started over leaves that tab's road alone" {
   driver.mark(fresh, stretched)
   driver.rise(fresh)
   driver.rise(stale)
+  expect driver.is_told_it_doesnt_count(stale)
   expect logged_roads(stale) == [first_road]
   driver.drive_on(stale)
   expect whereabouts(stale) == "Road 2 of 6 · Straight, lampposts"
