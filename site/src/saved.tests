@@ -1,22 +1,33 @@
-import test_tabs { css }
+import test_tabs { css, wait }
 
-import ./driver { logged_roads, roads_of }
+import ./driver { log_of, logged_roads, old_log_of }
 
 with test_tabs
 
-test "whatever another tab has made of the logbook, rising keeps every road that's in it" {
+test "whatever another tab did to the logbook, its roads stay, and her try is logged or she's told" {
   set_time_limit(120s)
 
-  // She's on the third road, and the news of the other tab's write may not have reached her yet.
-  (count, is_heard) = (each(1, 2, 3, 6), each(true, false))
-  tab = driver.open_with_log([0, 0])
+  // She's on the third road, which is a hill. In the old order it's a bend.
+  (text, is_logged, next) = each(
+    (old_log_of([]), false, "Warm-up"),
+    (log_of([10]), false, "Road 2 of 6 · Straight, lampposts"),
+    (log_of([10, 20]), true, "Road 4 of 6 · Hill, unlit"),
+    (old_log_of([10, 20]), false, "Road 3 of 6 · Bend, lampposts"),
+    (log_of([10, 20, 30]), false, "Road 4 of 6 · Hill, unlit"),
+    (log_of([10, 20, 30, 40, 50, 60]), false, "Night 1, clocking off"),
+  )
+  tab = driver.open_road(2)
   tab.set_frame_rate(2)
   driver.mark(tab, driver.stretched)
-  misses = List.filled_by(count, i => 10 * i + 10)
-  tab.store(:local, "logbook", driver.log_of(misses), is_heard: is_heard)
+
+  // The news of the other tab's write may not have reached this one yet.
+  tab.store(:local, "logbook", text, is_heard: each(true, false))
+  before = logged_roads(tab)
   driver.rise(tab)
+  expect driver.is_told_it_doesnt_count(tab) == not is_logged
   tab.click(css(".review button"))
-  tab.reload()
-  expect logged_roads(tab).size == if count == 2 { 3 } else { count }
-  expect logged_roads(tab)[..count] == roads_of(misses)
+  wait(3s)
+  expect tab.texts(css(".whereabouts, hgroup p")) == [next]
+  expect logged_roads(tab).size == before.size + if is_logged { 1 } else { 0 }
+  expect logged_roads(tab)[..before.size] == before
 }
