@@ -19,7 +19,6 @@ It's written in Stet, whose pages are experimental. It has been tried only in Ch
 
 - **Should a cue be judged by the stretch as well as the score?** A mark earns nothing once it's 10 m off, so roads of ×1.6 and ×5.4 can both score 32, and a cue that made that difference is said to make none. But at 160 m a pixel moves the stretch by almost 0.3, and the brief says that a pixel mustn't decide the score.
 - **Should the score count lengths as well as places?** Four specks of 10 cm, each in the middle of its dash's place, score 86. And since marks go by rows, the best that can be done on most roads is 99.
-- **Should a try that doesn't count say so?** If another tab has logged the same road or started over, the verdict looks as usual, and the road isn't saved.
 
 ## The rules
 
@@ -44,6 +43,8 @@ The first four hold for any list of points. All but the last two are claims in s
 **Steady practice is credited to no cue.** If your score rises or falls by the same amount on every road of a night in the new order, bends and hills gain you nothing, and the lampposts make no clear difference unless that amount is over 10 points (findings.stet). Practice that isn't steady can still leak in: the warm-up takes the first shock, but one bad road still counts against its own shape and light. An old logbook keeps the old order for just the nights that it has begun, and logging a road changes no night's order (logbook.stet).
 
 **The words go with the right dash.** Each overhead label is made from the length of its own dash (draw/labels.stet). The verdict calls every dash close to 3 m exactly when all the dashes and gaps are within 60 cm of that, and such a road scores at least 70. You're told that you saw the distance as it is exactly when the stretch is within 5% of right and the score is at least 90 (wording.stet). Which figures the other sentences give, writing a length out in meters, and placing and drawing it, are only tested.
+
+**A try is logged exactly when it's at the logbook's next road,** and under the shape and light that it was painted in (logbook.stet). That the verdict says so when it isn't logged is only tested.
 
 **The warm-up is never logged as a road.** It's the next road exactly when the logbook has neither a road nor a warm-up, and no write but erasing brings it back (logbook.stet).
 
@@ -73,6 +74,7 @@ How the scenery looks was only checked by eye.
 - A small window crops the picture and never shrinks it, since that would make a pixel worth more. One that's under 620 pixels high scrolls, so a phone is best held upright. The dashboard stays in view as it scrolls, unless that would cover a row that takes a mark, as it would under about 400 pixels. Under 540, the visor says to scroll.
 - The briefing hangs in the sky. Where a hill leaves too little sky for it, it goes beside the crew's dashes. In a window under 540 pixels high the dashboard needs that space, so there a hill has no briefing.
 - The warm-up is an unlit straight. Once you've risen from it, only starting over or handing over brings it back, and the help offers to start over from then on. A logbook that has a road needs no warm-up.
+- A try counts if the logbook is waiting for that very road as you rise, even if another tab has started over and come back to it. Otherwise the verdict says that it doesn't count, and you go on from wherever the logbook stands. The warm-up never counts, so it has no such notice.
 - Everyone gets the same roads in the same order, so friends can compare nights.
 - The lit roads are 2, 3 and 6 on odd nights, and 1, 4 and 5 on even ones, so that practice doesn't always favor them. The report is a toy, and says that six roads are a small sample.
 - Nights used to go straight, straight, bend, bend, hill, hill. A logbook from then still opens, with the same figures. A night that has a road logged in that old order is finished in it, and its report warns that practice was counted for the bends and hills.

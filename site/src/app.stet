@@ -54,7 +54,7 @@ view Page() {
         <Dashboard band={game.marking_band}/>
       }
       :rising(_) => <p class="sr-only" role="status">"Rising overhead"</p>
-      :reviewing(landings) => <Review landings={landings}/>
+      :reviewing(landings, is_dropped) => <Review landings={landings} is_dropped={is_dropped}/>
       :reporting(night) => <Report night={night}/>
     }
     if @is_helping { <Help on.close={@is_helping = false}/> }

@@ -9,7 +9,8 @@ pub type Phase =
   | arriving
   | painting
   | rising(Landings)
-  | reviewing(Landings)
+  // A try is dropped if another tab has changed which road comes next.
+  | reviewing(landings: Landings, is_dropped: Bool)
   | reporting(night: Size)
 
 pub var phase: Phase = if saved.logbook.night_just_ended() is some(night) {

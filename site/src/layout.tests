@@ -174,7 +174,10 @@ test "overhead, the verdict stays inside the space that the camera leaves for it
   set_time_limit(120s)
   tab = driver.open_straight()
   driver.mark(tab, [20.0, 24.0, 30.0, 36.0, 45.0, 50.0, 56.25, 156.0])
+  is_dropped = each(false, true)
+  if is_dropped { tab.store(:local, "logbook", none) }
   driver.rise(tab)
+  expect driver.is_told_it_doesnt_count(tab) == is_dropped
   expect tab.texts(css(".review h2")) == ["Dash 4 is 100.3 m long, the size of a football field."]
   for (width, height) in windows[..] + [(800, 620), (929, 620), (930, 620)] {
     tab.resize(width, height)

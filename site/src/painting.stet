@@ -41,7 +41,7 @@ tested claim @placed.room == game.site.job.sight.spots.size
 tested claim if game.phase is :arriving { @placed.spots.is_empty() }
 
 // The dashes that are drawn and measured from above are the ones that were scored.
-tested claim if game.phase is :rising(landings) | :reviewing(landings) {
+tested claim if game.phase is :rising(landings) | :reviewing(landings, _) {
   game.site.job.reaches(@placed) == landings
 }
 

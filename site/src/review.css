@@ -22,6 +22,15 @@
 h2 { margin: 0 0 4px; font-size: 23px; line-height: 1.2 }
 p { margin: 0; color: #aeb8cc; font-size: 15px; line-height: 1.35 }
 
+/* Smaller type makes room for the notice, in the same space. */
+.dropped h2 { font-size: 17px }
+.dropped p { font-size: 13.5px }
+.notice { color: #ff9d8a }
+
+@media (width < 360px) {
+  .dropped p { font-size: 12px }
+}
+
 .figures { grid-area: figures }
 
 .crane { grid-area: crane; display: flex; align-items: center; gap: 10px; max-width: 24rem }

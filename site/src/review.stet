@@ -6,13 +6,16 @@ import ./saved
 import ./shift
 import ./wording
 
-pub view Review(landings: Landings) {
+pub view Review(landings: Landings, is_dropped: Bool) {
   live height = (flight.lift * 100.0).round().to_int_clamped(0, 100)
 
-  <section class="review" aria-label="How you did">
+  <section class="review" class.dropped={is_dropped} aria-label="How you did">
     <div class="verdict" role="status">
       <h2>{wording.headline(landings)}</h2>
       <p>{wording.summary(landings)}</p>
+      if is_dropped {
+        <p class="notice">"This try doesn't count, because your logbook changed in another tab."</p>
+      }
     </div>
     <dl class="figures">
       <div><dt>"Stretch"</dt><dd>{wording.times(score.stretch(landings))}</dd></div>

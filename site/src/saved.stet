@@ -9,8 +9,9 @@ live slot = storage.slot("logbook", Logbook {})
 
 pub live logbook = @slot.value
 
-pub fn record(stop: Stop, landings: Landings) { amend(it => it.record(stop, landings)) }
+// Returns whether the try was logged.
+pub fn record(stop: Stop, landings: Landings) -> Bool { amend(it => it.record(stop, landings)) }
 
 // By the claims in app.stet, these two are the only ways to write the logbook.
-fn amend(change: pure fn(edit Logbook)) { @slot.change(it => it.amend(change)) }
+fn amend(change: pure fn(edit Logbook) -> Bool) -> Bool { @slot.change(it => it.amend(change)) }
 pub fn erase() { @slot.set(Logbook {}) }

@@ -13,10 +13,11 @@ pub action rise() {
   painting.cancel()
   painting.stop_aiming()
   landings = game.site.job.landings(painting.placed)
-  saved.record(game.site.stop, landings)
+  is_logged = saved.record(game.site.stop, landings)
+  is_dropped = not is_logged and not game.site.stop.is_warm_up
   game.enter(:rising(landings))
   await flight.glide(1.0, 3200.0)
-  game.enter(:reviewing(landings))
+  game.enter(:reviewing(landings, is_dropped))
 }
 
 // Comes down onto the next road from above, which shows her how evenly the crew's dashes lie.

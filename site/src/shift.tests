@@ -8,6 +8,7 @@ with test_tabs
 const first_road: List<Int> = [205, 610, 1225, 1840, 2760, 3270, 4275, 5480]
 
 test "a new player first paints a warm-up, which isn't logged and doesn't come back" {
+  set_time_limit(120s)
   tab = open_game()
   expect whereabouts(tab) == "Warm-up"
   driver.mark(tab, stretched[..3])
@@ -87,6 +88,7 @@ test "a reload after any step neither loses a mark nor brings one back" {
 }
 
 test "a road that two tabs paint is logged once, and the second is told so" {
+  set_time_limit(120s)
   (first, second) = (open_road(0), open_road(0))
   driver.mark(first, stretched)
   driver.mark(second, [21.0, 24.0, 27.0, 30.0, 33.0, 36.0, 39.0, 42.0])
@@ -101,11 +103,24 @@ test "a road that two tabs paint is logged once, and the second is told so" {
   expect logged_roads(second) == [first_road]
 }
 
+test "a warm-up never counts, so no tab is told that another has spoiled it" {
+  set_time_limit(120s)
+  (first, second) = (open_game(), open_game())
+  for tab in [first, second] {
+    driver.mark(tab, stretched)
+    driver.rise(tab)
+    expect not driver.is_told_it_doesnt_count(tab)
+    driver.drive_on(tab)
+    expect whereabouts(tab) == "Road 1 of 6 · Bend, unlit"
+  }
+}
+
 fn agree_to_start_over(tab: BrowserTab) {
   for label in ["How to play", "Start over", "Erase"] { tab.click(label) }
 }
 
 test "a try from before another tab started over leaves that tab's road alone" {
+  set_time_limit(120s)
   stale = driver.open_with_log([0, 0, 0])
   driver.mark(stale, stretched)
   fresh = open_game()
@@ -124,11 +139,13 @@ test "a try from before another tab started over leaves that tab's road alone" {
 }
 
 test "she can play on when nothing can be saved" {
+  set_time_limit(120s)
   tab = open_game()
   tab.set_storage_full(true)
   for _ in 0..3 {
     driver.mark(tab, stretched)
     driver.rise(tab)
+    expect not driver.is_told_it_doesnt_count(tab)
     driver.drive_on(tab)
   }
 

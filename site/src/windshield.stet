@@ -20,7 +20,7 @@ live shown = Scene {
   reaches: game.site.job.reaches(painting.placed).map(reach => Int(reach)),
   aim: if painting.gripped is none { painting.aim.map(row => aim_on(row)) } else { none },
   gripped: painting.gripped,
-  is_measured: game.phase is :reviewing(_),
+  is_measured: game.phase is :reviewing(_, _),
 }
 
 // The pointer that's down. A second finger is ignored until the first has lifted.

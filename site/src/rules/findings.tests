@@ -31,7 +31,7 @@ test "five points is a clear difference, and four isn't" {
 fn first_night(scores: [Int]) -> WholeNight {
   var logbook = Logbook {}
   for points in [30] + scores {
-    logbook.record(logbook.next_stop(), late_by(1000 - 10 * points))
+    _ = logbook.record(logbook.next_stop(), late_by(1000 - 10 * points))
   }
 
   roads_of(logbook, 0)

@@ -38,26 +38,26 @@ pub fn Logbook.next_stop(self) -> Stop {
 }
 
 // Only her first try at a road counts, since she's shown the answer after it. Nor does one count if
-// another tab has started over, and left a different road at that number.
-pub fn Logbook.record(edit self, painted: Stop, landings: Landings) {
+// another tab has started over, and left a different road at that number. Returns whether it was
+// logged as a road, which the warm-up never is.
+pub fn Logbook.record(edit self, painted: Stop, landings: Landings) -> Bool {
   spec is_next = painted == (old self).next_stop()
-  claim if painted.is_warm_up { @roads == old @roads }
-  claim if painted == route.warm_up { not @next_stop().is_warm_up }
-  claim if is_next and not painted.is_warm_up {
-    @roads == old @roads + [landings] and @stop(old @roads.size) == painted
-  }
-
+  claim result == (is_next and not painted.is_warm_up)
+  claim @roads == if result { old @roads + [landings] } else { old @roads }
+  claim if result { @stop(old @roads.size) == painted }
   claim if not is_next { identical(self, old self) }
+  claim if painted == route.warm_up { not @next_stop().is_warm_up }
   claim every night: Size { @order_of(night) == (old self).order_of(night) }
 
-  if painted != @next_stop() { return }
+  if painted != @next_stop() { return false }
   @old_nights = @first_new_night()
   if painted.is_warm_up { @is_warmed_up = true } else { @roads.push(landings) }
+  not painted.is_warm_up
 }
 
 // The harm to rule out is a write that loses a logged road, or alters its marks, shape or light.
 // The claims are proved for each change that the page passes in.
-pub fn Logbook.amend(edit self, change: pure fn(edit Logbook)) {
+pub fn Logbook.amend(edit self, change: pure fn(edit Logbook) -> Bool) -> Bool {
   claim @roads.size >= old @roads.size
   claim every number, landings in old @roads {
     @roads[number] == landings and identical(@stop(number), (old self).stop(number))
