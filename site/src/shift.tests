@@ -53,6 +53,15 @@ test "a reload keeps the marks that she has made so far, and Undo still takes th
   expect status(tab) == "Mark where dash 2 of 4 begins."
 }
 
+test "a reload keeps her marks on the first road of a later night too" {
+  tab = open_road(6)
+  tab.click("Work another night")
+  wait(3s)
+  driver.mark(tab, stretched[..3])
+  tab.reload()
+  expect status(tab) == "Mark where dash 2 of 4 ends."
+}
+
 // Does something, reloads, and checks that she's where she was.
 fn survives_reload(tab: BrowserTab, step: fn()) {
   step()
