@@ -70,6 +70,20 @@ fn survives_reload(tab: BrowserTab, step: fn()) {
   expect (whereabouts(tab), status(tab)) == before
 }
 
+test "a reload keeps a mark, wherever the road comes in a night of either order" {
+  set_time_limit(120s)
+  misses = List.filled(each(1, 5, 6, 7, 12), 0)
+  tab = open_game(logbook: each(driver.log_of(misses), driver.old_log_of(misses)))
+  tab.set_frame_rate(2)
+  if misses.size % 6 == 0 {
+    tab.click("Work another night")
+    wait(3s)
+  }
+
+  survives_reload(tab, () => driver.mark(tab, [30.0]))
+  expect status(tab) == "Mark where dash 1 of 4 ends."
+}
+
 test "a reload after any step neither loses a mark nor brings one back" {
   set_time_limit(120s)
   tab = open_road(0)
