@@ -1,4 +1,5 @@
 // Where the truck is, and what's going on there.
+import ./draft
 import ./rules/frame { Frame }
 import ./rules/route { Stop }
 import ./rules/score { Landings }
@@ -13,7 +14,9 @@ pub type Phase =
   | reviewing(landings: Landings, is_dropped: Bool)
   | reporting(night: Size)
 
-pub var phase: Phase = if saved.logbook.night_just_ended() is some(night) {
+// The page opens on a finished night's report, unless she has made a mark on the next road.
+pub var phase: Phase = if saved.logbook.night_just_ended() is some(night)
+  and draft.spots_on(saved.logbook.next_stop()).is_empty() {
   :reporting(night)
 } else {
   :painting
