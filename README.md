@@ -15,18 +15,13 @@ It's written in Stet, whose pages are experimental. It has been tried only in Ch
     stet test           # runs the tests
     stet release        # writes the site to site/dist
 
-## Open questions
-
-- **Should a cue be judged by the stretch as well as the score?** A mark earns nothing once it's 10 m off, so roads of ×1.6 and ×5.4 can both score 32, and a cue that made that difference is said to make none. But at 160 m a pixel moves the stretch by almost 0.3, and the brief says that a pixel mustn't decide the score.
-- **Should the score count lengths as well as places?** Four specks of 10 cm, each in the middle of its dash's place, score 86. And since marks go by rows, the best that can be done on most roads is 99.
-
 ## The rules
 
 A road is a list of points on its center line, 5 cm apart as seen from above. A mark is one of those points, chosen by a row of pixels, so it doesn't matter how far left or right you click. A pixel here is a CSS pixel.
 
 ### Proved
 
-The first four hold for any list of points. All but the last two are claims in site/src/rules.
+The first four hold for any list of points. The files that are named are in site/src or its rules/ folder.
 
 **Every mark is exactly one visible point.** Each row that takes a mark has one point, which projects onto that row. No earlier part of the center line is in its line of sight (sight.stet). On a stage of at least 320 by 620 pixels, each of those rows has a pixel between the visor and the dashboard, and moving by a pixel never skips one (frame.stet). That the style sheets give the stage and its bars those sizes is only tested.
 
@@ -40,15 +35,15 @@ The first four hold for any list of points. All but the last two are claims in s
 
 **A night sets each cue against roads that lack it.** It has each shape of road both lit and unlit, and its averages cover just its own six roads. The three lit roads are compared with the three unlit, and the bends and the hills with the straights. A cue helps or hurts exactly when those averages, rounded to whole points, are 5 or more apart. So if only the shape matters to your scores, the lampposts gain you nothing, and the other way around (findings.stet, route.stet).
 
-**Steady practice is credited to no cue.** If your score rises or falls by the same amount on every road of a night in the new order, bends and hills gain you nothing, and the lampposts make no clear difference unless that amount is over 10 points (findings.stet). Practice that isn't steady can still leak in: the warm-up takes the first shock, but one bad road still counts against its own shape and light. An old logbook keeps the old order for just the nights that it has begun, and logging a road changes no night's order (logbook.stet).
+**Steady practice is credited to no cue.** If your score rises or falls by the same amount on every road of a night, bends and hills gain you nothing, and the lampposts make no clear difference unless that amount is over 10 points (findings.stet). Practice that isn't steady can still leak in, since one bad road after the warm-up counts against its own shape and light. Nor does this hold for a night in the old order, which is described below. An old logbook has that order for just the nights that it had begun, and logging a road changes no night's order (logbook.stet).
 
 **The words go with the right dash.** Each overhead label is made from the length of its own dash (draw/labels.stet). The verdict calls every dash close to 3 m exactly when all the dashes and gaps are within 60 cm of that, and such a road scores at least 70. You're told that you saw the distance as it is exactly when the stretch is within 5% of right and the score is at least 90 (wording.stet). Which figures the other sentences give, writing a length out in meters, and placing and drawing it, are only tested.
 
-**A try is logged exactly when it's at the logbook's next road,** and under the shape and light that it was painted in (logbook.stet). That the verdict says so when it isn't logged is only tested.
+**A try at a road is logged exactly when that's the logbook's next road,** and under the shape and light that it was painted in (logbook.stet). That the page passes in the road that it showed, and that the verdict says when a try wasn't logged, is only tested.
 
-**The warm-up is never logged as a road.** It's the next road exactly when the logbook has neither a road nor a warm-up, and no write but erasing brings it back (logbook.stet).
+**The warm-up is never logged as a road.** It's the next road exactly when the logbook has neither a road nor a warm-up, and no change that's passed to `saved.amend` brings it back (logbook.stet).
 
-**A logged road keeps its marks, its shape and its light until you agree to erase it.** The page calls `saved.erase` only after a yes. Its only other ways to write to storage are `saved.amend` and `draft.keep` (app.stet), and each change that's passed to `saved.amend` keeps every logged road (logbook.stet). This is proved under Stet's experimental model of pages. Those three functions are a line each, and that they write just what they should is only tested.
+**A logged road keeps its marks, its shape and its light until you agree to erase it.** The page calls `saved.erase` only after a yes. Its only other ways to write to storage are `saved.amend` and `draft.keep` (app.stet), and each change that's passed to `saved.amend` keeps every logged road (logbook.stet). This is proved under Stet's experimental model of pages. Those three functions are a line each, and that they write just what they should is only tested. The proof is about this page's writes. It doesn't cover two tabs that save within a few milliseconds of each other, or a tab that's still running the old page.
 
 The proofs stop at the values that the rules return, and say nothing about a call that panics. None covers what the page draws, or which row a pointer event becomes.
 
@@ -71,17 +66,21 @@ How the scenery looks was only checked by eye.
 
 ## Choices that the brief left open
 
+- Cues are judged by score alone, since a far pixel mustn't decide a finding: at 160 m, one moves the stretch by almost 0.3. But a mark earns nothing once it's 10 m off, so roads of ×1.6 and ×5.4 can both score 32, and a cue that made that difference is said to make none. The report gives the stretches beside the scores.
+- The score counts places and not lengths, so four specks of 10 cm, each in the middle of its dash's place, score 86. And since marks go by rows, 99 may be the best that a road allows.
+- An unfinished road is kept for its own tab alone, so closing the tab loses it. A reload after a night's last road opens the report, until you've made a mark on the next.
+- The keyboard moves a mark by undoing it, so the marks that came after it have to be made again too.
 - A small window crops the picture and never shrinks it, since that would make a pixel worth more. One that's under 620 pixels high scrolls, so a phone is best held upright. The dashboard stays in view as it scrolls, unless that would cover a row that takes a mark, as it would under about 400 pixels. Under 540, the visor says to scroll.
 - The briefing hangs in the sky. Where a hill leaves too little sky for it, it goes beside the crew's dashes. In a window under 540 pixels high the dashboard needs that space, so there a hill has no briefing.
 - The warm-up is an unlit straight. Once you've risen from it, only starting over or handing over brings it back, and the help offers to start over from then on. A logbook that has a road needs no warm-up.
 - A try counts if the logbook is waiting for that very road as you rise, even if another tab has started over and come back to it. Otherwise the verdict says that it doesn't count, and you go on from wherever the logbook stands. The warm-up never counts, so it has no such notice.
-- Everyone gets the same roads in the same order, so friends can compare nights.
+- Everyone gets the same roads in the same order, so friends can compare nights, apart from those in the old order.
 - The lit roads are 2, 3 and 6 on odd nights, and 1, 4 and 5 on even ones, so that practice doesn't always favor them. The report is a toy, and says that six roads are a small sample.
-- Nights used to go straight, straight, bend, bend, hill, hill. A logbook from then still opens, with the same figures. A night that has a road logged in that old order is finished in it, and its report warns that practice was counted for the bends and hills.
+- The old page's order was straight, straight, bend, bend, hill, hill. A logbook that it saved still opens, with the same figures. A night that has a road logged in that order is finished in it, and its report warns that practice was counted for the bends and hills. The old page can't keep a night's order: if it logs a road after this page has, from a tab that was never reloaded or after a rollback, every night that's begun is read as being in the old order.
 
 ## The code
 
-In site/src, rules/ has the rules, with no vars or views. draw/ has the camera and all that's painted on the canvas, and report/ has the night's report. game.stet, painting.stet, flight.stet and saved.stet hold the state, and shift.stet moves from one phase to the next.
+In site/src, rules/ has the rules, with no vars or views. draw/ has the camera and all that's painted on the canvas, and report/ has the night's report. game.stet, painting.stet, flight.stet, draft.stet and saved.stet hold the state, and shift.stet moves from one phase to the next.
 
 The page uses Stet's look, icons, dialog, shortcuts, undo and data_table. It leaves these parts:
 
