@@ -16,7 +16,7 @@ pub type Phase =
 
 // The page opens on a finished night's report, unless she has made a mark on the next road.
 pub var phase: Phase = if saved.logbook.night_just_ended() is some(night)
-  and draft.spots_on(saved.logbook.next_stop()).is_empty() {
+    and draft.spots_on(saved.logbook.next_stop()).is_empty() {
   :reporting(night)
 } else {
   :painting
