@@ -15,6 +15,16 @@ It's written in Stet, whose pages are experimental. It has been tried only in Ch
     stet test           # runs the tests
     stet release        # writes the site to site/dist
 
+## The logbook
+
+One night is too few roads to tell which cues help. Once a road is logged, the visor has a Logbook button, and Back (or Escape) returns you to where you were, with your marks and Undo.
+
+- **What holds up** pools the finished nights in the new order. A **matchup** is two roads of one night that differ in just the cue, and the higher score wins it. A lead is clear when (wins − losses)² is more than 4 × (wins + losses). A cue helps you, or throws you off, when that lead is clear and its average is 5 or more points the same way. It makes little difference when four or more nights are pooled and the averages are under 5 apart. Otherwise it's too early to tell.
+- **Near to far** charts the median of each gap and dash over every logged road, or over one kind of road, and names the first that's over 60 cm from 3 m. Of two middle values, it takes the lower.
+- **Your roads** lists the nights. Choosing a strip, there or in a report, shows that road as you painted it. You can practice it, unless a night has one to five roads logged. Practice is never saved.
+
+A reload leaves the logbook or practice. If another tab erases the logbook, Back takes you to wherever it now stands.
+
 ## The rules
 
 A road is a list of points on its center line, 5 cm apart as seen from above. A mark is one of those points, chosen by a row of pixels, so it doesn't matter how far left or right you click. A pixel here is a CSS pixel.
