@@ -62,7 +62,7 @@ pub fn Overlay.lengths(self, reaches: [Int]) -> List<Measure> {
 // Spans the true dashes.
 pub fn Overlay.truth(self) -> Measure {
   asked = Dash { from: score.target(0), to: score.target(mark_count - 1) }
-  caption = if crane.is_sideways(@camera.frame) { "Where they belong" } else { "Correct" }
+  caption = if crane.is_sideways(@camera.frame) { "Where they belong" } else { "Target" }
   @measure(asked, :right, caption, @middle_of(asked, :right).ahead)
 }
 

@@ -38,6 +38,13 @@ test "each dash has its own length beside it" {
   }
 }
 
+test "the true dashes are called the target on a phone, which isn't praise" {
+  reaches: List<Int> = [200, 600, 1200, 1800, 2700, 3200, 4200, 7000]
+  expect [Frame(390, 664), Frame(1000, 700)].map(
+    frame => label_of(overhead(old_site(0), frame, reaches).truth()).text
+  ) == ["Target", "Where they belong"]
+}
+
 test "a hill's crest is labeled at the last spot, and no other road has one" {
   reaches: List<Int> = [200, 600, 1200, 1800, 2700, 3200, 4200, 7000]
   (level, hill) = (old_site(each(0, 2)), old_site(4))
