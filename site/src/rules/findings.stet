@@ -53,12 +53,12 @@ pub fn roads_of(logbook: Logbook, night: Size) -> WholeNight {
 
 pub data Average { score: Int, stretch: F64 }
 
-spec fn points(road: PaintedRoad) -> Int { score.score(road.landings) }
+pub spec fn points(road: PaintedRoad) -> Int { score.score(road.landings) }
 spec fn length(road: PaintedRoad) -> Int { road.landings[7] }
 
 // The score is the whole number nearest to the roads' mean, with a half rounded up. The stretch is
 // all the road that she used, over the 24 m that each job needed.
-spec fn is_average_of(found: Average, roads: [PaintedRoad]) -> Bool {
+pub spec fn is_average_of(found: Average, roads: [PaintedRoad]) -> Bool {
   -roads.size < 2 * (found.score * roads.size - roads.sum(points)) <= roads.size
     and found.stretch == F64(roads.sum(length)) / F64(2400 * roads.size)
 }
@@ -86,7 +86,7 @@ spec fn pair(night: WholeNight, shape: Shape) -> [PaintedRoad] {
 }
 
 // The lit or the unlit road of a pair.
-spec fn one_of(night: WholeNight, shape: Shape, is_lit: Bool) -> PaintedRoad {
+pub spec fn one_of(night: WholeNight, shape: Shape, is_lit: Bool) -> PaintedRoad {
   (early, late) = places(night[0].stop.order, shape)
   night[if night[early].stop.is_lit == is_lit { early } else { late }]
 }

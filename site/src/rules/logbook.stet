@@ -14,7 +14,7 @@ pub data Logbook {
 
 pub Logbook is Json
 
-fn Logbook.first_new_night(self) -> Size { @old_nights else @roads.size.ceil_div(roads_per_night) }
+pub fn Logbook.first_new_night(self) -> Size { @old_nights else @begun_nights() }
 
 pub fn Logbook.order_of(self, night: Size) -> Order {
   // An old logbook keeps the old order for just the nights that it has begun.
@@ -70,6 +70,7 @@ pub fn Logbook.amend(edit self, change: pure fn(edit Logbook) -> Bool) -> Bool {
 }
 
 pub fn Logbook.finished_nights(self) -> Size { @roads.size / roads_per_night }
+pub fn Logbook.begun_nights(self) -> Size { @roads.size.ceil_div(roads_per_night) }
 
 // The night that she has just finished, if she hasn't painted a road since.
 pub fn Logbook.night_just_ended(self) -> Size? {
