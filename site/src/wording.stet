@@ -2,7 +2,7 @@
 import ./rules/marks { mark_count }
 import ./rules/road { Shape }
 import ./rules/route { Stop, roads_per_night }
-import ./rules/score { Landings, dash_length }
+import ./rules/score { Landings, is_close }
 
 // Rounds centimeters to a tenth of a meter.
 pub fn meters(centimeters: Int) -> Text {
@@ -66,8 +66,6 @@ pub fn headline(landings: Landings) -> Text {
 
   "Every dash is close to 3 m long."
 }
-
-fn is_close(length: Int) -> Bool { (length - dash_length).abs() <= 60 }
 
 pub fn summary(landings: Landings) -> Text {
   used = meters(landings[mark_count - 1])

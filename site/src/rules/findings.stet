@@ -32,6 +32,20 @@ fn has_pair(roads: [PaintedRoad], shape: Shape) -> Bool {
   first.layout.shape == shape and second.layout.shape == shape and first.is_lit != second.is_lit
 }
 
+// The roads with these numbers, as she painted them.
+pub fn logged_roads(logbook: Logbook, from: Size, to: Size) -> List<PaintedRoad> {
+  require from <= to <= logbook.roads.size
+  claim result.size == to - from
+  claim every i, road in result {
+    identical(road.stop, logbook.stop(from + i)) and road.landings == logbook.roads[from + i]
+  }
+
+  List.filled_by(to - from, i => PaintedRoad {
+    stop: logbook.stop(from + i),
+    landings: logbook.roads[from + i],
+  })
+}
+
 // Nights are numbered from 0.
 pub fn roads_of(logbook: Logbook, night: Size) -> WholeNight {
   require night < logbook.finished_nights()
@@ -41,10 +55,7 @@ pub fn roads_of(logbook: Logbook, night: Size) -> WholeNight {
   }
 
   first = night * roads_per_night
-  roads = List.filled_by(roads_per_night, i => PaintedRoad {
-    stop: logbook.stop(first + i),
-    landings: logbook.roads[first + i],
-  })
+  roads = logged_roads(logbook, first, first + roads_per_night)
 
   // Without this step, it would only be checked at run time.
   prove WholeNight.of(roads) is not none

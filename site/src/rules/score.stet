@@ -7,6 +7,9 @@ pub const dash_length = 300
 // A mark that misses by this much or more earns nothing.
 pub const widest_miss = 1000
 
+// Whether a dash or a gap is near enough to right.
+pub fn is_close(length: Int) -> Bool { (length - dash_length).abs() <= 60 }
+
 // Where the mark with this index belongs.
 pub fn target(index: Size) -> Int { (index + 1) * dash_length }
 
