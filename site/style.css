@@ -51,10 +51,12 @@ h1, h2 { letter-spacing: -0.01em }
 }
 
 .cramped { display: none; margin: 0 auto 0 0; color: var(--wet-paint); font-size: 13px; line-height: 1.15 }
-.whereabouts { margin: 0; color: #aeb8cc; font-size: 14px; white-space: nowrap }
+.whereabouts { margin: 0; color: #aeb8cc; font-size: 14px; line-height: 1.15; text-align: right }
+.visor button { flex: none }
 
-@media (width < 560px) {
-  .visor { gap: 6px; padding-left: 10px }
+@media (width < 720px) {
+  .visor { gap: 4px; padding-left: 10px }
+  .visor .captioned { flex-direction: column; gap: 2px; min-width: 44px; height: 42px; padding: 0 2px; font-size: 10px; line-height: 1 }
   .visor h1 { width: 7.6em; flex: none; font-size: 11px; line-height: 1.15; white-space: normal }
   .whereabouts { font-size: 12px }
 }

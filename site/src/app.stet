@@ -1,4 +1,3 @@
-import icons { Icon }
 import widgets/dialog
 
 import ./briefing { Briefing }
@@ -7,12 +6,13 @@ import ./draft
 import ./game
 import ./help { Help }
 import ./keys
+import ./logbook/pages { Pages }
 import ./painting
 import ./report/report { Report }
 import ./review { Review }
 import ./saved
+import ./visor { Visor }
 import ./windshield { Windshield }
-import ./wording
 
 // Her logbook is never erased unless she has agreed to that.
 claim before saved.erase() { dialog.confirm returned true }
@@ -25,7 +25,7 @@ view Page() {
 
   // A short window scrolls, and follows the focus down to a button. Each screen begins at its top.
   task scroll_to_top {
-    restart on game.phase
+    restart on game.phase, game.is_reading
 
     await next_draw()
     Window.scroll("html", 0, 0)
@@ -33,31 +33,24 @@ view Page() {
 
   <main class="stage dark" on.keydown={keys.hear_on_page(event)}>
     <Windshield/>
-    <header class="visor">
-      <h1>"Paint the Lane Lines"</h1>
-      <p class="cramped">
-        "Scroll down for more" <span class="sideways">", or turn your phone upright"</span>
-      </p>
-      if game.phase is not :reporting(_) {
-        <p class="whereabouts">{wording.whereabouts(game.site.stop)}</p>
-      }
-      <button class="icon ghost" aria-label="How to play" on.click={@is_helping = true}>
-        <Icon name={icons.circle_help}/>
-      </button>
-    </header>
-    match game.phase {
-      :arriving => <p class="sr-only" role="status">"Driving to the next road"</p>
-      :painting => {
-        if painting.placed.spots.is_empty() {
-          <Briefing stop={game.site.stop} band={game.marking_band}/>
-        }
-        <Dashboard band={game.marking_band}/>
-      }
-      :rising(_) => <p class="sr-only" role="status">"Rising overhead"</p>
-      :reviewing(landings, is_dropped) => <Review landings={landings} is_dropped={is_dropped}/>
-      :reporting(night) => <Report night={night}/>
-    }
+    <Visor on.help={@is_helping = true}/>
+    if game.is_reading { <Pages/> } else { <Screen/> }
     if @is_helping { <Help on.close={@is_helping = false}/> }
     <dialog.ConfirmDialog/>
   </main>
+}
+
+view Screen() {
+  match game.phase {
+    :arriving => <p class="sr-only" role="status">"Driving to the next road"</p>
+    :painting => {
+      if painting.placed.spots.is_empty() {
+        <Briefing stop={game.site.stop} band={game.marking_band}/>
+      }
+      <Dashboard band={game.marking_band}/>
+    }
+    :rising(_) => <p class="sr-only" role="status">"Rising overhead"</p>
+    :reviewing(landings, is_dropped) => <Review landings={landings} is_dropped={is_dropped}/>
+    :reporting(night) => <Report night={night}/>
+  }
 }

@@ -66,9 +66,11 @@ pub fn roads_of(misses: [Int]) -> List<List<Int>> {
   misses.map(miss => List.filled_by(8, i => 300 * (i + 1) + miss))
 }
 
-pub fn log_of(misses: [Int]) -> Text {
-  "\{\"roads\":{json.encode(roads_of(misses))},\"old_nights\":0,\"is_warmed_up\":true}"
+pub fn log_of_roads(roads: List<List<Int>>, old_nights: Size = 0) -> Text {
+  "\{\"roads\":{json.encode(roads)},\"old_nights\":{old_nights},\"is_warmed_up\":true}"
 }
+
+pub fn log_of(misses: [Int]) -> Text { log_of_roads(roads_of(misses)) }
 
 // This is what the page saved when the straights came first.
 pub fn old_log_of(misses: [Int]) -> Text { "\{\"roads\":{json.encode(roads_of(misses))}}" }
@@ -89,4 +91,15 @@ pub fn logged_roads(tab: BrowserTab) -> List<List<Int>> {
 pub fn is_told_it_doesnt_count(tab: BrowserTab) -> Bool {
   tab.texts(css(".verdict p"))
     .has("This try doesn't count, because your logbook changed in another tab.")
+}
+
+// A logbook whose roads have these scores.
+pub fn log_scoring(scores: [Int], old_nights: Size = 0) -> Text {
+  log_of_roads(roads_of(scores.map(points => 1000 - 10 * points)), old_nights: old_nights)
+}
+
+pub fn open_logbook(logbook: Str) -> BrowserTab {
+  tab = open_game(logbook: logbook)
+  tab.click("Logbook")
+  tab
 }

@@ -25,12 +25,19 @@ pub var phase: Phase = if saved.logbook.night_just_ended() is some(night)
 pub var frame = Frame(1280, 800)
 pub var site = Worksite(saved.logbook.next_stop())
 
-pub live is_painting = @phase is :painting
+// The open logbook lies over the phase, which waits for her.
+pub var is_reading = false
+
+pub live is_painting = @phase is :painting and not @is_reading
+pub live is_camera_moving = @phase is :arriving | :rising(_)
 pub live marking_band = @frame.marking_band(@site.job.sight)
 
 pub fn enter(phase: Phase) { @phase = phase }
 
+pub fn set_reading(is_reading: Bool) { @is_reading = is_reading }
+
 pub fn drive_to(stop: Stop) {
+  @is_reading = false
   @site = Worksite(stop)
   @phase = :arriving
 }

@@ -1,11 +1,12 @@
 // The keyboard.
 import widgets/shortcuts { Command }
 
+import ./detour
 import ./game
 import ./painting
 import ./shift
 
-pub type Order = farther | nearer | much_farther | much_nearer | mark | undo | rise
+pub type Order = farther | nearer | much_farther | much_nearer | mark | undo | rise | back
 
 // These work wherever the focus is.
 live page_commands: List<Command<Order>> = [
@@ -20,13 +21,19 @@ live page_commands: List<Command<Order>> = [
 // This works only on the road, since a button needs the key too.
 live road_commands: List<Command<Order>> = [Command { id: :mark, label: "Mark", keys: "space" }]
 
-pub live all_commands = @page_commands + @road_commands
+// This works wherever there's a Back button, which can be 200 nights away by Tab.
+live detour_commands: List<Command<Order>> = [Command { id: :back, label: "Back", keys: "escape" }]
+
+pub live all_commands = @page_commands + @road_commands + @detour_commands
+
+live usable_commands = (@page_commands + @detour_commands).filter(
+  command => if command.id == :back { detour.can_go_back } else { game.is_painting }
+)
 
 var listener = shortcuts.Listener()
 
 pub fn hear_on_page(event: KeyEvent) {
-  if not game.is_painting { return }
-  if @listener.press(event, @page_commands) is some(order) { obey(order) }
+  if @listener.press(event, @usable_commands) is some(order) { obey(order) }
 }
 
 pub fn hear_on_road(event: KeyEvent) {
@@ -35,10 +42,13 @@ pub fn hear_on_road(event: KeyEvent) {
 }
 
 fn obey(order: Order) {
-  Window.focus("windshield")
+  if game.is_painting and order != :back {
+    Window.focus("windshield")
 
-  // Unlike a pointer, a key can reach road that she has scrolled out of the window.
-  Window.scroll_into_view("marking-band")
+    // Unlike a pointer, a key can reach road that she has scrolled out of the window.
+    Window.scroll_into_view("marking-band")
+  }
+
   match order {
     :farther => painting.nudge_aim(1)
     :nearer => painting.nudge_aim(-1)
@@ -47,5 +57,6 @@ fn obey(order: Order) {
     :mark => painting.mark_aim()
     :undo => painting.undo()
     :rise => shift.rise()
+    :back => detour.go_back()
   }
 }

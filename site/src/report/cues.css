@@ -1,5 +1,3 @@
-.cues { display: grid; grid-template-columns: repeat(auto-fit, minmax(16rem, 1fr)); gap: 10px }
-
 .cue {
   --tone: #aeb8cc;
   padding: 14px;

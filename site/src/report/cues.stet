@@ -1,8 +1,9 @@
 // Which cues helped her.
+import ../detour
 import ../rules/findings { Average, Comparison, Cue, Effect, WholeNight }
 import ../wording
 
-table subject(cue: Cue) -> Str {
+pub table subject(cue: Cue) -> Str {
   :lampposts => "Lampposts"
   :bends     => "Bends"
   :hills     => "Hills"
@@ -29,11 +30,7 @@ pub view Cues(roads: WholeNight) {
     <div class="cues">
       for cue in Cue.all {
         found = findings.compare(roads, cue)
-        <div class="cue {found.effect().name}">
-          <h4>{verdict(cue, found)}</h4>
-          <Bar label={groups(cue).0} average={found.present}/>
-          <Bar label={groups(cue).1} average={found.absent}/>
-        </div>
+        <Card cue={cue} title={verdict(cue, found)} effect={found.effect()} averages={found}/>
       }
     </div>
     <p>
@@ -42,8 +39,21 @@ pub view Cues(roads: WholeNight) {
         " The straights came first on this night, so what you gained by practice is counted for the "
         "bends and hills."
       }
+      " "
+      <button id="report-pointer" class="link" on.click={detour.open_logbook(from: "report-pointer")}>
+        "See what holds up in your logbook."
+      </button>
     </p>
   </section>
+}
+
+pub view Card(cue: Cue, title: Str, effect: Effect, averages: Comparison, children: view()) {
+  <div class="cue {effect.name}">
+    <h4>{title}</h4>
+    <Bar label={groups(cue).0} average={averages.present}/>
+    <Bar label={groups(cue).1} average={averages.absent}/>
+    children()
+  </div>
 }
 
 view Bar(label: Str, average: Average) {

@@ -1,6 +1,7 @@
 // The end of a night: how far she stretched the road, and what helped.
 import ../rules/findings
 import ../saved
+import ../sheet { Sheet }
 import ../shift
 import ../wording
 import ./cues { Cues }
@@ -11,18 +12,16 @@ pub view Report(night: Size) {
   // Another tab may have cleared the logbook since this one opened the report.
   live is_logged = night < saved.logbook.finished_nights()
 
-  <article class="report" aria-label="The night's report" tabindex="-1" autofocus>
-    <div class="sheet">
-      if @is_logged {
-        <Findings night={night} roads={findings.roads_of(saved.logbook, night)}/>
-      }
-      <footer>
-        <button class="primary" on.click={shift.drive_on()}>"Work another night"</button>
-        <button on.click={shift.start_over()}>"Hand over to a friend"</button>
-      </footer>
-      if saved.logbook.finished_nights() > 1 { <Nights logbook={saved.logbook}/> }
-    </div>
-  </article>
+  <Sheet class="report" aria-label="The night's report">
+    if @is_logged {
+      <Findings night={night} roads={findings.roads_of(saved.logbook, night)}/>
+    }
+    <footer>
+      <button class="primary" on.click={shift.drive_on()}>"Work another night"</button>
+      <button on.click={shift.start_over()}>"Hand over to a friend"</button>
+    </footer>
+    if saved.logbook.finished_nights() > 1 { <Nights logbook={saved.logbook}/> }
+  </Sheet>
 }
 
 view Findings(night: Size, roads: findings.WholeNight) {

@@ -7,6 +7,8 @@ with test_tabs
 // These score 0, 90, 81, 70, 60 and 40.
 const misses = [2400, 100, 190, 300, 400, 600]
 
+const small_sample = "Six roads are a small sample. See what holds up in your logbook."
+
 const first_night: List<Text> = [
   "Road 1 of 6 · Bend, unlit",
   "Road 2 of 6 · Straight, lampposts",
@@ -102,7 +104,7 @@ test "practice alone makes no cue seem to help" {
     "Bends made no clear difference. Bend 48 pts, ×1.2 Straight 48 pts, ×1.2",
     "Hills made no clear difference. Hill 48 pts, ×1.2 Straight 48 pts, ×1.2",
   ]
-  expect tab.texts(css(".cues + p")) == ["Six roads are a small sample."]
+  expect tab.texts(css(".cues + p")) == [small_sample]
 }
 
 test "an old night's report keeps its figures, and warns of its order" {
@@ -137,7 +139,7 @@ test "a night that was begun in the old order is finished in it, and the next is
   driver.rise(tab)
   tab.reload()
   expect work_roads(tab, 5) == first_night[1..]
-  expect tab.texts(css(".cues + p")) == ["Six roads are a small sample."]
+  expect tab.texts(css(".cues + p")) == [small_sample]
   expect tab.texts(css("tbody tr"))[2] == "Night 1 48 ×1.2 +1 +6 +12"
 }
 

@@ -1,0 +1,58 @@
+import test_tabs { css, wait }
+
+import ./driver { log_of, open_game, open_road, status, stretched, whereabouts }
+
+with test_tabs
+
+test "there's a Logbook button once a road is logged, and it waits while the camera moves" {
+  tab = open_game(logbook: log_of([]))
+  driver.mark(tab, stretched)
+  expect not tab.is_visible("Logbook")
+  tab.click("Rise overhead")
+  expect tab.is_disabled("Logbook")
+  wait(4s)
+  expect tab.is_enabled("Logbook")
+}
+
+test "the keys don't reach her marks through the logbook, and Back finds them with their Undo" {
+  tab = driver.open_straight()
+  driver.mark(tab, stretched)
+  driver.drag(tab, driver.y_at(24.0), driver.y_at(22.5))
+  tab.click("Logbook")
+  for key in ["r", "ctrl+z", "up", "space"] { tab.press_in(css("canvas"), key) }
+  if each(true, false) { tab.click("Back") } else { tab.press("escape") }
+  expect status(tab) == "All 4 are down. Drag a mark to adjust it."
+  expect tab.is_focused(css("canvas")) and not driver.is_yellow_at(tab, 23.5)
+  tab.press("ctrl+z")
+  expect tab.is_visible("Rise overhead") and driver.is_yellow_at(tab, 23.5)
+}
+
+test "Back returns to a verdict, with the camera where she left it" {
+  tab = driver.open_straight()
+  driver.mark(tab, stretched)
+  driver.rise(tab)
+  tab.type("Camera height", "40")
+  verdict = tab.screen()
+  for label in ["Logbook", "Back"] { tab.click(label) }
+  expect tab.screen() == verdict
+}
+
+test "the report points to the logbook, and Back returns to that place in it" {
+  tab = open_road(6)
+  pointer = "See what holds up in your logbook."
+  tab.click(pointer)
+  expect tab.texts(css("h2")) == ["Your logbook"]
+  tab.click("Back")
+  expect tab.is_visible("Night 1, clocking off") and tab.is_focused(pointer)
+}
+
+test "a reload leaves the logbook, and so does starting over" {
+  tab = open_road(1)
+  driver.mark(tab, [30.0])
+  tab.click("Logbook")
+  tab.reload()
+  expect status(tab) == "Mark where dash 1 of 4 ends."
+  for label in ["Logbook", "How to play", "Start over", "Erase"] { tab.click(label) }
+  wait(3s)
+  expect (whereabouts(tab), status(tab)) == ("Warm-up", "Mark where dash 1 of 4 begins.")
+}

@@ -1,0 +1,40 @@
+// The bar along the top.
+import icons { Icon }
+
+import ./detour
+import ./game
+import ./saved
+import ./wording
+
+pub view Visor(on.help) {
+  <header class="visor">
+    if game.is_reading {
+      <button class="ghost captioned" on.click={detour.go_back()}>
+        <Icon name={icons.arrow_left}/>
+        "Back"
+      </button>
+    }
+    <h1>"Paint the Lane Lines"</h1>
+    <p class="cramped">
+      "Scroll down for more" <span class="sideways">", or turn your phone upright"</span>
+    </p>
+    if not game.is_reading {
+      if game.phase is not :reporting(_) {
+        <p class="whereabouts">{wording.whereabouts(game.site.stop)}</p>
+      }
+      if not saved.logbook.roads.is_empty() {
+        <button
+          class="ghost captioned"
+          disabled={game.is_camera_moving}
+          on.click={detour.open_logbook()}
+        >
+          <Icon name={icons.book_open}/>
+          "Logbook"
+        </button>
+      }
+    }
+    <button class="icon ghost" aria-label="How to play" on.click={on.help()}>
+      <Icon name={icons.circle_help}/>
+    </button>
+  </header>
+}
