@@ -2,6 +2,8 @@
 import json
 import test_tabs { BrowserTab, TestColor, css, open_blank_tab, wait }
 
+import ./rules/spacing { three_roads }
+
 // Saves the logbook, if one is given, and opens the game. In this window the picture isn't
 // enlarged, and the horizon is 191 pixels from the top.
 pub fn open_game(logbook: Str? = none) -> BrowserTab {
@@ -96,6 +98,11 @@ pub fn is_told_it_doesnt_count(tab: BrowserTab) -> Bool {
 // A logbook whose roads have these scores.
 pub fn log_scoring(scores: [Int], old_nights: Size = 0) -> Text {
   log_of_roads(roads_of(scores.map(points => 1000 - 10 * points)), old_nights: old_nights)
+}
+
+// The first of three roads whose lengths are known by hand.
+pub fn log_of_three(count: Size = 3) -> Text {
+  log_of_roads(three_roads[..count].map(road => road.map(reach => Int(reach))))
 }
 
 pub fn open_logbook(logbook: Str) -> BrowserTab {

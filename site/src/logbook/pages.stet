@@ -1,11 +1,17 @@
 // The logbook, lying open.
+import ../rules/findings
 import ../saved
 import ../sheet { Sheet }
+import ./chart { NearToFar }
 import ./pooled { Pooled }
 
 pub view Pages() {
+  live roads = findings.logged_roads(saved.logbook, 0, saved.logbook.roads.size)
+
   <Sheet class="logbook" aria-label="Your logbook">
     <h2>"Your logbook"</h2>
     <Pooled logbook={saved.logbook}/>
+    // Another tab may have erased the logbook since she opened it.
+    if not @roads.is_empty() { <NearToFar roads={@roads}/> }
   </Sheet>
 }
