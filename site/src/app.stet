@@ -2,6 +2,7 @@ import widgets/dialog
 
 import ./briefing { Briefing }
 import ./dashboard { Dashboard }
+import ./detour
 import ./draft
 import ./game
 import ./help { Help }
@@ -9,7 +10,7 @@ import ./keys
 import ./logbook/pages { Pages }
 import ./painting
 import ./report/report { Report }
-import ./review { Review }
+import ./review { Review, Revisit }
 import ./saved
 import ./visor { Visor }
 import ./windshield { Windshield }
@@ -23,12 +24,18 @@ claim never uses Storage.set except [saved.erase, saved.amend, draft.keep]
 view Page() {
   var is_helping = false
 
-  // A short window scrolls, and follows the focus down to a button. Each screen begins at its top.
+  // A short window scrolls, and follows the focus down to a button. Each screen begins at its top,
+  // unless she has come back to a place on it.
   task scroll_to_top {
     restart on game.phase, game.is_reading
 
     await next_draw()
     Window.scroll("html", 0, 0)
+    match detour.take_landmark() {
+      some(:pointer) => Window.focus("report-pointer")
+      some(:strip(road)) => Window.focus("road-{road}")
+      none => return
+    }
   }
 
   <main class="stage dark" on.keydown={keys.hear_on_page(event)}>
@@ -52,5 +59,6 @@ view Screen() {
     :rising(_) => <p class="sr-only" role="status">"Rising overhead"</p>
     :reviewing(landings, is_dropped) => <Review landings={landings} is_dropped={is_dropped}/>
     :reporting(night) => <Report night={night}/>
+    :revisiting(landings) => <Revisit landings={landings}/>
   }
 }

@@ -1,21 +1,73 @@
 // Leaving her work to look back at it, and returning to it as it was.
-import ./game
-import ./painting
+import ./flight
+import ./game { Phase }
+import ./painting { Work }
+import ./rules/findings { PaintedRoad }
+import ./saved
+import ./worksite { Worksite }
 
-// What had the focus when she opened the logbook, if it wasn't the visor's button.
-var opener: Text? = none
+// What a logged road has taken the place of.
+data Parked { site: Worksite, phase: Phase, lift: F64, work: Work }
 
-pub live can_go_back = game.is_reading
+// A control by which she leaves a long page, and which has the focus again when she comes back.
+pub type Landmark = pointer | strip(road: Size)
 
-pub fn open_logbook(from: Str? = none) {
+// This means something only while `game.counted` says that she's on a logged road.
+var parked: Parked? = none
+
+var is_from_pointer = false
+var is_from_logbook = false
+
+// Where she has just come back to, until the page has brought that into view.
+pub var landmark: Landmark? = none
+
+pub live can_go_back = game.is_reading or game.counted is not none
+
+pub fn take_landmark() -> Landmark? { @landmark.take() }
+
+pub fn open_logbook(is_from_pointer: Bool = false) {
   painting.cancel()
   painting.stop_aiming()
-  @opener = from
+  if game.counted is none { @is_from_pointer = is_from_pointer }
   game.set_reading(true)
 }
 
+pub fn revisit(road: PaintedRoad) {
+  if game.counted is none {
+    @parked = Parked {
+      site: game.site,
+      phase: game.phase,
+      lift: flight.lift,
+      work: painting.work(),
+    }
+  }
+
+  @is_from_logbook = game.is_reading
+  game.go_to(Worksite(road.stop), :revisiting(road.landings))
+  painting.start_afresh()
+  flight.set_lift(1.0)
+}
+
 pub fn go_back() {
-  game.set_reading(false)
+  if game.is_reading {
+    close_logbook()
+  } else {
+    @landmark = :strip(game.site.stop.number)
+    unpark()
+    game.set_reading(@is_from_logbook)
+  }
+
   if game.is_painting { Window.focus("windshield") }
-  if @opener.take() is some(id) { Window.focus(id) }
+}
+
+fn close_logbook() {
+  game.set_reading(false)
+  if game.counted is none and @is_from_pointer { @landmark = :pointer }
+}
+
+fn unpark() {
+  left = @parked.take() else panic("her work is parked while she's on a logged road")
+  game.go_to(left.site, left.phase)
+  painting.take_up(left.work)
+  flight.set_lift(left.lift)
 }

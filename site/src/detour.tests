@@ -27,13 +27,35 @@ test "the keys don't reach her marks through the logbook, and Back finds them wi
   expect tab.is_visible("Rise overhead") and driver.is_yellow_at(tab, 23.5)
 }
 
+test "looking at an old road leaves her marks, their Undo and her draft alone" {
+  tab = open_game(logbook: driver.log_of_three())
+  driver.mark(tab, stretched[..3])
+  draft = tab.stored(:session, "draft")
+  driver.revisit(tab, 0)
+  expect whereabouts(tab) == "Night 1, road 1 · Bend, unlit"
+  expect tab.texts(css(".review h2, .review dd"))
+    == ["Dash 4 is 9 m long, the size of a city bus.", "×1.7", "58/100"]
+  for key in ["space", "r", "ctrl+z"] { tab.press(key) }
+  for _ in 0..2 {
+    for key in ["space", "r", "ctrl+z"] { tab.press_in(css("canvas"), key) }
+    expect tab.stored(:session, "draft") == draft
+    tab.click("Back")
+  }
+
+  expect whereabouts(tab) == "Road 4 of 6 · Hill, unlit" and tab.stored(:session, "draft") == draft
+  expect status(tab) == "Mark where dash 2 of 4 ends."
+  tab.click("Undo")
+  expect status(tab) == "Mark where dash 2 of 4 begins."
+}
+
 test "Back returns to a verdict, with the camera where she left it" {
   tab = driver.open_straight()
   driver.mark(tab, stretched)
   driver.rise(tab)
   tab.type("Camera height", "40")
   verdict = tab.screen()
-  for label in ["Logbook", "Back"] { tab.click(label) }
+  driver.revisit(tab, 0)
+  for _ in 0..2 { tab.click("Back") }
   expect tab.screen() == verdict
 }
 

@@ -110,3 +110,11 @@ pub fn open_logbook(logbook: Str) -> BrowserTab {
   tab.click("Logbook")
   tab
 }
+
+// Nights are counted from 1, as they are on the page, and roads from 0.
+pub fn night_button(night: Int) -> Text { css(".night b", text: "Night {night}") }
+pub fn strip(road: Int) -> Text { css("#road-{road}") }
+
+pub fn revisit(tab: BrowserTab, road: Int) {
+  for target in ["Logbook", night_button(road / 6 + 1), strip(road)] { tab.click(target) }
+}

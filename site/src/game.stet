@@ -13,6 +13,7 @@ pub type Phase =
   // A try is dropped if another tab has changed which road comes next.
   | reviewing(landings: Landings, is_dropped: Bool)
   | reporting(night: Size)
+  | revisiting(Landings)
 
 // The page opens on a finished night's report, unless she has made a mark on the next road.
 pub var phase: Phase = if saved.logbook.night_just_ended() is some(night)
@@ -24,6 +25,9 @@ pub var phase: Phase = if saved.logbook.night_just_ended() is some(night)
 
 pub var frame = Frame(1280, 800)
 pub var site = Worksite(saved.logbook.next_stop())
+
+// If the site is a logged road that she has gone back to, these are the marks that counted there.
+pub var counted: Landings? = none
 
 // The open logbook lies over the phase, which waits for her.
 pub var is_reading = false
@@ -37,9 +41,13 @@ pub fn enter(phase: Phase) { @phase = phase }
 pub fn set_reading(is_reading: Bool) { @is_reading = is_reading }
 
 pub fn drive_to(stop: Stop) {
+  go_to(Worksite(stop), :arriving)
+}
+
+pub fn go_to(site: Worksite, phase: Phase) {
+  (@site, @phase) = (site, phase)
+  @counted = if phase is :revisiting(landings) { landings } else { none }
   @is_reading = false
-  @site = Worksite(stop)
-  @phase = :arriving
 }
 
 pub fn resize(width: Int, height: Int) {

@@ -30,7 +30,11 @@ pub var notice: Notice? = none
 var gesture: Gesture? = none
 var history = history_of(@placed)
 
+// Her marks on a road, and the steps that Undo would take back.
+pub type Work { placed: Marks, history: History<Marks> }
+
 task keep_draft {
+  run while game.counted is none
   restart on @placed
 
   draft.keep(game.site.stop, @placed.spots)
@@ -179,6 +183,13 @@ pub fn start_afresh() {
   cancel()
   @placed = game.site.job.blank_marks()
   @history.clear()
+}
+
+pub fn work() -> Work { Work { placed: @placed, history: @history } }
+
+pub fn take_up(work: Work) {
+  cancel()
+  (@placed, @history) = (work.placed, work.history)
 }
 
 pub fn stop_aiming() { @aim = none }

@@ -12,6 +12,7 @@
   border: 1px solid #ffffff1a;
   border-radius: 14px;
   background: #0b0e17ee;
+  outline: none;
   animation: appear 350ms ease-out;
 }
 
@@ -22,13 +23,14 @@
 h2 { margin: 0 0 4px; font-size: 23px; line-height: 1.2 }
 p { margin: 0; color: #aeb8cc; font-size: 15px; line-height: 1.35 }
 
-/* Smaller type makes room for the notice, in the same space. */
-.dropped h2 { font-size: 17px }
-.dropped p { font-size: 13.5px }
-.notice { color: #ff9d8a }
+/* Smaller type makes room for a note, in the same space. */
+.noted h2 { font-size: 17px }
+.noted p { font-size: 13.5px }
+.note { color: var(--true-paint) }
+.dropped .note { color: #ff9d8a }
 
 @media (width < 360px) {
-  .dropped p { font-size: 12px }
+  .noted p { font-size: 12px }
 }
 
 .figures { grid-area: figures }
@@ -37,7 +39,8 @@ p { margin: 0; color: #aeb8cc; font-size: 15px; line-height: 1.35 }
 .crane span { color: #aeb8cc; font-size: 13px }
 .crane input { flex: 1; min-width: 0; width: 100% }
 
-button { grid-area: next; min-height: 44px }
+.next { grid-area: next; display: flex; gap: 8px }
+button { flex: auto; min-height: 44px }
 
 @media (width < 720px) {
   .review {

@@ -1,4 +1,5 @@
 // The verdict on one road, which is shown once the camera is overhead.
+import ./detour
 import ./flight
 import ./game
 import ./rules/score { Landings }
@@ -7,15 +8,37 @@ import ./shift
 import ./wording
 
 pub view Review(landings: Landings, is_dropped: Bool) {
+  live notice: Text? = if is_dropped {
+    "This try doesn't count, because your logbook changed in another tab."
+  } else {
+    none
+  }
+
+  <Verdict landings={landings} note={@notice} class.dropped={is_dropped}>
+    if saved.logbook.night_just_ended() is some(night) {
+      <button class="primary" autofocus on.click={game.enter(:reporting(night))}>
+        "Clock off"
+      </button>
+    } else {
+      <button class="primary" autofocus on.click={shift.drive_on()}>"Next road"</button>
+    }
+  </Verdict>
+}
+
+pub view Revisit(landings: Landings) {
+  <Verdict landings={landings} note={none} class="detour" tabindex="-1" autofocus>
+    <button on.click={detour.go_back()}>"Back"</button>
+  </Verdict>
+}
+
+view Verdict(landings: Landings, note: Str?, children: view(), ...section) {
   live height = (flight.lift * 100.0).round().to_int_clamped(0, 100)
 
-  <section class="review" class.dropped={is_dropped} aria-label="How you did">
+  <section class="review" class.noted={note is not none} aria-label="How you did" ...>
     <div class="verdict" role="status">
       <h2>{wording.headline(landings)}</h2>
       <p>{wording.summary(landings)}</p>
-      if is_dropped {
-        <p class="notice">"This try doesn't count, because your logbook changed in another tab."</p>
-      }
+      if note is some(text) { <p class="note">{text}</p> }
     </div>
     <dl class="figures">
       <div><dt>"Stretch"</dt><dd>{wording.times(score.stretch(landings))}</dd></div>
@@ -33,12 +56,6 @@ pub view Review(landings: Landings, is_dropped: Bool) {
       />
       <span>"Overhead"</span>
     </div>
-    if saved.logbook.night_just_ended() is some(night) {
-      <button class="primary" autofocus on.click={game.enter(:reporting(night))}>
-        "Clock off"
-      </button>
-    } else {
-      <button class="primary" autofocus on.click={shift.drive_on()}>"Next road"</button>
-    }
+    <div class="next">children()</div>
   </section>
 }

@@ -6,6 +6,11 @@ import ./game
 import ./saved
 import ./wording
 
+live whereabouts = match game.phase {
+  :revisiting(_) => wording.place_in_logbook(game.site.stop)
+  else => wording.whereabouts(game.site.stop)
+}
+
 pub view Visor(on.help) {
   <header class="visor">
     if game.is_reading {
@@ -20,7 +25,7 @@ pub view Visor(on.help) {
     </p>
     if not game.is_reading {
       if game.phase is not :reporting(_) {
-        <p class="whereabouts">{wording.whereabouts(game.site.stop)}</p>
+        <p class="whereabouts">{@whereabouts}</p>
       }
       if not saved.logbook.roads.is_empty() {
         <button

@@ -8,19 +8,25 @@ import ./flight
 import ./game
 import ./keys
 import ./painting
+import ./rules/score { Reach }
 
 // More than two device pixels to each CSS pixel costs frames, and barely shows.
 const finest_ratio = 2.0
 
 live roadside = scenery.arrange(game.site)
 
+live reaches: List<Reach> = match game.phase {
+  :revisiting(landings) => landings
+  else => game.site.job.reaches(painting.placed)
+}
+
 live shown = Scene {
   frame: game.frame,
   lift: flight.lift,
-  reaches: game.site.job.reaches(painting.placed).map(reach => Int(reach)),
+  reaches: @reaches.map(reach => Int(reach)),
   aim: if painting.gripped is none { painting.aim.map(row => aim_on(row)) } else { none },
   gripped: painting.gripped,
-  is_measured: game.phase is :reviewing(_, _),
+  is_measured: game.phase is :reviewing(_, _) | :revisiting(_),
 }
 
 // The pointer that's down. A second finger is ignored until the first has lifted.

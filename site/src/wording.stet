@@ -27,6 +27,11 @@ pub fn whereabouts(stop: Stop) -> Text {
   "Road {stop.number % roads_per_night + 1} of {roads_per_night} · {road_name(stop)}"
 }
 
+pub fn place_in_logbook(stop: Stop) -> Text {
+  (night, road) = (stop.number / roads_per_night, stop.number % roads_per_night)
+  "Night {night + 1}, road {road + 1} · {road_name(stop)}"
+}
+
 // Something that's about as long as this many centimeters.
 table likeness(length: Int) -> Str {
   ..50       => "a shoe"

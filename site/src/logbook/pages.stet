@@ -4,6 +4,7 @@ import ../saved
 import ../sheet { Sheet }
 import ./chart { NearToFar }
 import ./pooled { Pooled }
+import ./roads { YourRoads }
 
 pub view Pages() {
   live roads = findings.logged_roads(saved.logbook, 0, saved.logbook.roads.size)
@@ -12,6 +13,9 @@ pub view Pages() {
     <h2>"Your logbook"</h2>
     <Pooled logbook={saved.logbook}/>
     // Another tab may have erased the logbook since she opened it.
-    if not @roads.is_empty() { <NearToFar roads={@roads}/> }
+    if not @roads.is_empty() {
+      <NearToFar roads={@roads}/>
+      <YourRoads roads={@roads}/>
+    }
   </Sheet>
 }

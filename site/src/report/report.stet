@@ -37,6 +37,9 @@ view Findings(night: Size, roads: findings.WholeNight) {
       <div><dt>"Score"</dt><dd>"{@overall.score}"<small>"/100"</small></dd></div>
     </dl>
   </header>
-  <Strips roads={roads}/>
+  <section>
+    <h3>"Your roads, from above"</h3>
+    <Strips roads={roads}/>
+  </section>
   <Cues roads={roads}/>
 }

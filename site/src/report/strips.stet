@@ -1,4 +1,5 @@
 // The night's roads side by side, straightened out and drawn to one scale.
+import ../detour
 import ../draw/paint { crew_dashes }
 import ../rules/findings { PaintedRoad }
 import ../rules/job { crew_length }
@@ -13,23 +14,23 @@ pub view Strips(roads: List<PaintedRoad>) {
   live longest = roads.map(road => Int(road.landings[mark_count - 1])).max() else 0
   live shown = max(@longest, score.target(mark_count - 1))
 
-  <section>
-    <h3>"Your roads, from above"</h3>
-    <ul>
-      <li class="truth">
-        <span class="name">"Evenly spaced"</span>
-        <Strip dashes={score.true_dashes()} shown={@shown}/>
-      </li>
-      for road in roads key road.stop.number {
-        <li>
+  <ul>
+    <li class="truth lane">
+      <span class="name">"Evenly spaced"</span>
+      <Strip dashes={score.true_dashes()} shown={@shown}/>
+    </li>
+    for road in roads key road.stop.number {
+      <li>
+        <button id="road-{road.stop.number}" class="plain lane" on.click={detour.revisit(road)}>
           <span class="name">{wording.road_name(road.stop)}</span>
           <Strip dashes={score.dashes(road.landings)} shown={@shown}/>
           <span class="stretch">{wording.times(score.stretch(road.landings))}</span>
           <span class="points">"{score.score(road.landings)} pts"</span>
-        </li>
-      }
-    </ul>
-  </section>
+        </button>
+      </li>
+    }
+  </ul>
+  <p>"Choose a road to see it again."</p>
 }
 
 // The drawing's units are centimeters from the end of the crew's paint.
