@@ -61,6 +61,12 @@ h1, h2 { letter-spacing: -0.01em }
   .whereabouts { font-size: 12px }
 }
 
+/* On an old road, a phone needs the title's room for a longer name, or for Back. */
+@media (width < 420px) {
+  .crowded h1 { position: absolute; clip-path: inset(50%) }
+  .crowded .whereabouts { margin-left: auto }
+}
+
 /* The visor is all that every short window shows, so the hint goes there, in the title's place. */
 @media (height < 540px) {
   .cramped { display: block }

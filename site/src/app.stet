@@ -10,7 +10,7 @@ import ./keys
 import ./logbook/pages { Pages }
 import ./painting
 import ./report/report { Report }
-import ./review { Review, Revisit }
+import ./review { PracticeReview, Review, Revisit }
 import ./saved
 import ./visor { Visor }
 import ./windshield { Windshield }
@@ -57,7 +57,13 @@ view Screen() {
       <Dashboard band={game.marking_band}/>
     }
     :rising(_) => <p class="sr-only" role="status">"Rising overhead"</p>
-    :reviewing(landings, is_dropped) => <Review landings={landings} is_dropped={is_dropped}/>
+    :reviewing(landings, is_dropped) => {
+      if game.counted is some(counted) {
+        <PracticeReview landings={landings} counted={counted}/>
+      } else {
+        <Review landings={landings} is_dropped={is_dropped}/>
+      }
+    }
     :reporting(night) => <Report night={night}/>
     :revisiting(landings) => <Revisit landings={landings}/>
   }

@@ -12,7 +12,7 @@ data Parked { site: Worksite, phase: Phase, lift: F64, work: Work }
 // A control by which she leaves a long page, and which has the focus again when she comes back.
 pub type Landmark = pointer | strip(road: Size)
 
-// This means something only while `game.counted` says that she's on a logged road.
+// This means something only while she's on an old road.
 var parked: Parked? = none
 
 var is_from_pointer = false
@@ -21,19 +21,19 @@ var is_from_logbook = false
 // Where she has just come back to, until the page has brought that into view.
 pub var landmark: Landmark? = none
 
-pub live can_go_back = game.is_reading or game.counted is not none
+pub live can_go_back = (game.is_reading or game.is_on_old_road()) and not game.is_camera_moving
 
 pub fn take_landmark() -> Landmark? { @landmark.take() }
 
 pub fn open_logbook(is_from_pointer: Bool = false) {
   painting.cancel()
   painting.stop_aiming()
-  if game.counted is none { @is_from_pointer = is_from_pointer }
+  if not game.is_on_old_road() { @is_from_pointer = is_from_pointer }
   game.set_reading(true)
 }
 
 pub fn revisit(road: PaintedRoad) {
-  if game.counted is none {
+  if not game.is_on_old_road() {
     @parked = Parked {
       site: game.site,
       phase: game.phase,
@@ -43,14 +43,21 @@ pub fn revisit(road: PaintedRoad) {
   }
 
   @is_from_logbook = game.is_reading
+  show(road)
+}
+
+fn show(road: PaintedRoad) {
   game.go_to(Worksite(road.stop), :revisiting(road.landings))
   painting.start_afresh()
+  painting.stop_aiming()
   flight.set_lift(1.0)
 }
 
 pub fn go_back() {
   if game.is_reading {
     close_logbook()
+  } else if game.is_practicing and game.counted is some(landings) {
+    show(PaintedRoad { stop: game.site.stop, landings })
   } else {
     @landmark = :strip(game.site.stop.number)
     unpark()
@@ -62,7 +69,7 @@ pub fn go_back() {
 
 fn close_logbook() {
   game.set_reading(false)
-  if game.counted is none and @is_from_pointer { @landmark = :pointer }
+  if not game.is_on_old_road() and @is_from_pointer { @landmark = :pointer }
 }
 
 fn unpark() {

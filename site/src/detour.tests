@@ -35,6 +35,7 @@ test "looking at an old road leaves her marks, their Undo and her draft alone" {
   expect whereabouts(tab) == "Night 1, road 1 · Bend, unlit"
   expect tab.texts(css(".review h2, .review dd"))
     == ["Dash 4 is 9 m long, the size of a city bus.", "×1.7", "58/100"]
+  expect tab.is_disabled("Practice this road") and tab.is_visible("Finish tonight's roads first.")
   for key in ["space", "r", "ctrl+z"] { tab.press(key) }
   for _ in 0..2 {
     for key in ["space", "r", "ctrl+z"] { tab.press_in(css("canvas"), key) }

@@ -33,8 +33,11 @@ pub var counted: Landings? = none
 pub var is_reading = false
 
 pub live is_painting = @phase is :painting and not @is_reading
+pub live is_practicing = @counted is not none and @phase is not :revisiting(_)
 pub live is_camera_moving = @phase is :arriving | :rising(_)
 pub live marking_band = @frame.marking_band(@site.job.sight)
+
+pub fn is_on_old_road() -> Bool { @counted is not none }
 
 pub fn enter(phase: Phase) { @phase = phase }
 

@@ -34,7 +34,7 @@ var history = history_of(@placed)
 pub type Work { placed: Marks, history: History<Marks> }
 
 task keep_draft {
-  run while game.counted is none
+  run while not game.is_on_old_road()
   restart on @placed
 
   draft.keep(game.site.stop, @placed.spots)

@@ -53,6 +53,11 @@ button { flex: auto; min-height: 44px }
   h2 { font-size: 17px }
   p { font-size: 13.5px }
   .crane { max-width: none }
+
+  /* Two buttons need a row of their own, so the slider moves in beside the figures. */
+  .detour { grid-template: "verdict verdict" "figures crane" "next next" / auto 1fr; gap: 4px 18px; padding-block: 10px }
+  .detour .crane { flex-wrap: wrap; justify-content: space-between; gap: 0 }
+  .detour .crane input { order: 1; flex-basis: 100% }
 }
 
 @media (500px <= height < 620px) {

@@ -26,8 +26,23 @@ pub view Review(landings: Landings, is_dropped: Bool) {
 }
 
 pub view Revisit(landings: Landings) {
-  <Verdict landings={landings} note={none} class="detour" tabindex="-1" autofocus>
+  live is_allowed = saved.logbook.allows_practice()
+  live note: Text? = if @is_allowed { none } else { "Finish tonight's roads first." }
+
+  <Verdict landings={landings} note={@note} class="detour" tabindex="-1" autofocus>
     <button on.click={detour.go_back()}>"Back"</button>
+    <button class="primary" disabled={not @is_allowed} on.click={shift.practice()}>
+      "Practice this road"
+    </button>
+  </Verdict>
+}
+
+pub view PracticeReview(landings: Landings, counted: Landings) {
+  live note = "Practice: {score.score(landings)}, against {score.score(counted)} when it counted."
+
+  <Verdict landings={landings} note={@note} class="detour">
+    <button on.click={detour.go_back()}>"Back"</button>
+    <button class="primary" autofocus on.click={shift.practice()}>"Try again"</button>
   </Verdict>
 }
 

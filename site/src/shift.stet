@@ -4,6 +4,7 @@ import widgets/dialog
 import ./flight
 import ./game
 import ./painting
+import ./rules/score { Landings }
 import ./saved
 
 pub action rise() {
@@ -13,18 +14,34 @@ pub action rise() {
   painting.cancel()
   painting.stop_aiming()
   landings = game.site.job.landings(painting.placed)
-  is_logged = saved.record(game.site.stop, landings)
-  is_dropped = not is_logged and not game.site.stop.is_warm_up
+
+  // The logbook would take a practice, if another tab had started over and come back to its road.
+  is_dropped = if game.is_on_old_road() { false } else { not log(landings) }
   game.enter(:rising(landings))
   await flight.glide(1.0, 3200.0)
   game.enter(:reviewing(landings, is_dropped))
 }
 
-// Comes down onto the next road from above, which shows her how evenly the crew's dashes lie.
-pub action drive_on() {
+// Returns false if the try should have counted, and didn't.
+fn log(landings: Landings) -> Bool {
+  saved.record(game.site.stop, landings) or game.site.stop.is_warm_up
+}
+
+pub fn drive_on() {
+  game.drive_to(saved.logbook.next_stop())
+  come_down()
+}
+
+// Gives her the logged road that she's on, bare.
+pub fn practice() {
+  game.enter(:arriving)
+  come_down()
+}
+
+// Comes down onto the road from above, which shows her how evenly the crew's dashes lie.
+action come_down() {
   restart if running
 
-  game.drive_to(saved.logbook.next_stop())
   painting.start_afresh()
   flight.set_lift(1.0)
   await flight.glide(0.0, 2200.0)

@@ -8,13 +8,17 @@ import ./wording
 
 live whereabouts = match game.phase {
   :revisiting(_) => wording.place_in_logbook(game.site.stop)
+  _ if game.is_practicing => "Practice · {wording.road_name(game.site.stop)}"
   else => wording.whereabouts(game.site.stop)
 }
 
+// A verdict has a Back button of its own.
+live has_back = game.is_reading or (game.is_practicing and game.phase is not :reviewing(_, _))
+
 pub view Visor(on.help) {
-  <header class="visor">
-    if game.is_reading {
-      <button class="ghost captioned" on.click={detour.go_back()}>
+  <header class="visor" class.crowded={game.is_on_old_road() and not game.is_reading}>
+    if @has_back {
+      <button class="ghost captioned" disabled={not detour.can_go_back} on.click={detour.go_back()}>
         <Icon name={icons.arrow_left}/>
         "Back"
       </button>

@@ -72,6 +72,13 @@ pub fn Logbook.amend(edit self, change: pure fn(edit Logbook) -> Bool) -> Bool {
 pub fn Logbook.finished_nights(self) -> Size { @roads.size / roads_per_night }
 pub fn Logbook.begun_nights(self) -> Size { @roads.size.ceil_div(roads_per_night) }
 
+// Practice waits for the end of a night, or it would help just that night's later roads.
+pub fn Logbook.allows_practice(self) -> Bool {
+  claim result == not (1 <= @roads.size % 6 <= 5)
+
+  @begun_nights() == @finished_nights()
+}
+
 // The night that she has just finished, if she hasn't painted a road since.
 pub fn Logbook.night_just_ended(self) -> Size? {
   if @roads.is_empty() or @roads.size % roads_per_night != 0 { return none }

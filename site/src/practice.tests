@@ -1,0 +1,128 @@
+import test_tabs { BrowserTab, css, wait }
+
+import ./driver { logged_roads, open_game, status, stretched, whereabouts }
+import ./rules/spacing { three_roads }
+
+with test_tabs
+
+// On the first road these marks are about 80 cm too far, which scores 92.
+const nearly_right = [21.75, 24.7, 27.7, 30.6, 33.5, 36.5, 39.5, 42.4]
+
+// She scored 58 on the first road, has finished that night, and has made two marks on the next.
+fn begin_second_night() -> BrowserTab {
+  night = (three_roads + three_roads).map(road => road.map(reach => Int(reach)))
+  tab = open_game(logbook: driver.log_of_roads(night))
+  tab.set_frame_rate(2)
+  tab.click("Work another night")
+  wait(3s)
+  driver.mark(tab, [30.0, 36.0])
+  tab
+}
+
+fn practice_first_road(tab: BrowserTab) {
+  driver.revisit(tab, 0)
+  tab.click("Practice this road")
+  wait(3s)
+}
+
+fn is_at_her_two_marks(tab: BrowserTab) -> Bool {
+  whereabouts(tab) == "Road 1 of 6 · Bend, lampposts"
+    and status(tab) == "Mark where dash 2 of 4 begins."
+}
+
+// This row crosses her first dash, both as it counted and as she practices it.
+fn shows_her_paint(tab: BrowserTab) -> Bool {
+  List
+    .filled_by(20, i => 470.0 + 5.0 * F64(i))
+    .any(x => driver.is_yellow(tab.color_at(css("canvas"), x, driver.y_at(23.0))))
+}
+
+fn is_bare(tab: BrowserTab) -> Bool {
+  status(tab) == "Mark where dash 1 of 4 begins."
+    and tab.is_disabled("Undo")
+    and not shows_her_paint(tab)
+}
+
+fn stored(tab: BrowserTab) -> (Text?, Text?) {
+  (tab.stored(:local, "logbook"), tab.stored(:session, "draft"))
+}
+
+test "practice is compared with the try that counted, saves nothing, and ends at a reload" {
+  set_time_limit(120s)
+  tab = begin_second_night()
+  before = stored(tab)
+  practice_first_road(tab)
+  expect whereabouts(tab) == "Practice · Bend, unlit" and is_bare(tab)
+  driver.mark(tab, nearly_right)
+  expect shows_her_paint(tab)
+  driver.rise(tab)
+  expect tab.texts(css(".note")) == ["Practice: 92, against 58 when it counted."]
+  expect tab.texts(css(".review button")) == ["Back", "Try again"]
+  tab.click("Try again")
+  wait(3s)
+  expect whereabouts(tab) == "Practice · Bend, unlit" and is_bare(tab)
+  driver.mark(tab, nearly_right[..5])
+  expect stored(tab) == before
+  tab.reload()
+  expect is_at_her_two_marks(tab)
+}
+
+test "Back leads from practice to the road as it counted, and on to her own marks" {
+  set_time_limit(120s)
+  tab = begin_second_night()
+  practice_first_road(tab)
+  driver.mark(tab, nearly_right)
+  if each(true, false) { driver.rise(tab) }
+  tab.click("Back")
+  expect whereabouts(tab) == "Night 1, road 1 · Bend, unlit"
+  expect tab.texts(css(".review dd")) == ["×1.7", "58/100"]
+  for _ in 0..2 { tab.click("Back") }
+  expect is_at_her_two_marks(tab)
+  for _ in 0..2 { tab.click("Undo") }
+  expect status(tab) == "Mark where dash 1 of 4 begins." and tab.is_disabled("Undo")
+}
+
+test "she can open the logbook from practice, and come back to it or choose another road" {
+  set_time_limit(120s)
+  tab = begin_second_night()
+  practice_first_road(tab)
+  driver.mark(tab, nearly_right[..3])
+  for label in ["Logbook", "Back"] { tab.click(label) }
+  expect (whereabouts(tab), status(tab))
+    == ("Practice · Bend, unlit", "Mark where dash 2 of 4 ends.")
+  driver.revisit(tab, 1)
+  for _ in 0..2 { tab.click("Back") }
+  expect is_at_her_two_marks(tab)
+}
+
+test "she can practice from the report, and a reload opens the report again" {
+  tab = driver.open_road(6)
+  for target in [driver.strip(1), "Practice this road"] { tab.click(target) }
+  wait(3s)
+  driver.mark(tab, stretched[..3])
+  tab.reload()
+  expect tab.is_visible("Night 1, clocking off")
+}
+
+test "a practice isn't logged even if the logbook is now waiting for that very road" {
+  set_time_limit(120s)
+  tab = begin_second_night()
+  practice_first_road(tab)
+  driver.mark(tab, nearly_right)
+  tab.store(:local, "logbook", driver.log_of([]))
+  driver.rise(tab)
+  expect logged_roads(tab) == []
+}
+
+test "starting over ends practice, and the next road counts" {
+  set_time_limit(120s)
+  tab = begin_second_night()
+  driver.revisit(tab, 0)
+  for label in ["Practice this road", "How to play", "Start over", "Erase"] { tab.click(label) }
+  wait(3s)
+  expect whereabouts(tab) == "Warm-up" and not tab.is_visible("Back")
+  driver.mark(tab, stretched)
+  driver.rise(tab)
+  driver.drive_on(tab)
+  expect whereabouts(tab) == "Road 1 of 6 · Bend, unlit"
+}
