@@ -3,7 +3,9 @@ import ./flight
 import ./game { Phase }
 import ./painting { Work }
 import ./rules/findings { PaintedRoad }
+import ./rules/logbook { Logbook }
 import ./saved
+import ./shift
 import ./worksite { Worksite }
 
 // What a logged road has taken the place of.
@@ -15,6 +17,9 @@ pub type Landmark = pointer | strip(road: Size)
 // This means something only while she's on an old road.
 var parked: Parked? = none
 
+// The logbook as it was when she left her work.
+var left_with = Logbook {}
+
 var is_from_pointer = false
 var is_from_logbook = false
 
@@ -25,14 +30,21 @@ pub live can_go_back = (game.is_reading or game.is_on_old_road()) and not game.i
 
 pub fn take_landmark() -> Landmark? { @landmark.take() }
 
+fn note_departure(is_from_pointer: Bool) {
+  if game.is_reading or game.is_on_old_road() { return }
+  @left_with = saved.logbook
+  @is_from_pointer = is_from_pointer
+}
+
 pub fn open_logbook(is_from_pointer: Bool = false) {
+  note_departure(is_from_pointer)
   painting.cancel()
   painting.stop_aiming()
-  if not game.is_on_old_road() { @is_from_pointer = is_from_pointer }
   game.set_reading(true)
 }
 
 pub fn revisit(road: PaintedRoad) {
+  note_departure(false)
   if not game.is_on_old_road() {
     @parked = Parked {
       site: game.site,
@@ -54,7 +66,9 @@ fn show(road: PaintedRoad) {
 }
 
 pub fn go_back() {
-  if game.is_reading {
+  if not saved.logbook.continues(@left_with) {
+    catch_up()
+  } else if game.is_reading {
     close_logbook()
   } else if game.is_practicing and game.counted is some(landings) {
     show(PaintedRoad { stop: game.site.stop, landings })
@@ -70,6 +84,18 @@ pub fn go_back() {
 fn close_logbook() {
   game.set_reading(false)
   if not game.is_on_old_road() and @is_from_pointer { @landmark = :pointer }
+}
+
+// Another tab has erased the logbook. She keeps her marks if it has come back to her very road.
+fn catch_up() {
+  if game.is_on_old_road() { unpark() }
+  game.set_reading(false)
+  if game.is_painting and game.site.stop == saved.logbook.next_stop() { return }
+  if saved.logbook.night_just_ended() is some(night) {
+    game.enter(:reporting(night))
+  } else {
+    shift.drive_on()
+  }
 }
 
 fn unpark() {

@@ -1,6 +1,6 @@
 import test_tabs { css, wait }
 
-import ./driver { log_of, open_game, open_road, status, stretched, whereabouts }
+import ./driver { log_of, old_log_of, open_game, open_road, status, stretched, whereabouts }
 
 with test_tabs
 
@@ -78,4 +78,38 @@ test "a reload leaves the logbook, and so does starting over" {
   for label in ["Logbook", "How to play", "Start over", "Erase"] { tab.click(label) }
   wait(3s)
   expect (whereabouts(tab), status(tab)) == ("Warm-up", "Mark where dash 1 of 4 begins.")
+}
+
+test "after another tab erases the logbook, Back leads to wherever that now stands" {
+  set_time_limit(120s)
+  (logbook, place, has_mark) = each(
+    (old_log_of([]), "Warm-up", false),
+    (log_of([50]), "Road 2 of 6 · Straight, lampposts", false),
+    (log_of([50, 60]), "Road 3 of 6 · Hill, lampposts", true),
+    (old_log_of([10, 20]), "Road 3 of 6 · Bend, lampposts", false),
+    (log_of([50, 60, 70]), "Road 4 of 6 · Hill, unlit", false),
+    (log_of([50, 60, 70, 80, 90, 100]), "Night 1, clocking off", false),
+  )
+  tab = driver.open_with_log([10, 20])
+  tab.set_frame_rate(2)
+  driver.mark(tab, [30.0])
+  if each(true, false) { tab.click("Logbook") } else { driver.revisit(tab, 1) }
+  tab.store(:local, "logbook", logbook)
+  tab.click("Back")
+  wait(3s)
+  expect tab.texts(css(".whereabouts, hgroup p")) == [place]
+  expect (status(tab) == "Mark where dash 1 of 4 ends.") == has_mark
+  expect tab.stored(:local, "logbook") == logbook
+}
+
+test "a road that another tab logs while she's away doesn't change where Back leads" {
+  tab = driver.open_with_log([10, 20])
+  driver.mark(tab, [30.0])
+  driver.revisit(tab, 1)
+  tab.store(:local, "logbook", log_of([10, 20, 30]))
+  tab.click("Back")
+  expect tab.count(css("button.lane")) == 3
+  tab.click("Back")
+  expect whereabouts(tab) == "Road 3 of 6 · Hill, lampposts"
+  expect status(tab) == "Mark where dash 1 of 4 ends."
 }

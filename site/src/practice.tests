@@ -126,3 +126,20 @@ test "starting over ends practice, and the next road counts" {
   driver.drive_on(tab)
   expect whereabouts(tab) == "Road 1 of 6 · Bend, unlit"
 }
+
+test "when another tab starts over, her practice has its verdict, and Back leads to the warm-up" {
+  set_time_limit(120s)
+  tab = begin_second_night()
+  practice_first_road(tab)
+  driver.mark(tab, nearly_right)
+  other = open_game()
+  for label in ["How to play", "Start over", "Erase"] { other.click(label) }
+  erased = other.stored(:local, "logbook")
+  driver.rise(tab)
+  expect tab.texts(css(".note")) == ["Practice: 92, against 58 when it counted."]
+  expect not driver.is_told_it_doesnt_count(tab)
+  tab.click("Back")
+  wait(3s)
+  expect (whereabouts(tab), status(tab)) == ("Warm-up", "Mark where dash 1 of 4 begins.")
+  expect logged_roads(tab) == [] and tab.stored(:local, "logbook") == erased
+}

@@ -69,6 +69,13 @@ pub fn Logbook.amend(edit self, change: pure fn(edit Logbook) -> Bool) -> Bool {
   change(edit self)
 }
 
+// Whether this still has every road of an earlier logbook, which it does until that's erased.
+pub fn Logbook.continues(self, earlier: Logbook) -> Bool {
+  earlier.roads.size <= @roads.size and every number, landings in earlier.roads {
+    @roads[number] == landings and @stop(number).order == earlier.stop(number).order
+  }
+}
+
 pub fn Logbook.finished_nights(self) -> Size { @roads.size / roads_per_night }
 pub fn Logbook.begun_nights(self) -> Size { @roads.size.ceil_div(roads_per_night) }
 
