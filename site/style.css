@@ -54,6 +54,11 @@ h1, h2 { letter-spacing: -0.01em }
 .whereabouts { margin: 0; color: #aeb8cc; font-size: 14px; line-height: 1.15; text-align: right }
 .visor button { flex: none }
 
+/* A button for a finger is as high as the visor, border and all. */
+@media (pointer: coarse) {
+  .visor button { align-self: start }
+}
+
 @media (width < 720px) {
   .visor { gap: 4px; padding-left: 10px }
   .visor .captioned { flex-direction: column; gap: 2px; min-width: 44px; height: 42px; padding: 0 2px; font-size: 10px; line-height: 1 }

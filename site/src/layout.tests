@@ -292,3 +292,52 @@ test "whenever something that she needs is below the window, a hint in the windo
     }
   }
 }
+
+// Whatever spills out of the visor, or lies over something else in it.
+fn visor_flaws(tab: BrowserTab) -> List<BoundingBox> {
+  visor = tab.bounding_box(css(".visor"))
+  parts = tab.bounding_boxes(css(".visor > :not(h1)"))
+  parts.filter(
+    part => part.y < visor.y
+      or bottom(part) > bottom(visor)
+      or part.x + part.width > visor.width
+      or parts.count(other => other.overlaps(part)) > 1
+  )
+}
+
+fn expect_to_fit(tab: BrowserTab) {
+  for (width, height) in windows[..]
+      + [(320, 340), (419, 620), (420, 620), (420, 340), (930, 620)] {
+    tab.resize(width, height)
+    expect (width, height, visor_flaws(tab)) == (width, height, [])
+    if not tab.is_visible(css(".review")) { continue }
+    tab.scroll_by(css("canvas"), 0.0, 1000.0)
+    covered = bottom(tab.bounding_box(css("canvas"))) - tab.bounding_box(css(".review")).y
+    expect (width, height, covered <= crane.panel_height(Frame(width, height)))
+      == (width, height, true)
+    expect width < 320 or not tab.overflows_horizontally(css(".review"))
+  }
+}
+
+test "the visor and the verdict keep to their space on an old road, and in practice" {
+  set_time_limit(120s)
+
+  // These roads have the longest verdict, and the last night has the longest name.
+  road: List<Int> = [200, 600, 1200, 1800, 2700, 3200, 3825, 13800]
+  tab = driver.open_game(logbook: driver.log_of_roads(List.filled(1201, road)))
+  tab.set_frame_rate(2)
+  screen = each("painting", "revisiting", "practicing", "practiced")
+  if screen != "painting" { driver.revisit(tab, 1198) }
+  if screen.starts_with("practic") {
+    tab.store(:local, "logbook", driver.log_of_roads(List.filled(1200, road)))
+    tab.click("Practice this road")
+    wait(3s)
+  }
+
+  if screen == "practiced" {
+    driver.mark(tab, [20.0, 24.0, 30.0, 36.0, 45.0, 50.0, 56.25, 156.0])
+    driver.rise(tab)
+  }
+
+  expect_to_fit(tab)
+}

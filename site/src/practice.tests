@@ -1,3 +1,4 @@
+import random
 import test_tabs { BrowserTab, css, wait }
 
 import ./driver { logged_roads, open_game, status, stretched, whereabouts }
@@ -142,4 +143,39 @@ test "when another tab starts over, her practice has its verdict, and Back leads
   wait(3s)
   expect (whereabouts(tab), status(tab)) == ("Warm-up", "Mark where dash 1 of 4 begins.")
   expect logged_roads(tab) == [] and tab.stored(:local, "logbook") == erased
+}
+
+// Paints for a while, or presses one of the buttons that lead somewhere.
+fn wander(tab: BrowserTab, edit rng: random.Rng) {
+  if status(tab) != "" and rng.below(3) > 0 {
+    for _ in 0..3 + rng.below(8) {
+      for key in ["shift+up", "space"] { tab.press_in(css("canvas"), key) }
+    }
+
+    tab.press(["r", "r", "ctrl+z"][rng.below(3)])
+  } else {
+    targets = ["Logbook", "Back", "Practice this road", "Try again", driver.strip(rng.below(6))]
+    shown = targets.filter(target => tab.is_visible(target))
+    tab.click(shown[rng.below(shown.size)])
+  }
+
+  wait(4s)
+}
+
+test "no way of wandering through the logbook and practice changes what's saved, or her marks" {
+  set_time_limit(120s)
+  tab = begin_second_night()
+  tab.set_reduced_motion(true)
+  before = stored(tab)
+  var rng = random.new(each(1, 2))
+  practice_first_road(tab)
+  for _ in 0..20 {
+    if is_at_her_two_marks(tab) { tab.click("Logbook") }
+    if tab.is_visible(css(".night[aria-expanded=false]")) { tab.click(driver.night_button(1)) }
+    wander(tab, edit rng)
+    expect stored(tab) == before
+  }
+
+  for _ in 0..4 { tab.press("escape") }
+  expect is_at_her_two_marks(tab) and stored(tab) == before
 }
