@@ -21,6 +21,10 @@ claim before saved.erase() { dialog.confirm returned true }
 // Every other write to it goes through saved.amend, which keeps each road that's logged.
 claim never uses Storage.set except [saved.erase, saved.amend, draft.keep]
 
+// Neither the logbook nor her draft is written to while she revisits or practices a road.
+claim before saved.record(_, _) { game.is_on_old_road() returned false }
+claim before draft.keep(_, _) { game.is_on_old_road() returned false }
+
 view Page() {
   var is_helping = false
 

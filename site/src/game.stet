@@ -43,9 +43,7 @@ pub fn enter(phase: Phase) { @phase = phase }
 
 pub fn set_reading(is_reading: Bool) { @is_reading = is_reading }
 
-pub fn drive_to(stop: Stop) {
-  go_to(Worksite(stop), :arriving)
-}
+pub fn drive_to(stop: Stop) { go_to(Worksite(stop), :arriving) }
 
 pub fn go_to(site: Worksite, phase: Phase) {
   (@site, @phase) = (site, phase)

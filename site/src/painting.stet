@@ -34,10 +34,9 @@ var history = history_of(@placed)
 pub type Work { placed: Marks, history: History<Marks> }
 
 task keep_draft {
-  run while not game.is_on_old_road()
-  restart on @placed
+  restart on @placed, game.counted
 
-  draft.keep(game.site.stop, @placed.spots)
+  if not game.is_on_old_road() { draft.keep(game.site.stop, @placed.spots) }
 }
 
 // Her marks belong to the road that's shown, which is bare until she has arrived.

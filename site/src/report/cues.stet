@@ -40,7 +40,11 @@ pub view Cues(roads: WholeNight) {
         "bends and hills."
       }
       " "
-      <button id="report-pointer" class="link" on.click={detour.open_logbook(is_from_pointer: true)}>
+      <button
+        id="report-pointer"
+        class="link"
+        on.click={detour.open_logbook(is_from_pointer: true)}
+      >
         "See what holds up in your logbook."
       </button>
     </p>

@@ -1,5 +1,8 @@
 // What holds up over several nights.
-import ./findings { Comparison, Cue, PaintedRoad, WholeNight, is_average_of, one_of, points }
+import ./findings {
+  Average, Comparison, Cue, PaintedRoad, WholeNight, is_average_of, one_of, one_of_each_shape,
+  points,
+}
 import ./logbook { Logbook }
 import ./road { Shape }
 import ./score
@@ -32,52 +35,104 @@ pub fn nights_left_out(logbook: Logbook) -> Size {
   min(logbook.first_new_night(), logbook.begun_nights())
 }
 
-// Two roads of one night, which differ in just the cue.
-data Matchup { present: PaintedRoad, absent: PaintedRoad }
+// The roads of a night that have a cue, or in the same order, those that they're matched with.
+spec fn side(night: WholeNight, cue: Cue, has_cue: Bool) -> [PaintedRoad] {
+  if cue == :lampposts { return one_of_each_shape(night, has_cue) }
+  shape: Shape = if not has_cue { :straight } else if cue == :bends { :bend } else { :hill }
+  [one_of(night, shape, true), one_of(night, shape, false)]
+}
 
-fn Matchup.margin(self) -> Int {
-  score.score(@present.landings) - score.score(@absent.landings)
+// What the cue gained her in each of a night's matchups.
+spec fn margins(night: WholeNight, cue: Cue) -> [Int] {
+  (present, absent) = (side(night, cue, true), side(night, cue, false))
+  first_two = [points(present[0]) - points(absent[0]), points(present[1]) - points(absent[1])]
+  if cue == :lampposts { first_two + [points(present[2]) - points(absent[2])] } else { first_two }
+}
+
+spec fn won(night: WholeNight, cue: Cue) -> Int { margins(night, cue).count(it => it > 0) }
+spec fn lost(night: WholeNight, cue: Cue) -> Int { margins(night, cue).count(it => it < 0) }
+spec fn tied(night: WholeNight, cue: Cue) -> Int { margins(night, cue).count(it => it == 0) }
+
+pub proof fn a_matchup_differs_in_just_the_cue(night: WholeNight, cue: Cue, i: Size) {
+  require i < side(night, cue, true).size
+
+  spec present = side(night, cue, true)[i].stop
+  spec absent = side(night, cue, false)[i].stop
+  spec shapes = (present.layout.shape, absent.layout.shape)
+  claim match cue {
+    :lampposts => present.is_lit and not absent.is_lit and shapes.0 == shapes.1
+    :bends => present.is_lit == absent.is_lit and shapes == (:bend, :straight)
+    :hills => present.is_lit == absent.is_lit and shapes == (:hill, :straight)
+  }
 }
 
 fn road_with(night: WholeNight, shape: Shape, is_lit: Bool) -> PaintedRoad {
-  claim night.has(result) and result.stop.layout.shape == shape and result.stop.is_lit == is_lit
   claim identical(result, one_of(night, shape, is_lit))
 
   night.first_where(road => road.stop.layout.shape == shape and road.stop.is_lit == is_lit)
     else panic("a night has every kind of road")
 }
 
-fn by_light(night: WholeNight, shape: Shape) -> Matchup {
-  Matchup { present: road_with(night, shape, true), absent: road_with(night, shape, false) }
-}
+fn contenders(night: WholeNight, cue: Cue, has_cue: Bool) -> List<PaintedRoad> {
+  claim identical(result, side(night, cue, has_cue))
 
-fn by_shape(night: WholeNight, shape: Shape, is_lit: Bool) -> Matchup {
-  Matchup { present: road_with(night, shape, is_lit), absent: road_with(night, :straight, is_lit) }
-}
-
-fn matchups_in(night: WholeNight, cue: Cue) -> List<Matchup> {
   match cue {
-    :lampposts => [by_light(night, :straight), by_light(night, :bend), by_light(night, :hill)]
-    :bends => [by_shape(night, :bend, true), by_shape(night, :bend, false)]
-    :hills => [by_shape(night, :hill, true), by_shape(night, :hill, false)]
+    :lampposts => Shape.all.map(shape => road_with(night, shape, has_cue))
+    :bends if has_cue => in_both_lights(night, :bend)
+    :hills if has_cue => in_both_lights(night, :hill)
+    else => in_both_lights(night, :straight)
   }
+}
+
+fn in_both_lights(night: WholeNight, shape: Shape) -> List<PaintedRoad> {
+  [road_with(night, shape, true), road_with(night, shape, false)]
+}
+
+data Tally { wins: Size, losses: Size, ties: Size }
+
+fn tally(night: WholeNight, cue: Cue) -> Tally {
+  claim result.wins == won(night, cue) and result.losses == lost(night, cue)
+  claim result.ties == tied(night, cue)
+
+  (present, absent) = (contenders(night, cue, true), contenders(night, cue, false))
+  gains = List.filled_by(
+    present.size,
+    i => score.score(present[i].landings) - score.score(absent[i].landings),
+  )
+
+  Tally {
+    wins: gains.count(gain => gain > 0),
+    losses: gains.count(gain => gain < 0),
+    ties: gains.count(gain => gain == 0),
+  }
+}
+
+fn pooled_average(nights: [WholeNight], cue: Cue, has_cue: Bool) -> Average {
+  require not nights.is_empty()
+  claim is_average_of(result, nights.flat_map(night => side(night, cue, has_cue)))
+
+  findings.average(nights.flat_map(night => contenders(night, cue, has_cue)))
 }
 
 pub data Evidence { nights: Size, wins: Size, losses: Size, ties: Size, averages: Comparison }
 
 pub fn weigh(nights: [WholeNight], cue: Cue) -> Evidence {
   require not nights.is_empty()
+  claim result.nights == nights.size
+  claim result.wins == nights.sum(night => won(night, cue))
+  claim result.losses == nights.sum(night => lost(night, cue))
+  claim result.ties == nights.sum(night => tied(night, cue))
+  claim is_average_of(result.averages.present, nights.flat_map(night => side(night, cue, true)))
+  claim is_average_of(result.averages.absent, nights.flat_map(night => side(night, cue, false)))
 
-  // Each road on either side is in exactly one matchup.
-  matchups = nights.flat_map(night => matchups_in(night, cue))
   Evidence {
     nights: nights.size,
-    wins: matchups.count(matchup => matchup.margin() > 0),
-    losses: matchups.count(matchup => matchup.margin() < 0),
-    ties: matchups.count(matchup => matchup.margin() == 0),
+    wins: nights.sum(night => tally(night, cue).wins),
+    losses: nights.sum(night => tally(night, cue).losses),
+    ties: nights.sum(night => tally(night, cue).ties),
     averages: Comparison {
-      present: findings.average(matchups.map(matchup => matchup.present)),
-      absent: findings.average(matchups.map(matchup => matchup.absent)),
+      present: pooled_average(nights, cue, true),
+      absent: pooled_average(nights, cue, false),
     },
   }
 }
@@ -102,4 +157,68 @@ pub fn Evidence.conclusion(self) -> Conclusion {
 // Tossing a coin for each matchup would seldom give such a lead.
 fn clearly_leads(ahead: Int, behind: Int) -> Bool {
   ahead > behind and (ahead - behind) * (ahead - behind) > 4 * (ahead + behind)
+}
+
+// The harm to rule out is telling her that a cue matters on the strength of one night.
+pub proof fn one_night_shows_nothing(logbook: Logbook, cue: Cue) {
+  spec nights = pooled_nights(logbook)
+
+  require nights.size == 1
+
+  claim weigh(nights, cue).conclusion() == :too_early
+
+  // Even a clean sweep of a night's matchups is no clear lead.
+  prove 0 <= won(nights[0], cue) <= 3 and 0 <= lost(nights[0], cue) <= 3
+  prove weigh(nights, cue).wins <= 3 and weigh(nights, cue).losses <= 3
+}
+
+// Or because she's getting better or worse, however fast. The step needn't carry over from one
+// night to the next.
+pub proof fn steady_change_shows_nothing(logbook: Logbook, cue: Cue, step: Int) {
+  spec nights = pooled_nights(logbook)
+
+  require not nights.is_empty()
+  require every night in nights {
+    every i in 1..6 { points(night[i]) == points(night[i - 1]) + step }
+  }
+
+  claim weigh(nights, cue).conclusion() is :too_early | :little_difference
+
+  spec first = logbook.roads.size / 6 - nights.size
+  prove every i, night in nights {
+    won(night, cue) - lost(night, cue) == lead(first + i, cue, step)
+  } by {
+    steady_lead(logbook, first + i, cue, step)
+  }
+
+  leads_cancel(nights, first, cue, step)
+}
+
+// With a steady change, the later road wins every matchup, or else the earlier does. A bend or a
+// hill is the later in one of its two. A lit road is in two of three on one night, and in one on
+// the next.
+spec fn lead(night: Int, cue: Cue, step: Int) -> Int {
+  if cue != :lampposts or step == 0 { return 0 }
+  if (step > 0) == (night % 2 == 1) { 1 } else { -1 }
+}
+
+proof fn steady_lead(logbook: Logbook, number: Size, cue: Cue, step: Int) {
+  require number < logbook.finished_nights() and logbook.order_of(number) == :out_and_back
+
+  spec night = findings.roads_of(logbook, number)
+
+  require every i in 1..6 { points(night[i]) == points(night[i - 1]) + step }
+
+  claim won(night, cue) - lost(night, cue) == lead(number, cue, step)
+}
+
+proof fn leads_cancel(nights: [WholeNight], first: Size, cue: Cue, step: Int) {
+  require every i, night in nights {
+    won(night, cue) - lost(night, cue) == lead(first + i, cue, step)
+  }
+
+  claim nights.sum(night => won(night, cue)) - nights.sum(night => lost(night, cue))
+    == if nights.size % 2 == 0 { 0 } else { lead(first, cue, step) }
+
+  if not nights.is_empty() { leads_cancel(nights[..nights.size - 1], first, cue, step) }
 }

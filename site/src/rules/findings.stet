@@ -102,7 +102,7 @@ pub spec fn one_of(night: WholeNight, shape: Shape, is_lit: Bool) -> PaintedRoad
   night[if night[early].stop.is_lit == is_lit { early } else { late }]
 }
 
-spec fn one_of_each_shape(night: WholeNight, is_lit: Bool) -> [PaintedRoad] {
+pub spec fn one_of_each_shape(night: WholeNight, is_lit: Bool) -> [PaintedRoad] {
   [one_of(night, :straight, is_lit), one_of(night, :bend, is_lit), one_of(night, :hill, is_lit)]
 }
 
@@ -201,4 +201,15 @@ pub proof fn cues_get_no_credit_for_practice(logbook: Logbook, night: Size, step
   prove roads[0].stop.is_lit == roads[3].stop.is_lit
     and roads[0].stop.is_lit == roads[4].stop.is_lit
   prove lead == step or lead == -step
+}
+
+spec fn after_logging(before: Logbook, painted: PaintedRoad) -> Logbook? {
+  var logbook = before
+  if logbook.record(painted.stop, painted.landings) { logbook } else { none }
+}
+
+// Another harm is a road that isn't the same when she goes back to it, however many came after.
+pub proof fn a_road_is_revisited_as_painted(before: Logbook, painted: PaintedRoad, later: Logbook) {
+  require after_logging(before, painted) is some(logbook) and later.continues(logbook)
+  claim logged_roads(later, 0, later.roads.size)[before.roads.size] == painted
 }

@@ -63,6 +63,8 @@ pub fn Logbook.amend(edit self, change: pure fn(edit Logbook) -> Bool) -> Bool {
     @roads[number] == landings and identical(@stop(number), (old self).stop(number))
   }
 
+  claim @continues(old self)
+
   // Nor does any change bring the warm-up back.
   claim if @next_stop().is_warm_up { (old self).next_stop().is_warm_up }
 
