@@ -47,6 +47,16 @@ The first four hold for any list of points. The files that are named are in site
 
 **Steady practice is credited to no cue.** If your score rises or falls by the same amount on every road of a night, bends and hills gain you nothing, and the lampposts make no clear difference unless that amount is over 10 points (findings.stet). Practice that isn't steady can still leak in, since one bad road after the warm-up counts against its own shape and light. Nor does this hold for a night in the old order, which is described below. An old logbook has that order for just the nights that it had begun, and logging a road changes no night's order (logbook.stet).
 
+**The logbook weighs each cue as described above.** It pools just the finished nights in the new order. Each matchup is two roads of one night that differ in just the cue, the wins, losses and ties count those, and the averages cover all the roads on each side. Each conclusion is reached exactly when its rule says (evidence.stet).
+
+**No cue is said to help or throw you off after one night, or for a steady change.** That holds whenever just one night is pooled. It also holds if your score changes by the same amount from each road to the next within every pooled night, however large that amount is (evidence.stet). Luck can still give a clear lead.
+
+**Near to far has the medians, and names the first slip.** Each of the eight is the median of that length over the roads that it's given, or the lower of two middle values. The slip is the first that's over 60 cm from 3 m (spacing.stet). Picking out the roads of a kind is only tested.
+
+**A road that you revisit is the one that you painted.** The logbook gives it back with the same shape, light, parking and marks, and so the same score, however many roads came after (findings.stet, logbook.stet). That a strip opens its own road, and that the page draws it the same, is only tested.
+
+**Nothing is saved without checking that you're on your own road.** The page logs a road, or saves your unfinished marks, only after finding that you aren't revisiting or practicing one (app.stet). That it keeps track of this correctly, and that Back restores your marks and Undo, is only tested.
+
 **The words go with the right dash.** Each overhead label is made from the length of its own dash (draw/labels.stet). The verdict calls every dash close to 3 m exactly when all the dashes and gaps are within 60 cm of that, and such a road scores at least 70. You're told that you saw the distance as it is exactly when the stretch is within 5% of right and the score is at least 90 (wording.stet). Which figures the other sentences give, writing a length out in meters, and placing and drawing it, are only tested.
 
 **A try at a road is logged exactly when that's the logbook's next road,** and under the shape and light that it was painted in (logbook.stet). That the page passes in the road that it showed, and that the verdict says when a try wasn't logged, is only tested.
@@ -70,7 +80,8 @@ The proofs stop at the values that the rules return, and say nothing about a cal
 - That in a window that scrolls, each screen opens on what you came to see, the keys bring the rows that take a mark into view, and a hint says when there's more below. And that no button moves while you paint.
 - That each overhead bracket spans its own dash and leads to its own label, and that the lengths stay in view without overlapping, for generated marks and windows. A test can't read letters from a canvas, so it checks where the lengths are inked and how wide, on a straight road.
 - The mouse, touch, the keys and Undo, with interrupted gestures, resizing, reloads, two tabs and full storage. After each of their events, the tests check that the dashes shown from above are the ones that were scored.
-- The figures, sentences and strips of the verdict and the report, against answers worked out by hand.
+- The figures, sentences and strips of the verdict, the report and the logbook, against answers worked out by hand. So are the chart's bars, and its line at 3 m.
+- That looking back and practicing leave the saved logbook and your marks as they were, along random paths, through reloads, and when another tab erases the logbook. And that the logbook works with 200 nights, by keys, and by touch at 320 pixels.
 
 How the scenery looks was only checked by eye.
 
@@ -85,16 +96,22 @@ How the scenery looks was only checked by eye.
 - The warm-up is an unlit straight. Once you've risen from it, only starting over or handing over brings it back, and the help offers to start over from then on. A logbook that has a road needs no warm-up.
 - A try counts if the logbook is waiting for that very road as you rise, even if another tab has started over and come back to it. Otherwise the verdict says that it doesn't count, and you go on from wherever the logbook stands. The warm-up never counts, so it has no such notice.
 - Everyone gets the same roads in the same order, so friends can compare nights, apart from those in the old order.
-- The lit roads are 2, 3 and 6 on odd nights, and 1, 4 and 5 on even ones, so that practice doesn't always favor them. The report is a toy, and says that six roads are a small sample.
+- The lit roads are 2, 3 and 6 on odd nights, and 1, 4 and 5 on even ones, so that practice doesn't always favor them. The report is a toy, says that six roads are a small sample, and points to the logbook.
+- The logbook compares averages after rounding them to whole points, as the report does, so its words agree with the figures beside them. It counts an unfinished night in the old order as left out, since finishing that won't add it to the pool.
+- The Logbook button and Back wait while the camera is moving.
+- You can leave a practice at any point, and Back then shows that road as it counted. You can also open the logbook from a practice and come back to it, but choosing another road drops it. "Try again" still works if another tab has begun a night meanwhile.
+- If another tab erases the logbook while you're looking back, Back goes straight to the next road, or to the report if a night has just ended. Your marks are kept if that's the very road that you left. If the other tab only logs roads, or had erased the logbook before you left, Back returns to where you were, and the rule above decides whether your try counts.
 - The old page's order was straight, straight, bend, bend, hill, hill. A logbook that it saved still opens, with the same figures. A night that has a road logged in that order is finished in it, and its report warns that practice was counted for the bends and hills. The old page can't keep a night's order: if it logs a road after this page has, from a tab that was never reloaded or after a rollback, every night that's begun is read as being in the old order.
 
 ## The code
 
-In site/src, rules/ has the rules, with no vars or views. draw/ has the camera and all that's painted on the canvas, and report/ has the night's report. game.stet, painting.stet, flight.stet, draft.stet and saved.stet hold the state, and shift.stet moves from one phase to the next.
+In site/src, rules/ has the rules, with no vars or views. draw/ has the camera and all that's painted on the canvas, report/ has the night's report, and logbook/ has the logbook's screen. game.stet, painting.stet, flight.stet, draft.stet and saved.stet hold the state, and shift.stet moves from one phase to the next. detour.stet sets your work aside while you look back, and returns you to it.
 
-The page uses Stet's look, icons, dialog, shortcuts, undo and data_table. It leaves these parts:
+The page uses Stet's look, icons, dialog, shortcuts, tabs, undo and data_table. It leaves these parts:
 
 - toasts, since a refused mark is explained on the dashboard, where the player is already reading, and a toast would cover the road on a phone.
 - zoomable, since the camera frames the road by itself, and zooming from the cab would change the illusion that's being measured.
 - tooltips, since the only buttons without words are the usual ones for Undo and help.
 - data_table for the six strips in the report, which are one drawing on a shared scale. The table of nights does use it.
+- tree_view and data_table for the logbook's list of nights, since a night opens on that same drawing, and not on rows.
+- dialog for the logbook, since the visor stays in use above it, as it does above the report.
