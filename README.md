@@ -15,6 +15,10 @@ It's written in Stet, whose pages are experimental. It has been tried only in Ch
     stet test           # runs the tests
     stet release        # writes the site to site/dist
 
+## An open question
+
+**Should a hill get steeper than a top at 65 m?** Its ticket asked for 55 m and 45 m too. "Steeper" stops at 65 m, because the brief never allows a dash beyond a crest, or where a pixel would decide the score. At 55 m the crest is within scoring range of the last mark, and one pixel there is 1.1 m of road or more, which can cost 2 points. At 45 m the crest comes about where the last dash ends, and on the highest hill it hides that end. The highest hill also climbs behind a phone's visor at both. Going further would take lower hills, fewer dashes or a looser rule.
+
 ## The logbook
 
 One night is too few roads to tell which cues help. Once a road is logged, the visor has a Logbook button, and Back (or Escape) returns you to where you were, with your marks and Undo.
@@ -24,6 +28,12 @@ One night is too few roads to tell which cues help. Once a road is logged, the v
 - **Your roads** lists the nights. Choosing a strip, there or in a report, shows that road as you painted it. You can practice it, unless a night has one to five roads logged. Practice is never saved.
 
 A reload leaves the logbook or practice. If another tab erases the logbook, Back takes you to wherever it now stands.
+
+## A steeper hill
+
+On a hill, the practice verdict has a third button, **Steeper**. It gives you the bare road with the top of the hill 10 m nearer: 95 m instead of 105, then 85, 75 and 65, where the button is disabled. The hill keeps its height, and its foot stays 14 m ahead. The light, the parking, the crew's dashes and the scoring stay as they were.
+
+The visor then says "Steeper hill", and the verdict says where the top was. "Try again" keeps the steepness, and so does opening the logbook and coming back. Back shows the road as it counted, and practice from there begins on the original hill. Like any practice, it's never saved.
 
 ## The rules
 
