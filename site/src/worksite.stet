@@ -6,9 +6,19 @@ import ./rules/route { Stop }
 
 pub data Worksite { stop: Stop, job: Job }
 
+// Returns none for a road that isn't fair.
+fn Worksite.plan(stop: Stop) -> Worksite? {
+  Worksite { stop, job: try Job.plan(stop.layout.survey(), stop.start) }
+}
+
 pub fn Worksite.new(stop: Stop) -> Worksite {
-  job = Job.plan(stop.layout.survey(), stop.start) else panic("every road on the route is fair")
-  Worksite { stop, job }
+  Worksite.plan(stop) else panic("every road on the route is fair")
+}
+
+// The same road on a steeper hill. There's none if that would bring the crest so near that it hid a
+// dash, or let a pixel decide the score.
+pub fn Worksite.steeper(self) -> Worksite? {
+  Worksite.plan(Stop { ..@stop, layout: try @stop.layout.steeper() })
 }
 
 pub fn Worksite.point(self, along: F64, across: F64 = 0.0) -> Point {

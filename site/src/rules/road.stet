@@ -2,7 +2,7 @@
 import math { pi, tau }
 
 // A road is surveyed at stations that are this many centimeters apart, measured along it on a
-// map. A hill's slope adds less than 1% to that.
+// map. A hill's slope adds less than 1% to that, or 3% on the steepest that she can practice.
 pub const station_gap = 5
 
 const station_count = 6000
@@ -20,8 +20,25 @@ pub data Station { right: Offset, up: Offset, ahead: Depth }
 
 pub type Shape = straight | bend | hill
 
+// How many meters ahead the top of a hill is. Only practice brings it nearer than usual.
+pub const usual_summit = 105
+pub type Summit = Int where 45 <= it <= usual_summit
+
 // `variation` runs from 0 to 1, and makes a bend tighter or a hill higher.
-pub data Layout { shape: Shape, variation: F64 = 0.5, is_mirrored: Bool = false }
+pub data Layout {
+  shape: Shape,
+  variation: F64 = 0.5,
+  is_mirrored: Bool = false,
+  summit: Summit = usual_summit,
+}
+
+pub fn Layout.is_steepened(self) -> Bool { @summit != usual_summit }
+
+// The same hill, squeezed into a shorter climb.
+pub fn Layout.steeper(self) -> Layout? {
+  if @shape != :hill { return none }
+  Layout { ..self, summit: try Summit.of(@summit - 10) }
+}
 
 // How many meters the center line is to the right of the eye, at a depth in meters.
 fn Layout.right_at(self, ahead: F64) -> F64 {
@@ -40,8 +57,7 @@ pub fn Layout.rise_at(self, ahead: F64) -> F64 {
   if @shape != :hill { return 0.0 }
 
   foot = 14.0
-  summit = 105.0
-  climbed = ((ahead - foot) / (summit - foot)).clamp(0.0, 2.0)
+  climbed = ((ahead - foot) / (F64(@summit) - foot)).clamp(0.0, 2.0)
   (5.0 + 2.5 * @variation) * (1.0 - (pi * climbed).cos()) / 2.0
 }
 

@@ -23,3 +23,11 @@ test "a hill rises above the driver's eye, and falls again" {
   stations = Layout { shape: :hill, variation: 0.0 }.survey()
   expect [stations[200].up, stations[2100].up, stations[5000].up] == [-3600, 1400, -3600]
 }
+
+test "a steeper hill has the same foot and height, and is halfway up halfway to its top" {
+  stations = Layout { shape: :hill, variation: 1.0, summit: 65 }.survey()
+
+  // These are 14, 39.5 and 65 m ahead.
+  expect [stations[280].up, stations[790].up, stations[1300].up] == [-3600, 150, 3900]
+  expect stations[300].up > -3600 and stations.all(station => station.up <= 3900)
+}

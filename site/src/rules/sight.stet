@@ -7,7 +7,7 @@ pub const focal_length = 1000
 // Every window shows these rows, which count up from the horizon, and this many columns to each
 // side of the middle. The lowest row runs along the dashboard's edge, so it takes no mark.
 pub const lowest_row = -425
-pub const highest_row = 60
+pub const highest_row = 62
 pub const widest_column = 155
 
 // The crew's paint runs out at this many centimeters from the truck.
