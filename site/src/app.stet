@@ -63,7 +63,7 @@ view Screen() {
     :rising(_) => <p class="sr-only" role="status">"Rising overhead"</p>
     :reviewing(landings, is_dropped) => {
       if game.counted is some(counted) {
-        <PracticeReview landings={landings} counted={counted}/>
+        <PracticeReview landings={landings} counted={counted.landings}/>
       } else {
         <Review landings={landings} is_dropped={is_dropped}/>
       }

@@ -70,8 +70,8 @@ pub fn go_back() {
     catch_up()
   } else if game.is_reading {
     close_logbook()
-  } else if game.is_practicing and game.counted is some(landings) {
-    show(PaintedRoad { stop: game.site.stop, landings })
+  } else if game.is_practicing and game.counted is some(road) {
+    show(road)
   } else {
     @landmark = :strip(game.site.stop.number)
     unpark()

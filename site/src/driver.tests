@@ -118,3 +118,33 @@ pub fn strip(road: Int) -> Text { css("#road-{road}") }
 pub fn revisit(tab: BrowserTab, road: Int) {
   for target in ["Logbook", night_button(road / 6 + 1), strip(road)] { tab.click(target) }
 }
+
+pub fn click_rows(tab: BrowserTab, heights: [Int]) {
+  for y in heights { drag(tab, F64(y), F64(y)) }
+}
+
+pub fn mark_by_keys(tab: BrowserTab) {
+  for _ in 0..8 {
+    for key in ["shift+up", "shift+up", "space"] { tab.press(key) }
+  }
+}
+
+// Presses a button that brings her down onto a bare road.
+pub fn come_down(tab: BrowserTab, button: Str) {
+  tab.click(button)
+  wait(3s)
+}
+
+pub fn practice(tab: BrowserTab, road: Int) {
+  revisit(tab, road)
+  come_down(tab, "Practice this road")
+}
+
+// Takes her from a bare hill that she's practicing to a steeper one.
+pub fn steepen(tab: BrowserTab, presses: Size) {
+  for _ in 0..presses {
+    mark_by_keys(tab)
+    rise(tab)
+    come_down(tab, "Steeper")
+  }
+}

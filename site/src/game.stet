@@ -1,5 +1,6 @@
 // Where the truck is, and what's going on there.
 import ./draft
+import ./rules/findings { PaintedRoad }
 import ./rules/frame { Frame }
 import ./rules/route { Stop }
 import ./rules/score { Landings }
@@ -26,8 +27,10 @@ pub var phase: Phase = if saved.logbook.night_just_ended() is some(night)
 pub var frame = Frame(1280, 800)
 pub var site = Worksite(saved.logbook.next_stop())
 
-// If the site is a logged road that she has gone back to, these are the marks that counted there.
-pub var counted: Landings? = none
+// If she has gone back to a logged road, this is that road as it counted. The site may be steeper.
+pub var counted: PaintedRoad? = none
+
+tested claim if @site.stop.layout.is_steepened() { @is_practicing }
 
 // The open logbook lies over the phase, which waits for her.
 pub var is_reading = false
@@ -47,9 +50,11 @@ pub fn drive_to(stop: Stop) { go_to(Worksite(stop), :arriving) }
 
 pub fn go_to(site: Worksite, phase: Phase) {
   (@site, @phase) = (site, phase)
-  @counted = if phase is :revisiting(landings) { landings } else { none }
+  @counted = if phase is :revisiting(landings) { PaintedRoad { stop: site.stop, landings } } else { none }
   @is_reading = false
 }
+
+pub fn steepen() { @site = @site.steeper() else panic("it's offered only if there's a steeper hill") }
 
 pub fn resize(width: Int, height: Int) {
   @frame = Frame(width.clamp(0, 100_000), height.clamp(0, 100_000))

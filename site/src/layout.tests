@@ -4,7 +4,7 @@ import test_tabs { BoundingBox, BrowserTab, css, wait }
 
 import ./draw/camera { Camera }
 import ./draw/crane
-import ./driver { open_road, open_road_or_warm_up, status }
+import ./driver { mark_by_keys, open_road, open_road_or_warm_up, status }
 import ./rules/frame { Frame, dashboard_height, visor_height }
 import ./worksite { Worksite, new_site, site_or_warm_up }
 
@@ -199,12 +199,6 @@ test "on a sideways phone, the verdict doesn't scroll the road away, now or on t
 
 fn is_in_window(box: BoundingBox, height: Int) -> Bool {
   0.0 <= box.y and bottom(box) <= F64(height)
-}
-
-fn mark_by_keys(tab: BrowserTab) {
-  for _ in 0..8 {
-    for key in ["shift+up", "shift+up", "space"] { tab.press(key) }
-  }
 }
 
 test "in a window that scrolls, each screen opens on what she has come to see" {

@@ -20,11 +20,7 @@ fn begin_second_night() -> BrowserTab {
   tab
 }
 
-fn practice_first_road(tab: BrowserTab) {
-  driver.revisit(tab, 0)
-  tab.click("Practice this road")
-  wait(3s)
-}
+fn practice_first_road(tab: BrowserTab) { driver.practice(tab, 0) }
 
 fn is_at_her_two_marks(tab: BrowserTab) -> Bool {
   whereabouts(tab) == "Road 1 of 6 · Bend, lampposts"

@@ -38,11 +38,17 @@ pub view Revisit(landings: Landings) {
 }
 
 pub view PracticeReview(landings: Landings, counted: Landings) {
-  live note = "Practice: {score.score(landings)}, against {score.score(counted)} when it counted."
+  live layout = game.site.stop.layout
+  live note = wording.practice_note(@layout, score.score(landings), score.score(counted))
 
   <Verdict landings={landings} note={@note} class="detour">
     <button on.click={detour.go_back()}>"Back"</button>
     <button class="primary" autofocus on.click={shift.practice()}>"Try again"</button>
+    if @layout.shape == :hill {
+      <button disabled={game.site.steeper() is none} on.click={shift.practice_steeper()}>
+        "Steeper"
+      </button>
+    }
   </Verdict>
 }
 

@@ -38,6 +38,11 @@ pub fn practice() {
   come_down()
 }
 
+pub fn practice_steeper() {
+  game.steepen()
+  practice()
+}
+
 // Comes down onto the road from above, which shows her how evenly the crew's dashes lie.
 action come_down() {
   restart if running

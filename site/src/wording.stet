@@ -1,6 +1,6 @@
 // How the page puts figures into words.
 import ./rules/marks { mark_count }
-import ./rules/road { Shape }
+import ./rules/road { Layout, Shape }
 import ./rules/route { Stop, roads_per_night }
 import ./rules/score { Landings, is_close }
 
@@ -19,7 +19,8 @@ table shape_name(shape: Shape) -> Str {
 }
 
 pub fn road_name(stop: Stop) -> Text {
-  "{shape_name(stop.layout.shape)}, {if stop.is_lit { "lampposts" } else { "unlit" }}"
+  shape = if stop.layout.is_steepened() { "Steeper hill" } else { shape_name(stop.layout.shape) }
+  "{shape}, {if stop.is_lit { "lampposts" } else { "unlit" }}"
 }
 
 pub fn whereabouts(stop: Stop) -> Text {
@@ -30,6 +31,11 @@ pub fn whereabouts(stop: Stop) -> Text {
 pub fn place_in_logbook(stop: Stop) -> Text {
   (night, road) = (stop.number / roads_per_night, stop.number % roads_per_night)
   "Night {night + 1}, road {road + 1} · {road_name(stop)}"
+}
+
+pub fn practice_note(layout: Layout, points: Int, counted: Int) -> Text {
+  hill = if layout.is_steepened() { " with the top at {layout.summit} m" } else { "" }
+  "Practice: {points}{hill}, against {counted} when it counted."
 }
 
 // Something that's about as long as this many centimeters.
