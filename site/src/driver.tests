@@ -148,3 +148,12 @@ pub fn steepen(tab: BrowserTab, presses: Size) {
     come_down(tab, "Steeper")
   }
 }
+
+// Opens a logged hill in practice, after some presses of "Steeper".
+pub fn open_steeper(road: Size, presses: Size) -> BrowserTab {
+  tab = open_road(road / 6 * 6 + 6)
+  tab.set_frame_rate(2)
+  practice(tab, road)
+  steepen(tab, presses)
+  tab
+}

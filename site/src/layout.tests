@@ -4,9 +4,10 @@ import test_tabs { BoundingBox, BrowserTab, css, wait }
 
 import ./draw/camera { Camera }
 import ./draw/crane
+import ./draw/labels { Overlay }
 import ./driver { mark_by_keys, open_road, open_road_or_warm_up, status }
 import ./rules/frame { Frame, dashboard_height, visor_height }
-import ./worksite { Worksite, new_site, site_or_warm_up }
+import ./worksite { Worksite, new_site, site_or_warm_up, steeper_site }
 
 with test_tabs
 
@@ -334,4 +335,57 @@ test "the visor and the verdict keep to their space on an old road, and in pract
   }
 
   expect_to_fit(tab)
+}
+
+test "on the steepest hill, the briefing can be read, and nothing covers a row that takes a mark" {
+  set_time_limit(120s)
+  site = steeper_site(14, 4)
+  tab = driver.open_steeper(14, 4)
+  for (width, height) in windows {
+    tab.resize(width, height)
+    expect (width, height, covering(tab, site, Frame(width, height))) == (width, height, [])
+    expect (width, height, over_briefing(tab)) == (width, height, [])
+    if height < 540 { continue }
+    briefing = tab.bounding_box(css(".briefing"))
+    expect tab.bounding_boxes(css(".briefing *")).all(line => bottom(line) <= bottom(briefing))
+  }
+}
+
+test "the visor and the verdict keep to their space on a steeper hill" {
+  set_time_limit(120s)
+  tab = driver.open_steeper(2, 1)
+  expect_to_fit(tab)
+  tab.resize(1000, 700)
+  driver.click_rows(tab, [357, 333, 314, 298, 283, 271, 260, 176])
+  driver.rise(tab)
+  expect tab.texts(css(".review h2")) == ["Dash 4 is 51.6 m long, the size of an Olympic pool."]
+  expect_to_fit(tab)
+}
+
+test "on a small phone, a steeper hill's verdict shows in full, and covers none of the lengths" {
+  set_time_limit(120s)
+  tab = driver.open_steeper(2, 1)
+  clicks = [357, 333, 314, 298, 283, 271, 260, 250]
+  driver.click_rows(tab, clicks)
+  driver.rise(tab)
+  tab.resize(320, 620)
+  expect tab.texts(css(".note"))
+    == ["Practice: 92 with the top at 95 m, against 100 when it counted."]
+  expect visor_flaws(tab) == [] and not tab.overflows_horizontally(css("html, .review, .note"))
+
+  verdict = tab.bounding_box(css(".review"))
+  parts = tab.bounding_boxes(css(".note, .review button"))
+  expect parts.size == 4 and is_in_window(verdict, 620)
+  for part in parts {
+    expect verdict.y <= part.y and bottom(part) <= bottom(verdict)
+    expect verdict.x <= part.x and part.x + part.width <= verdict.x + verdict.width
+    expect parts.count(other => other.overlaps(part)) == 1
+  }
+
+  // The clicks were made with the horizon 191 pixels from the top. A length is 13 pixels high.
+  site = steeper_site(2, 1)
+  reaches = clicks.map(y => Int(site.job.reach(191 - y - site.job.sight.first_row)))
+  camera = crane.camera_at(1.0, Frame(320, 620), site, site.along(2400))
+  lengths = Overlay { camera, site }.lengths(reaches).filter_map(measure => measure.label)
+  expect lengths.size == 6 and lengths.all(label => label.at.y + 7.0 < verdict.y)
 }

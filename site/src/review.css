@@ -33,6 +33,11 @@ p { margin: 0; color: #aeb8cc; font-size: 15px; line-height: 1.35 }
   .noted p { font-size: 12px }
 }
 
+/* A steeper hill's note is longer, and takes two lines on most phones. */
+@media (width < 480px) {
+  .steepened p { font-size: 12px }
+}
+
 .figures { grid-area: figures }
 
 .crane { grid-area: crane; display: flex; align-items: center; gap: 10px; max-width: 24rem }

@@ -41,7 +41,7 @@ pub view PracticeReview(landings: Landings, counted: Landings) {
   live layout = game.site.stop.layout
   live note = wording.practice_note(@layout, score.score(landings), score.score(counted))
 
-  <Verdict landings={landings} note={@note} class="detour">
+  <Verdict landings={landings} note={@note} class="detour" class.steepened={@layout.is_steepened()}>
     <button on.click={detour.go_back()}>"Back"</button>
     <button class="primary" autofocus on.click={shift.practice()}>"Try again"</button>
     if @layout.shape == :hill {

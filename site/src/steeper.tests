@@ -190,3 +190,47 @@ test "when another tab starts over, a steeper hill isn't logged, and Back leads 
   paint(tab, good_clicks)
   expect tab.texts(css(".review dd")) == ["×1.0", "99/100"]
 }
+
+test "the keys reach Steeper, and can paint as soon as she's down" {
+  set_time_limit(120s)
+  tab = driver.open_steeper(2, 0)
+  driver.mark_by_keys(tab)
+  tab.press("r")
+  wait(4s)
+  tab.press("tab")
+  expect tab.is_focused("Steeper")
+  tab.press(each("enter", "space"))
+  wait(3s)
+  expect whereabouts(tab) == "Practice · Steeper hill, lampposts"
+  for key in ["up", "space"] { tab.press(key) }
+  expect status(tab) == "Mark where dash 1 of 4 ends."
+  tab.press("escape")
+  expect whereabouts(tab) == "Night 1, road 3 · Hill, lampposts"
+}
+
+test "a finger does it all on a phone that's 320 pixels wide" {
+  set_time_limit(120s)
+  tab = test_tabs.open_blank_tab()
+  tab.add_touch_screen()
+  tab.store(:local, "logbook", log_of(List.filled(6, 0)))
+  tab.resize(320, 620)
+  tab.set_frame_rate(2)
+  tab.visit("/")
+  tab.tap(driver.strip(2))
+  for button in ["Practice this road", "Steeper"] {
+    tab.tap(button)
+    wait(3s)
+
+    // The horizon is 80 pixels higher here.
+    for y in good_clicks {
+      tab.finger_down(css("canvas"), 40.0, F64(y - 80))
+      tab.finger_up()
+    }
+
+    tab.tap("Rise overhead")
+    wait(4s)
+  }
+
+  expect note(tab) == "Practice: 92 with the top at 95 m, against 100 when it counted."
+  expect tab.bounding_box(css(".review")).y >= 620.0 - 236.0
+}
