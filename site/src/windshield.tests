@@ -3,7 +3,7 @@
 import test_tabs { BrowserTab, TestColor, css }
 
 import ./driver { status }
-import ./rules/road { Station }
+import ./rules/road { Layout, Station, Summit }
 import ./rules/route
 
 with test_tabs
@@ -24,8 +24,10 @@ fn Screen.y_of(self, station: Station) -> F64 {
   @horizon - @focal * F64(station.up) / F64(station.ahead)
 }
 
-fn open_road(number: Size, screen: Screen, pixel_ratio: F64 = 1.0) -> BrowserTab {
-  tab = driver.open_road(number)
+// A hill whose top is nearer than 105 m is reached by practicing it.
+fn open_road(number: Size, summit: Summit, screen: Screen, pixel_ratio: F64 = 1.0) -> BrowserTab {
+  presses = (105 - summit) / 10
+  tab = if presses == 0 { driver.open_road(number) } else { driver.open_steeper(number, presses) }
   tab.resize(screen.width, screen.height, pixel_ratio: pixel_ratio)
   tab
 }
@@ -55,12 +57,13 @@ test "on a bend or a hill, each click leaves paint on its own row, and a dash jo
   set_time_limit(120s)
 
   // These are the gentlest bend and the tightest, one each way, and the lowest and highest hills.
-  number = each(0, 17, 2, 15)
+  // Then come the least that a hill can be steepened, and the steepest of all.
+  (number, summit) = each((0, 105), (17, 105), (2, 105), (15, 105), (2, 95), (15, 65))
   (screen, pixel_ratio) = each((phone, 2.0), (tablet, 1.0))
-  tab = open_road(number, screen, pixel_ratio: pixel_ratio)
+  tab = open_road(number, summit, screen, pixel_ratio: pixel_ratio)
 
   // Her clicks run from 19 m away to the top of the road, or to 160 m.
-  stations = route.stop(number, :out_and_back).layout.survey()[380..3200]
+  stations = Layout { ..route.stop(number, :out_and_back).layout, summit }.survey()[380..3200]
   row_height = screen.focal / 1000.0
   top = stations.map(station => screen.y_of(station)).min() else panic("a road has stations")
   nearest = screen.y_of(stations[0]).floor().to_int_clamped()
@@ -103,10 +106,11 @@ fn is_asphalt(color: TestColor) -> Bool {
 test "a hill's drawn crest is the last row that takes a mark" {
   set_time_limit(120s)
 
-  // These are the three heights of hill, without lamps to tint the asphalt.
-  (number, crest_row) = each((3, 13), (8, 26), (15, 38))
+  // These are the three heights of hill, without lamps to tint the asphalt, and two steeper ones.
+  (number, summit, crest_row) =
+    each((3, 105, 13), (8, 105, 26), (15, 105, 38), (8, 85, 32), (15, 65, 62))
   screen = each(phone, tablet)
-  tab = open_road(number, screen)
+  tab = open_road(number, summit, screen)
   middle = F64(screen.width) / 2.0
   expected = (screen.horizon - F64(crest_row) * screen.focal / 1000.0).round().to_int_clamped()
   drawn = List

@@ -1,6 +1,6 @@
 import random
 import ../rules/frame { Frame, visor_height }
-import ../worksite { old_site }
+import ../worksite { old_site, steeper_site }
 
 fn overhead(site: Worksite, frame: Frame, reaches: [Int]) -> Overlay {
   last_shown = site.along(max(2400, reaches[7]))
@@ -152,12 +152,20 @@ test "the labels can be read and told apart, wherever she marks" (
   seed: u32,
 ) {
   set_time_limit(120s)
-  site = old_site(number)
+  expect_no_flaws(old_site(number), Frame(width, height), seed)
+}
+
+test "they can on a steeper hill too" {
+  site = steeper_site(each(2, 8, 14), each(1..=4))
+  for seed in 0..5 { expect_no_flaws(site, Frame(1000, 700), u32(seed)) }
+}
+
+fn expect_no_flaws(site: Worksite, window: Frame, seed: u32) {
   room = site.job.sight.spots.size
   var rng = random.new(seed)
 
   // Labels are most crowded when marks are close together and far away, in a small window.
-  for frame in [Frame(width, height), Frame(320, 620), Frame(720, 620)] {
+  for frame in [window, Frame(320, 620), Frame(720, 620)] {
     widest_step = 1 + rng.below(1 + rng.below(60))
     var spots: List<Int> = [room - 1 - rng.below(1 + rng.below(room - 7))]
     for i in 1..8 {
