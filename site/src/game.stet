@@ -50,11 +50,18 @@ pub fn drive_to(stop: Stop) { go_to(Worksite(stop), :arriving) }
 
 pub fn go_to(site: Worksite, phase: Phase) {
   (@site, @phase) = (site, phase)
-  @counted = if phase is :revisiting(landings) { PaintedRoad { stop: site.stop, landings } } else { none }
+  @counted = if phase is :revisiting(landings) {
+    PaintedRoad { stop: site.stop, landings }
+  } else {
+    none
+  }
+
   @is_reading = false
 }
 
-pub fn steepen() { @site = @site.steeper() else panic("it's offered only if there's a steeper hill") }
+pub fn steepen() {
+  @site = @site.steeper() else panic("it's offered only if there's a steeper hill")
+}
 
 pub fn resize(width: Int, height: Int) {
   @frame = Frame(width.clamp(0, 100_000), height.clamp(0, 100_000))

@@ -1,5 +1,5 @@
 import random
-import test_tabs { BrowserTab, css, wait }
+import test_tabs { BrowserTab, css, role, wait }
 
 import ./driver { logged_roads, open_game, status, stretched, whereabouts }
 import ./rules/spacing { three_roads }
@@ -150,7 +150,10 @@ fn wander(tab: BrowserTab, edit rng: random.Rng) {
 
     tab.press(["r", "r", "ctrl+z"][rng.below(3)])
   } else {
-    targets = ["Logbook", "Back", "Practice this road", "Try again", driver.strip(rng.below(6))]
+    targets = [
+      "Logbook", "Back", "Practice this road", "Try again", role(:button, "Steeper"),
+      driver.strip(rng.below(6)),
+    ]
     shown = targets.filter(target => tab.is_visible(target))
     tab.click(shown[rng.below(shown.size)])
   }
@@ -164,7 +167,11 @@ test "no way of wandering through the logbook and practice changes what's saved,
   tab.set_reduced_motion(true)
   before = stored(tab)
   var rng = random.new(each(1, 2))
-  practice_first_road(tab)
+
+  // She begins on a bend, or on a steeper hill.
+  (road, presses) = each((0, 0), (2, 1))
+  driver.practice(tab, road)
+  driver.steepen(tab, presses)
   for _ in 0..20 {
     if is_at_her_two_marks(tab) { tab.click("Logbook") }
     if tab.is_visible(css(".night[aria-expanded=false]")) { tab.click(driver.night_button(1)) }

@@ -1,10 +1,14 @@
 // One road of the night, with the job that's to be done on it.
 import ./draw/space { Point, meters }
 import ./rules/job { Job }
-import ./rules/road { eye_height }
+import ./rules/road { Layout, eye_height }
 import ./rules/route { Stop }
 
-pub data Worksite { stop: Stop, job: Job }
+pub type Worksite { pub readonly stop: Stop, pub readonly job: Job }
+  // The harm to rule out is seeing one hill and being measured on another. The land is drawn from
+  // the layout, and marks are measured on the job's stations.
+  claim @job.sight.stations == @stop.layout.survey()
+  claim @job.crew_end == @stop.start + 900
 
 // Returns none for a road that isn't fair.
 fn Worksite.plan(stop: Stop) -> Worksite? {
@@ -18,6 +22,17 @@ pub fn Worksite.new(stop: Stop) -> Worksite {
 // The same road on a steeper hill. There's none if that would bring the crest so near that it hid a
 // dash, or let a pixel decide the score.
 pub fn Worksite.steeper(self) -> Worksite? {
+  // Only the top of the hill moves. Down to 45 m, it's refused only if the planner refuses it.
+  spec is_allowed = @stop.layout.shape == :hill and @stop.layout.summit - 10 >= 45
+  claim if not is_allowed { result is none }
+  claim if is_allowed {
+    layout = Layout { ..@stop.layout, summit: @stop.layout.summit - 10 }
+    match result {
+      some(site) => identical(site.stop, Stop { ..@stop, layout })
+      none => Job.plan(layout.survey(), @stop.start) is none
+    }
+  }
+
   Worksite.plan(Stop { ..@stop, layout: try @stop.layout.steeper() })
 }
 

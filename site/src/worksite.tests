@@ -1,4 +1,3 @@
-import ./rules/road { Layout }
 import ./rules/score
 
 // The road that has this number in the new order, and in the old.

@@ -25,6 +25,9 @@ pub fn Logbook.order_of(self, night: Size) -> Order {
 }
 
 pub fn Logbook.stop(self, number: Size) -> Stop {
+  // A hill that counts is never a steeper one.
+  claim result.layout.summit == 105
+
   route.stop(number, @order_of(number / roads_per_night))
 }
 
@@ -46,6 +49,7 @@ pub fn Logbook.record(edit self, painted: Stop, landings: Landings) -> Bool {
   claim @roads == if result { old @roads + [landings] } else { old @roads }
   claim if result { @stop(old @roads.size) == painted }
   claim if not is_next { identical(self, old self) }
+  claim if painted.layout.summit != 105 { not result and identical(self, old self) }
   claim if painted == route.warm_up { not @next_stop().is_warm_up }
   claim every night: Size { @order_of(night) == (old self).order_of(night) }
 
