@@ -67,6 +67,10 @@ The first four hold for any list of points. The files that are named are in site
 
 **Nothing is saved without checking that you're on your own road.** The page logs a road, or saves your unfinished marks, only after finding that you aren't revisiting or practicing one (app.stet). That it keeps track of this correctly, and that Back restores your marks and Undo, is only tested.
 
+**A steeper hill is never logged.** The logbook refuses one and is left as it was, so no finding changes. Every hill that it sets or gives back has its top at 105 m (logbook.stet). Your unfinished marks rely on the check above, and that a steeper hill always counts as practice is only tested.
+
+**Marks are measured on the hill that's laid out.** The points that your marks go on are always the survey of the layout that the land is drawn from. Making a hill steeper brings its top 10 m nearer, and keeps its height setting, light and parking. Down to 45 m, it's refused only if the planner finds it unfair, so the rules above about crests and pixels hold on it too (worksite.stet). The curve itself, and that the canvas shows it, are only tested.
+
 **The words go with the right dash.** Each overhead label is made from the length of its own dash (draw/labels.stet). The verdict calls every dash close to 3 m exactly when all the dashes and gaps are within 60 cm of that, and such a road scores at least 70. You're told that you saw the distance as it is exactly when the stretch is within 5% of right and the score is at least 90 (wording.stet). Which figures the other sentences give, writing a length out in meters, and placing and drawing it, are only tested.
 
 **A try at a road is logged exactly when that's the logbook's next road,** and under the shape and light that it was painted in (logbook.stet). That the page passes in the road that it showed, and that the verdict says when a try wasn't logged, is only tested.
@@ -80,18 +84,20 @@ The proofs stop at the values that the rules return, and say nothing about a cal
 ### Checked at run time
 
 - The planner checks each road for fairness as you arrive, and the page panics rather than offer an unfair one. That it accepts ours is tested in both orders, for the warm-up and all 180 roads before the route repeats.
+- The planner checks a steeper hill before it's offered, and "Steeper" is disabled if it's refused. That it accepts every hill down to 65 m, and none at 55 m, is tested for each height and each way of parking.
 - A saved logbook is checked as it's read, and is set aside if a road's marks are out of order. So are an unfinished road's marks, if they're out of order or don't fit it.
 
 ### Only tested
 
 - That the lists of points have the right shapes and spacing, and that no tree stands in front of a mark. A lamppost can cross the far road on a bend, so paint is drawn over it.
-- That a click leaves paint on its own row, on straights, bends and hills, and that a hill's drawn crest is within two pixels of the last row that takes a mark. These tests read pixels back from the canvas. From overhead they do so on a straight road, and check the camera's arithmetic on the others.
+- That a click leaves paint on its own row, on straights, bends, hills and steeper hills, and that a hill's drawn crest is within two pixels of the last row that takes a mark. These tests read pixels back from the canvas. From overhead they do so on a straight road, and check the camera's arithmetic on the others.
 - That no bar, briefing or button covers a row that takes a mark, that the dashboard never lies over a briefing, and that the verdict stays in the space that's left for it. The page is measured in 15 sizes of window, with whatever fonts the tests' browser has. The help dialog does cover the road. In a window from 500 to 620 pixels high the verdict is pinned in view, and can cover the near end of the road until you scroll.
 - That in a window that scrolls, each screen opens on what you came to see, the keys bring the rows that take a mark into view, and a hint says when there's more below. And that no button moves while you paint.
 - That each overhead bracket spans its own dash and leads to its own label, and that the lengths stay in view without overlapping, for generated marks and windows. A test can't read letters from a canvas, so it checks where the lengths are inked and how wide, on a straight road.
 - The mouse, touch, the keys and Undo, with interrupted gestures, resizing, reloads, two tabs and full storage. After each of their events, the tests check that the dashes shown from above are the ones that were scored.
 - The figures, sentences and strips of the verdict, the report and the logbook, against answers worked out by hand. So are the chart's bars, and its line at 3 m.
 - That looking back and practicing leave the saved logbook and your marks as they were, along random paths, through reloads, and when another tab erases the logbook. And that the logbook works with 200 nights, by keys, and by touch at 320 pixels.
+- That "Try again" and the logbook keep a hill's steepness, that Back restores the original, and that "Steeper" works by keys and by touch.
 
 How the scenery looks was only checked by eye.
 
@@ -110,6 +116,7 @@ How the scenery looks was only checked by eye.
 - The logbook compares averages after rounding them to whole points, as the report does, so its words agree with the figures beside them. It counts an unfinished night in the old order as left out, since finishing that won't add it to the pool.
 - The Logbook button and Back wait while the camera is moving.
 - You can leave a practice at any point, and Back then shows that road as it counted. You can also open the logbook from a practice and come back to it, but choosing another road drops it. "Try again" still works if another tab has begun a night meanwhile.
+- "Steeper", like "Try again", still works if another tab has begun a night, and the focus stays on "Try again". Lengths on a steeper hill are measured as seen from above, as on any road. Along the asphalt they're up to 3% longer.
 - If another tab erases the logbook while you're looking back, Back goes straight to the next road, or to the report if a night has just ended. Your marks are kept if that's the very road that you left. If the other tab only logs roads, or had erased the logbook before you left, Back returns to where you were, and the rule above decides whether your try counts.
 - The old page's order was straight, straight, bend, bend, hill, hill. A logbook that it saved still opens, with the same figures. A night that has a road logged in that order is finished in it, and its report warns that practice was counted for the bends and hills. The old page can't keep a night's order: if it logs a road after this page has, from a tab that was never reloaded or after a rollback, every night that's begun is read as being in the old order.
 
