@@ -41,49 +41,59 @@ A road is a list of points on its center line, 5 cm apart as seen from above. A 
 
 ### Proved
 
-The first four hold for any list of points. The files that are named are in site/src or its rules/ folder.
+The proofs cover what the rules work out, and when the page may call its saving code. They don't cover what the page draws, which row a click lands on, or that the page hands each rule the right road and shows its answer. Nor do they cover saving the logbook and reading it back. All of that is only tested. They say nothing about a call that panics, and those in app.stet rest on Stet's experimental model of pages. The files that are named are in site/src or its rules/ folder.
 
-**Every mark is exactly one visible point.** Each row that takes a mark has one point, which projects onto that row. No earlier part of the center line is in its line of sight (sight.stet). On a stage of at least 320 by 620 pixels, each of those rows has a pixel between the visor and the dashboard, and moving by a pixel never skips one (frame.stet). That the style sheets give the stage and its bars those sizes is only tested.
+#### Painting
+
+**Every mark is exactly one visible point.** Each row that takes a mark has one point of the road, and no nearer part of the center line hides it (sight.stet). Each of those rows has a pixel between the visor and the dashboard, and moving by a pixel never skips one (frame.stet). That needs a stage of at least 320 by 620 pixels, and the style sheets' sizes are only tested.
 
 **Road in plain sight takes a mark.** Every row beyond the crew's paint does, for as long as the road doesn't dip, leave the windshield, jump a row or pass 160 m (sight.stet, job.stet). That our roads do none of those before their crest or 160 m is only tested.
 
 **Dashes stay in order, and never overlap** each other or the crew's, as marks are added and dragged. A new mark is taken exactly when there's one left to make, it's beyond the last, and it leaves room for the rest. So there's always somewhere to put the next (marks.stet, job.stet).
 
-**No dash is asked for beyond a crest, or where a pixel would decide the score.** No mark can go past a crest. Each place that's asked for has a markable point less than 80 cm beyond it. Moving one mark by a row changes the road's score by at most 1 in 100 (sight.stet, job.stet). You may still paint much too far, up to the crest or 160 m. A pixel can be many meters out there, which changes the stretch, but those marks earn nothing either way.
+**No dash is asked for beyond a crest, or where a pixel would decide the score.** Every road is checked for this before you paint it, and what's proved is that the check is enough. On a road that passes, you can put each mark less than 80 cm beyond its right place, and moving one mark by a row changes the score by at most 1 in 100 (job.stet). No mark can go past a crest on any road (sight.stet). You may still paint much too far, where a pixel can be many meters. That changes the stretch, but those marks earn nothing either way.
 
-**The score and the stretch are as defined above.** Nearer marks never score less, and 100 needs every mark to be within 40 cm. The worst dash is the one whose length is furthest from 3 m, and the farther one in a tie (score.stet).
+**The score and the stretch are as defined above.** Nearer marks never score less, and 100 needs every mark to be within 40 cm. The worst dash, which the verdict may name, is the one whose length is furthest from 3 m, and the farther one in a tie (score.stet).
 
-**A night sets each cue against roads that lack it.** It has each shape of road both lit and unlit, and its averages cover just its own six roads. The three lit roads are compared with the three unlit, and the bends and the hills with the straights. A cue helps or hurts exactly when those averages, rounded to whole points, are 5 or more apart. So if only the shape matters to your scores, the lampposts gain you nothing, and the other way around (findings.stet, route.stet).
+**Praise is earned, and each label has its own dash's length.** The verdict calls every dash close to 3 m exactly when all the dashes and gaps are within 60 cm of that, and such a road scores at least 70. It says that you saw the distance as it is exactly when the stretch is within 5% of right and the score is at least 90 (wording.stet, draw/labels.stet). The other sentences, and rounding a length to meters, are only tested.
 
-**Steady practice is credited to no cue.** If your score rises or falls by the same amount on every road of a night, bends and hills gain you nothing, and the lampposts make no clear difference unless that amount is over 10 points (findings.stet). Practice that isn't steady can still leak in, since one bad road after the warm-up counts against its own shape and light. Nor does this hold for a night in the old order, which is described below. An old logbook has that order for just the nights that it had begun, and logging a road changes no night's order (logbook.stet).
+#### A night's report
 
-**The logbook weighs each cue as described above.** It pools just the finished nights in the new order. Each matchup is two roads of one night that differ in just the cue, the wins, losses and ties count those, and the averages cover all the roads on each side. Each conclusion is reached exactly when its rule says (evidence.stet).
+**Each cue is set against that night's roads that lack it.** A night has each shape of road both lit and unlit. The three lit roads are compared with the three unlit, and the bends and the hills with the straights. A cue helps or hurts exactly when those averages, rounded to whole points, are 5 or more apart. So if only the shape matters to your scores, the lampposts gain you nothing, and the other way around (findings.stet, route.stet).
 
-**No cue is said to help or throw you off after one night, or for a steady change.** That holds whenever just one night is pooled. It also holds if your score changes by the same amount from each road to the next within every pooled night, however large that amount is (evidence.stet). Luck can still give a clear lead.
+**Steady improvement isn't credited to bends or hills.** If your score rises or falls by the same amount on every road of a night, they gain you nothing. The lampposts make no clear difference either, unless that amount is over 10 points (findings.stet). This doesn't hold for a night in the old order, which had the straights first and is described below.
 
-**Near to far has the medians, and names the first slip.** Each of the eight is the median of that length over the roads that it's given, or the lower of two middle values. The slip is the first that's over 60 cm from 3 m (spacing.stet). Picking out the roads of a kind is only tested.
+The report can still name a cue that did nothing, since one bad road counts against its own shape and light.
 
-**A road that you revisit is the one that you painted.** The logbook gives it back with the same shape, light, parking and marks, and so the same score, however many roads came after (findings.stet, logbook.stet). That a strip opens its own road, and that the page draws it the same, is only tested.
+#### The logbook's findings
 
-**Nothing is saved without checking that you're on your own road.** The page logs a road, or saves your unfinished marks, only after finding that you aren't revisiting or practicing one (app.stet). That it keeps track of this correctly, and that Back restores your marks and Undo, is only tested.
+**"What holds up" weighs each cue as described above.** It pools just the finished nights in the new order, and each matchup is two roads of one night that differ in just the cue. The wins, losses, ties, averages and conclusions all follow their rules (evidence.stet).
 
-**A steeper hill is never logged.** The logbook refuses one and is left as it was, so no finding changes. Every hill that it sets or gives back has its top at 105 m (logbook.stet). Your unfinished marks rely on the check above, and that a steeper hill always counts as practice is only tested.
+**It never says that a cue helps or throws you off after one night, or for a steady change.** A steady change is the same rise or fall from each road to the next, however large, with one amount for all the pooled nights (evidence.stet). Luck can still give a clear lead.
 
-**Marks are measured on the hill that's laid out.** The points that your marks go on are always the survey of the layout that the land is drawn from. Making a hill steeper brings its top 10 m nearer, and keeps its height setting, light and parking. Down to 45 m, it's refused only if the planner finds it unfair, so the rules above about crests and pixels hold on it too (worksite.stet). The curve itself, and that the canvas shows it, are only tested.
+**"Near to far" has the medians, and names the first slip,** as described above (spacing.stet). Picking out the roads of a kind is only tested.
 
-**The words go with the right dash.** Each overhead label is made from the length of its own dash (draw/labels.stet). The verdict calls every dash close to 3 m exactly when all the dashes and gaps are within 60 cm of that, and such a road scores at least 70. You're told that you saw the distance as it is exactly when the stretch is within 5% of right and the score is at least 90 (wording.stet). Which figures the other sentences give, writing a length out in meters, and placing and drawing it, are only tested.
+#### What's saved
 
-**A try at a road is logged exactly when that's the logbook's next road,** and under the shape and light that it was painted in (logbook.stet). That the page passes in the road that it showed, and that the verdict says when a try wasn't logged, is only tested.
+**A try counts exactly when it's on the road that the logbook is waiting for,** and is logged under the shape and light that it was painted in (logbook.stet). If the browser can't save it, the page says so, and after a reload that road is no longer logged.
 
-**The warm-up is never logged as a road.** It's the next road exactly when the logbook has neither a road nor a warm-up, and no change that's passed to `saved.amend` brings it back (logbook.stet).
+**The warm-up is never logged as a road.** It comes next exactly when you've done neither a road nor a warm-up, and only erasing the logbook brings it back (logbook.stet).
 
-**A logged road keeps its marks, its shape and its light until you agree to erase it.** The page calls `saved.erase` only after a yes. Its only other ways to write to storage are `saved.amend` and `draft.keep` (app.stet), and each change that's passed to `saved.amend` keeps every logged road (logbook.stet). This is proved under Stet's experimental model of pages. Those three functions are a line each, and that they write just what they should is only tested. The proof is about this page's writes. It doesn't cover two tabs that save within a few milliseconds of each other, or a tab that's still running the old page.
+**A logged road keeps its marks, shape, light and parking until you agree to erase it.** So a road that you revisit has the score that it had. The page erases only after a yes, and every other change keeps each logged road and each night's order (app.stet, logbook.stet, findings.stet). The three one-line functions that do the writing are only tested. This doesn't cover two tabs that save within a few milliseconds of each other, a tab that's still running the old page, or a saved logbook that can't be read, which is set aside without a word.
 
-The proofs stop at the values that the rules return, and say nothing about a call that panics. None covers what the page draws, or which row a pointer event becomes.
+**Looking back and practicing save nothing.** What's proved is that the page checks that you're doing neither before it logs a road or saves your unfinished marks (app.stet). That the check gives the right answer, and that Back restores your marks and Undo, is only tested.
+
+#### A steeper hill
+
+**A steeper hill is never logged.** The logbook refuses one and is left as it was, so no finding changes. Every hill that counts has its top at 105 m (logbook.stet). That it leaves your unfinished marks alone rests on the check above.
+
+**"Steeper" moves only the top of the hill, by 10 m.** It's refused only if the new hill fails the check on crests and pixels, or its top would be nearer than 45 m (worksite.stet). That the check stops all of our hills at 65 m is only tested.
+
+**Your marks are measured on the hill that you see.** What's proved is that the points that take your marks are always worked out from the hill that you're on, and are never left over from another (worksite.stet). That its curve has the right foot, top and height, and that the canvas shows the same hill, is only tested.
 
 ### Checked at run time
 
-- The planner checks each road for fairness as you arrive, and the page panics rather than offer an unfair one. That it accepts ours is tested in both orders, for the warm-up and all 180 roads before the route repeats.
+- The planner makes the check on crests and pixels as you arrive at each road, and the page panics rather than offer an unfair one. That it accepts ours is tested in both orders, for the warm-up and all 180 roads before the route repeats.
 - The planner checks a steeper hill before it's offered, and "Steeper" is disabled if it's refused. That it accepts every hill down to 65 m, and none at 55 m, is tested for each height and each way of parking.
 - A saved logbook is checked as it's read, and is set aside if a road's marks are out of order. So are an unfinished road's marks, if they're out of order or don't fit it.
 
