@@ -15,6 +15,23 @@ pub fn open_game(logbook: Str? = none) -> BrowserTab {
   tab
 }
 
+pub fn open_on_phone(width: Int, height: Int, logbook: Str) -> BrowserTab {
+  tab = open_blank_tab()
+  tab.add_touch_screen()
+  tab.store(:local, "logbook", logbook)
+  tab.resize(width, height)
+  tab.set_frame_rate(2)
+  tab.visit("/")
+  tab
+}
+
+// Taps whatever is at a point of the window.
+pub fn tap_at(tab: BrowserTab, x: F64, y: F64) {
+  page = tab.bounding_box(css("html"))
+  tab.finger_down(css("html"), x - page.x, y - page.y)
+  tab.finger_up()
+}
+
 // Opens the first unlit straight on which the crew's paint runs from 9 m to 18.
 pub fn open_straight() -> BrowserTab { open_road(straight_road) }
 
@@ -88,6 +105,12 @@ pub fn open_road_or_warm_up(number: Size?) -> BrowserTab {
 pub fn logged_roads(tab: BrowserTab) -> List<List<Int>> {
   text = tab.stored(:local, "logbook") else return []
   json.parse(text).at("roads").decode<List<List<Int>>>() catch e { panic("{e}") }
+}
+
+// Her marks on the road that she hasn't finished, in rows beyond the crew's paint.
+pub fn spots(tab: BrowserTab) -> List<Int> {
+  text = tab.stored(:session, "draft") else return []
+  json.parse(text).at("spots").decode<List<Int>>() catch e { panic("{e}") }
 }
 
 pub fn is_told_it_doesnt_count(tab: BrowserTab) -> Bool {

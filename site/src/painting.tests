@@ -1,5 +1,5 @@
 import random
-import test_tabs { css }
+import test_tabs { BrowserTab, css }
 
 import ./driver { drag, is_yellow_at, open_straight, status, y_at }
 
@@ -86,6 +86,52 @@ test "a finger marks where it lifts, and a second finger is ignored" {
   expect status(tab) == "Mark where dash 1 of 4 ends."
   tab.finger_up()
   expect [21.0, 29.0, 32.0].map(at => is_yellow_at(tab, at)) == [true, true, false]
+}
+
+// Spreads two fingers from a height on the screen, pinches them back, and lifts them in turn.
+fn pinch_from(tab: BrowserTab, y: F64) {
+  tab.finger_down(css("canvas"), 150.0, y)
+  tab.finger_down(css("canvas"), 240.0, y - 10.0, finger: 2)
+  for spread in [60.0, 10.0] {
+    tab.finger_move(css("canvas"), 150.0 - spread, y + spread)
+    tab.finger_move(css("canvas"), 240.0 + spread, y - 10.0 - spread, finger: 2)
+  }
+
+  for finger in [1, 2] { tab.finger_up(finger: finger) }
+}
+
+// On the phone, the horizon is 326 pixels from the top, and the crew's paint ends at 530.
+fn open_straight_on_phone() -> BrowserTab {
+  driver.open_on_phone(390, 844, driver.log_of(List.filled(driver.straight_road, 0)))
+}
+
+fn tap_rows(tab: BrowserTab, count: Int) {
+  for i in 1..=count { driver.tap_at(tab, 40.0, 530.0 - 18.0 * F64(i)) }
+}
+
+test "a pinch beyond her marks makes no other, and one finger still slides and marks" {
+  set_time_limit(120s)
+  tab = open_straight_on_phone()
+  tap_rows(tab, 2)
+  before = driver.spots(tab)
+  pinch_from(tab, 420.0)
+  expect before.size == 2 and driver.spots(tab) == before
+  tab.tap("Undo")
+  expect driver.spots(tab) == before[..1]
+
+  tab.finger_down(css("canvas"), 40.0, 600.0)
+  tab.finger_move(css("canvas"), 40.0, 530.0 - 36.0)
+  tab.finger_up()
+  expect driver.spots(tab) == before
+}
+
+test "a pinch that begins on a mark leaves all eight where they were" {
+  set_time_limit(120s)
+  tab = open_straight_on_phone()
+  tap_rows(tab, 8)
+  before = driver.spots(tab)
+  pinch_from(tab, 530.0 - 72.0)
+  expect before.size == 8 and driver.spots(tab) == before
 }
 
 test "an interrupted touch marks nothing, and puts back a mark that it had moved" {
