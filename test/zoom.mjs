@@ -27,7 +27,7 @@ async function finishRoad(phone) {
 
   const { bottom } = await phone.box("#marking-band")
   for (let mark = 1; mark <= 8; mark++) await phone.tap([40, bottom - 18 * mark])
-  await phone.tap(await phone.spotOn("Rise"))
+  await phone.press("Rise")
   await phone.waitFor(".review")
   assert.equal(await phone.roadCount(), 19)
 }
@@ -37,7 +37,7 @@ onPhones("she zooms in on the report, and can still work another night", async o
     const phone = await open(390, 844, nights(3))
     await phone.scrollToMiddle("Work another night")
     await zoomIn(phone, zoom)
-    await phone.tap(await phone.spotOn("Work another night"))
+    await phone.press("Work another night")
     await finishRoad(phone)
   }
 })
@@ -45,10 +45,47 @@ onPhones("she zooms in on the report, and can still work another night", async o
 onPhones("she zooms in on the logbook, and can still go back to her road", async open => {
   const phone = await open(390, 844, nights(3))
   await phone.scrollToMiddle("Work another night")
-  await phone.tap(await phone.spotOn("Work another night"))
+  await phone.press("Work another night")
   await phone.waitFor(".dashboard")
-  await phone.tap(await phone.spotOn("Logbook"))
+  await phone.press("Logbook")
   await zoomIn(phone, 1.5, [110, 60])
-  await phone.tap(await phone.spotOn("Back"))
+  await phone.press("Back")
   await finishRoad(phone)
 })
+
+// Each screen, with the button that leads to it from the one before.
+const tour = [
+  [".report", null],
+  ["dialog", "Hand over to a friend"],
+  [".report", "Cancel"],
+  [".logbook", "Logbook"],
+  [".strips", "Night 1"],
+  [".review", "Bend, unlit"],
+  [".dashboard", "Practice this road"],
+  [".help", "How to play"],
+]
+
+// Zoomed in far enough, any one element can fill the glass.
+function elementsThatRefuseAPinch() {
+  return [...document.querySelectorAll("*")]
+    .filter(it => !/auto|manipulation|pinch-zoom/.test(getComputedStyle(it).touchAction))
+    .map(it => it.cloneNode().outerHTML)
+}
+
+for (const [width, height] of [[320, 620], [844, 390]]) {
+  onPhones(`at ${width} by ${height}, every screen lets her zoom in and back out`, async open => {
+    const phone = await open(width, height, nights(3))
+    for (const [screen, button] of tour) {
+      if (button) {
+        await phone.scrollToMiddle(button)
+        await phone.press(button)
+      }
+
+      await phone.waitFor(screen)
+      assert.deepEqual(await phone.ask(elementsThatRefuseAPinch), [])
+      await zoomIn(phone, 1.3)
+      await phone.pinchTo(1)
+      assert.equal(await phone.zoom(), 1, screen)
+    }
+  })
+}

@@ -1,5 +1,5 @@
 import random
-import test_tabs { BrowserTab, css }
+import test_tabs { BoundingBox, BrowserTab, css }
 
 import ./driver { drag, is_yellow_at, open_straight, status, y_at }
 
@@ -132,6 +132,48 @@ test "a pinch that begins on a mark leaves all eight where they were" {
   before = driver.spots(tab)
   pinch_from(tab, 530.0 - 72.0)
   expect before.size == 8 and driver.spots(tab) == before
+}
+
+fn point_in(boxes: [BoundingBox], edit rng: random.Rng) -> (F64, F64) {
+  box = boxes[rng.below(boxes.size)]
+  (box.x + box.width * rng.float(), box.y + box.height * rng.float())
+}
+
+test "no gesture that has had two fingers down makes or moves a mark, or leaves a step to undo" {
+  set_time_limit(120s)
+  (count, seed) = each((0, 0), (3, 1), (7, 2), (8, 3), (8, 4))
+  var rng = random.new(seed)
+  tab = open_straight_on_phone()
+  tap_rows(tab, count)
+  before = driver.spots(tab)
+
+  // A finger lands among her marks, or on one of the bars.
+  road = BoundingBox { x: 20.0, y: 370.0, width: 350.0, height: 150.0 }
+  places = List.filled(3, road) + tab.bounding_boxes(css(".visor h1, .readout, [aria-label=Undo]"))
+  for gesture in 0..8 {
+    // The first finger may slide before the second lands. Then any of three may land or lift.
+    var down = List<Int>()
+    for step in 0..6 {
+      finger = if step < 2 { step + 1 } else { 1 + rng.below(3) }
+      (x, y) = point_in(places, edit rng)
+      if not down.has(finger) {
+        tab.finger_down(css("html"), x, y, finger: finger)
+        down.push(finger)
+      } else if down.size > 1 {
+        tab.finger_up(finger: finger)
+        down.retain(other => other != finger)
+      }
+
+      if step == 0 and gesture % 4 == 1 { tab.finger_move(css("html"), x, 450.0) }
+    }
+
+    if gesture % 4 == 3 { tab.finger_move(css("html"), 195.0, 450.0, finger: down[0]) }
+    for finger in down { tab.finger_up(finger: finger) }
+    expect (gesture, driver.spots(tab)) == (gesture, before)
+  }
+
+  if count > 0 { tab.tap("Undo") }
+  expect driver.spots(tab) == before[..max(count - 1, 0)]
 }
 
 test "an interrupted touch marks nothing, and puts back a mark that it had moved" {

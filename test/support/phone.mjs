@@ -107,7 +107,7 @@ class Phone {
 
   settle() {
     return this.ask(async () => {
-      for (let frame = 0; frame < 3; frame++) await new Promise(requestAnimationFrame)
+      for (let frame = 0; frame < 2; frame++) await new Promise(requestAnimationFrame)
     })
   }
 
@@ -116,30 +116,29 @@ class Phone {
   roadCount() { return this.ask(() => JSON.parse(localStorage.logbook).roads.length) }
   marks() { return this.ask(() => JSON.parse(sessionStorage.draft).spots) }
 
-  // Where on the glass the first match is whose text has these words.
-  box(selector, words = "") {
-    return this.ask((selector, words) => {
-      const found = [...document.querySelectorAll(selector)].find(it => it.textContent.includes(words))
+  // Where on the glass the first match is whose label has these words. With `scrolls`, it's first
+  // brought to the middle.
+  box(selector, words = "", scrolls = false) {
+    return this.ask((selector, words, scrolls) => {
+      const found = [...document.querySelectorAll(selector)]
+        .find(it => (it.ariaLabel ?? it.textContent).includes(words))
+      if (scrolls) found.scrollIntoView({ block: "center" })
       const { x, y, width, height } = found.getBoundingClientRect()
       const { offsetLeft, offsetTop, scale } = visualViewport
       const [left, top] = [(x - offsetLeft) * scale, (y - offsetTop) * scale]
       return { left, top, right: left + width * scale, bottom: top + height * scale }
-    }, selector, words)
+    }, selector, words, scrolls)
   }
 
-  // The middle of the part of a button that's on the glass.
-  async spotOn(label) {
+  scrollToMiddle(label) { return this.box("button", label, true) }
+
+  // Taps the middle of the part of a button that's on the glass.
+  async press(label) {
     const box = await this.box("button", label)
     const [left, right] = [Math.max(box.left, 0), Math.min(box.right, this.width)]
     const [top, bottom] = [Math.max(box.top, 0), Math.min(box.bottom, this.height)]
     if (left >= right || top >= bottom) throw new Error(`"${label}" is out of view`)
-    return [(left + right) / 2, (top + bottom) / 2]
-  }
-
-  scrollToMiddle(label) {
-    return this.ask(label => [...document.querySelectorAll("button")]
-      .find(it => it.textContent.includes(label))
-      .scrollIntoView({ block: "center" }), label)
+    await this.tap([(left + right) / 2, (top + bottom) / 2])
   }
 
   // Puts down, moves or lifts fingers, which are given by number, as in { 1: [20, 300] }.
@@ -170,7 +169,7 @@ class Phone {
     while (20 <= reach && reach <= widest) {
       const now = await this.zoom()
       if (isSpreading ? now >= zoom : now <= zoom) break
-      reach += isSpreading ? 4 : -12
+      reach += isSpreading ? 6 : -24
       await this.touch("Move", fingers(reach))
     }
     return fingers(reach)
