@@ -3,7 +3,7 @@
 A night crew has painted two dashes on an empty road. You paint the next four from the driver's seat, and then the camera rises to show what distance did to your spacing. A night is six roads: bend, straight, hill, hill, straight, bend, with lampposts on one of each shape. Its report says how much you compress distance, and which cues helped. A new player first paints a warm-up, which is in no report.
 
 - **Mouse:** click where each dash begins and ends, or drag from one end to the other. Drag a mark to adjust it.
-- **Touch:** slide a finger up beside the road, and lift it to mark. Once all eight marks are down, you can drag them. In a window under 540 pixels high, sliding scrolls the page, so tap to mark and use Undo to adjust.
+- **Touch:** slide a finger up beside the road, and lift it to mark. Once all eight marks are down, you can drag them. In a window under 540 pixels high, sliding scrolls the page, so tap to mark and use Undo to adjust. Two fingers zoom any screen, and never make or move a mark. A zoom lasts from one screen to the next, until you pinch back out.
 - **Keyboard:** ↑ and ↓ aim (faster with Shift), Space marks, Ctrl+Z undoes, and R rises. To move a mark, undo it and make it again.
 
 Dashes and gaps should be 3 m long. A mark earns 100 points, less 10 for each meter that it's off, and a road's **score** is the average. Its **stretch** is the road that you used, divided by the 24 m that the job needed. A cue counts as helping or hurting at 5 points or more. A road is saved in the browser when you rise, and only the first try at it counts. Until then, its marks outlast a reload, but not the closing of their tab.
@@ -12,7 +12,7 @@ It's written in Stet, whose pages are experimental. It has been tried only in Ch
 
     stet run --watch    # serves it at http://127.0.0.1:8080
     stet prove          # proves the claims
-    stet test           # runs the tests
+    stet test --scripts # runs the tests
     stet release        # writes the site to site/dist
 
 ## An open question
@@ -105,6 +105,7 @@ The report can still name a cue that did nothing, since one bad road counts agai
 - That in a window that scrolls, each screen opens on what you came to see, the keys bring the rows that take a mark into view, and a hint says when there's more below. And that no button moves while you paint.
 - That each overhead bracket spans its own dash and leads to its own label, and that the lengths stay in view without overlapping, for generated marks and windows. A test can't read letters from a canvas, so it checks where the lengths are inked and how wide, on a straight road.
 - The mouse, touch, the keys and Undo, with interrupted gestures, resizing, reloads, two tabs and full storage. After each of their events, the tests check that the dashes shown from above are the ones that were scored.
+- That every screen can be zoomed in and back out, that you can finish a road that opened zoomed, and that no gesture with two fingers changes a mark. A page test can't keep a zoom, so test/zoom.mjs drives Chromium itself.
 - The figures, sentences and strips of the verdict, the report and the logbook, against answers worked out by hand. So are the chart's bars, and its line at 3 m.
 - That looking back and practicing leave the saved logbook and your marks as they were, along random paths, through reloads, and when another tab erases the logbook. And that the logbook works with 200 nights, by keys, and by touch at 320 pixels.
 - That "Try again" and the logbook keep a hill's steepness, that Back restores the original, and that "Steeper" works by keys and by touch.
@@ -137,7 +138,7 @@ In site/src, rules/ has the rules, with no vars or views. draw/ has the camera a
 The page uses Stet's look, icons, dialog, shortcuts, tabs, undo and data_table. It leaves these parts:
 
 - toasts, since a refused mark is explained on the dashboard, where the player is already reading, and a toast would cover the road on a phone.
-- zoomable, since the camera frames the road by itself, and zooming from the cab would change the illusion that's being measured.
+- zoomable, since the camera frames the road by itself. A pinch is left to the browser, which enlarges the whole page.
 - tooltips, since the only buttons without words are the usual ones for Undo and help.
 - data_table for the six strips in the report, which are one drawing on a shared scale. The table of nights does use it.
 - tree_view and data_table for the logbook's list of nights, since a night opens on that same drawing, and not on rows.

@@ -76,12 +76,10 @@ test "a dragged mark stops at its neighbor, and Undo takes back the drag and the
   expect status(tab) == "Mark where dash 2 of 4 begins."
 }
 
-test "a finger marks where it lifts, and a second finger is ignored" {
+test "a finger marks where it lifts" {
   tab = open_straight()
   driver.mark(tab, [20.0])
   tab.finger_down(css("canvas"), 700.0, y_at(20.0))
-  tab.finger_down(css("canvas"), 300.0, y_at(60.0), finger: 2)
-  tab.finger_up(finger: 2)
   tab.finger_move(css("canvas"), 700.0, y_at(30.0))
   expect status(tab) == "Mark where dash 1 of 4 ends."
   tab.finger_up()

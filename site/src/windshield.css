@@ -1,9 +1,10 @@
+/* The canvas fills the screen, so it has to allow a pinch, or she couldn't undo a zoom. */
 canvas {
   position: absolute;
   inset: 0;
   width: 100%;
   height: 100%;
-  touch-action: none;
+  touch-action: pinch-zoom;
   outline: none;
   user-select: none;
   -webkit-tap-highlight-color: transparent;
@@ -17,5 +18,5 @@ canvas {
 
 /* A window that's shorter than the stage has to be scrolled, so there a finger can only tap. */
 @media (height < 540px) {
-  canvas { touch-action: pan-y }
+  canvas { touch-action: pan-y pinch-zoom }
 }

@@ -29,7 +29,7 @@ live shown = Scene {
   is_measured: game.phase is :reviewing(_, _) | :revisiting(_),
 }
 
-// The pointer that's down. A second finger is ignored until the first has lifted.
+// The pointer that's painting.
 var held_pointer: Int? = none
 
 pub view Windshield() {
@@ -49,11 +49,14 @@ pub view Windshield() {
     on.keydown={keys.hear_on_road(event)}
     class.painting={game.is_painting}
     class.gripping={painting.gripped is not none}
-    on.mount={follow_size(element)}
+    on.mount={
+      follow_size(element)
+      give_way_to_pinches()
+    }
     on.pointerdown={press(event)}
     on.pointermove={if is_steering(event) { painting.point_at(row_under(event)) }}
     on.pointerup={release(event)}
-    on.pointercancel={interrupt(event)}
+    on.pointercancel={if @held_pointer == event.id { interrupt() }}
     on.pointerleave={if @held_pointer is none { painting.stop_aiming() }}
   ></canvas>
   <div
@@ -71,10 +74,13 @@ fn row_under(event: PointerEvent) -> Int {
   game.frame.row_at(event.y.round().to_int_clamped(-100_000, 100_000))
 }
 
-fn is_steering(event: PointerEvent) -> Bool { @held_pointer is none or @held_pointer == event.id }
+// A mouse aims as it hovers. A finger that isn't painting is part of a pinch.
+fn is_steering(event: PointerEvent) -> Bool {
+  if @held_pointer is none { not event.touch } else { @held_pointer == event.id }
+}
 
 fn press(event: PointerEvent) {
-  if event.button != 0 or not is_steering(event) { return }
+  if event.button != 0 or (@held_pointer is not none and @held_pointer != event.id) { return }
   @held_pointer = event.id
   painting.press(row_under(event), event.touch)
 }
@@ -85,11 +91,16 @@ fn release(event: PointerEvent) {
   painting.release(row_under(event))
 }
 
-fn interrupt(event: PointerEvent) {
-  if @held_pointer != event.id { return }
+fn interrupt() {
   @held_pointer = none
   painting.cancel()
   painting.stop_aiming()
+}
+
+// Two fingers never paint, even if only one of them is on the road. A finger's touchstart comes
+// after its pointerdown, so this also drops whatever the newest one has just begun.
+fn give_way_to_pinches() {
+  document.on_touchstart(event => if event.touches.size > 1 { interrupt() }, passive: true)
 }
 
 fn follow_size(canvas: HTMLCanvasElement) {
