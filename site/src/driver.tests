@@ -25,11 +25,21 @@ pub fn open_on_phone(width: Int, height: Int, logbook: Str) -> BrowserTab {
   tab
 }
 
-// Taps whatever is at a point of the window.
-pub fn tap_at(tab: BrowserTab, x: F64, y: F64) {
-  page = tab.bounding_box(css("html"))
-  tab.finger_down(css("html"), x - page.x, y - page.y)
-  tab.finger_up()
+// Taps or clicks whatever is at a point of the window. A test can't reach beside an open dialog, so
+// there it does nothing.
+pub fn press_at(tab: BrowserTab, x: F64, y: F64, is_finger: Bool = true) {
+  target = css(if tab.is_visible(css("dialog")) { "dialog" } else { "html" })
+  box = tab.bounding_box(target)
+  (across, down) = (x - box.x, y - box.y)
+  if not (0.0 < across < box.width and 0.0 < down < box.height) { return }
+  if is_finger {
+    tab.finger_down(target, across, down)
+    tab.finger_up()
+  } else {
+    tab.point_at(target, across, down)
+    tab.pointer_down()
+    tab.pointer_up()
+  }
 }
 
 // Opens the first unlit straight on which the crew's paint runs from 9 m to 18.

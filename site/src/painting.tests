@@ -104,7 +104,7 @@ fn open_straight_on_phone() -> BrowserTab {
 }
 
 fn tap_rows(tab: BrowserTab, count: Int) {
-  for i in 1..=count { driver.tap_at(tab, 40.0, 530.0 - 18.0 * F64(i)) }
+  for i in 1..=count { driver.press_at(tab, 40.0, 530.0 - 18.0 * F64(i)) }
 }
 
 test "a pinch beyond her marks makes no other, and one finger still slides and marks" {
