@@ -1,7 +1,8 @@
 // Erasing the logbook takes a second, deliberate press.
-import test_tabs { BrowserTab, css, wait }
+import random
+import test_tabs { BoundingBox, BrowserTab, css, wait }
 
-import ./driver { log_of, logged_roads, open_on_phone, press_at }
+import ./driver { log_of, logged_roads, open_on_phone, press_at, whereabouts }
 
 with test_tabs
 
@@ -26,4 +27,74 @@ test "tapping the right end of \"Hand over to a friend\" again and again erases 
     wait(pause)
     expect logged_roads(tab).size == 18
   }
+}
+
+// Presses one spot on a button that asks to erase, and leaves the question declined. A finger is
+// never quite still, so "Erase" also has to keep 20 pixels away.
+fn expect_safe_spot(tab: BrowserTab, x: F64, y: F64, is_finger: Bool) {
+  press_at(tab, x, y, is_finger: is_finger)
+  around = BoundingBox { x: x - 20.0, y: y - 20.0, width: 40.0, height: 40.0 }
+  expect (x, y, tab.bounding_box("Erase").overlaps(around)) == (x, y, false)
+  wait(1s)
+  press_at(tab, x, y, is_finger: is_finger)
+  expect logged_roads(tab).size == 18
+  if tab.is_visible("Erase") { tab.press("escape") }
+  wait(1s)
+}
+
+// Each end of a button and a place between them, at any height.
+fn spots_on(button: BoundingBox, edit rng: random.Rng) -> List<(F64, F64)> {
+  [0.03, 0.1 + 0.8 * rng.float(), 0.97].map(
+    share => (button.x + share * button.width, button.y + (0.1 + 0.8 * rng.float()) * button.height)
+  )
+}
+
+test "wherever she presses to hand over or start over, \"Erase\" opens somewhere else" {
+  set_time_limit(120s)
+  (width, height, is_finger) = each(
+    (390, 844, true),
+    (320, 620, true),
+    (844, 390, true),
+    (560, 620, false),
+    (1000, 700, false),
+  )
+  tab = if is_finger {
+    open_on_phone(width, height, three_nights())
+  } else {
+    driver.open_game(logbook: three_nights())
+  }
+
+  tab.resize(width, height)
+  var rng = random.new(width)
+  for y in 50..height - 50 by 60 {
+    scroll_hand_over_to(tab, F64(y))
+    button = tab.bounding_box(hand_over)
+    if button.y + button.height > F64(height) { continue }
+    for spot in spots_on(button, edit rng) { expect_safe_spot(tab, spot.0, spot.1, is_finger) }
+  }
+
+  for i in 0..3 {
+    tab.click("How to play")
+    tab.hover("Start over")
+    wait(1s)
+    spot = spots_on(tab.bounding_box("Start over"), edit rng)[i]
+    expect_safe_spot(tab, spot.0, spot.1, is_finger)
+  }
+}
+
+test "she can still erase on purpose, by touch, mouse or keys" {
+  set_time_limit(120s)
+  way = each("touch", "mouse", "keys")
+  tab = open_on_phone(390, 844, three_nights())
+  for label in each([hand_over][..], ["How to play", "Start over"][..]) + ["Erase"] {
+    match way {
+      "touch" => tab.tap(label)
+      "mouse" => tab.click(label)
+      _ if label == "Erase" => for key in ["tab", "enter"] { tab.press(key) }
+      else => tab.press_in(label, "enter")
+    }
+  }
+
+  wait(3s)
+  expect logged_roads(tab) == [] and whereabouts(tab) == "Warm-up"
 }
