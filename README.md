@@ -106,6 +106,7 @@ The report can still name a cue that did nothing, since one bad road counts agai
 - That each overhead bracket spans its own dash and leads to its own label, and that the lengths stay in view without overlapping, for generated marks and windows. A test can't read letters from a canvas, so it checks where the lengths are inked and how wide, on a straight road.
 - The mouse, touch, the keys and Undo, with interrupted gestures, resizing, reloads, two tabs and full storage. After each of their events, the tests check that the dashes shown from above are the ones that were scored.
 - That every screen can be zoomed in and back out, that you can finish a road that opened zoomed, and that no gesture with two fingers changes a mark. A page test can't keep a zoom, so test/zoom.mjs drives Chromium itself.
+- That pressing one spot again and again never erases the logbook, for drawn spots and scrolls in five windows, and that you can erase it on purpose by touch, mouse and keys.
 - The figures, sentences and strips of the verdict, the report and the logbook, against answers worked out by hand. So are the chart's bars, and its line at 3 m.
 - That looking back and practicing leave the saved logbook and your marks as they were, along random paths, through reloads, and when another tab erases the logbook. And that the logbook works with 200 nights, by keys, and by touch at 320 pixels.
 - That "Try again" and the logbook keep a hill's steepness, that Back restores the original, and that "Steeper" works by keys and by touch.
@@ -121,6 +122,7 @@ How the scenery looks was only checked by eye.
 - A small window crops the picture and never shrinks it, since that would make a pixel worth more. One that's under 620 pixels high scrolls, so a phone is best held upright. The dashboard stays in view as it scrolls, unless that would cover a row that takes a mark, as it would under about 400 pixels. Under 540, the visor says to scroll.
 - The briefing hangs in the sky. Where a hill leaves too little sky for it, it goes beside the crew's dashes. In a window under 540 pixels high the dashboard needs that space, so there a hill has no briefing.
 - The warm-up is an unlit straight. Once you've risen from it, only starting over or handing over brings it back, and the help offers to start over from then on. A logbook that has a road needs no warm-up.
+- When you ask to start over or hand over, "Erase" opens in the other half of the window from your press, so it may be to the left of "Cancel". From the keyboard it's on the right, and the focus starts on "Cancel".
 - A try counts if the logbook is waiting for that very road as you rise, even if another tab has started over and come back to it. Otherwise the verdict says that it doesn't count, and you go on from wherever the logbook stands. The warm-up never counts, so it has no such notice.
 - Everyone gets the same roads in the same order, so friends can compare nights, apart from those in the old order.
 - The lit roads are 2, 3 and 6 on odd nights, and 1, 4 and 5 on even ones, so that practice doesn't always favor them. The report is a toy, says that six roads are a small sample, and points to the logbook.

@@ -12,6 +12,7 @@ import ./painting
 import ./report/report { Report }
 import ./review { PracticeReview, Review, Revisit }
 import ./saved
+import ./shift
 import ./visor { Visor }
 import ./windshield { Windshield }
 
@@ -42,7 +43,7 @@ view Page() {
     }
   }
 
-  <main class="stage dark" on.keydown={keys.hear_on_page(event)}>
+  <main class="stage dark" class.erase-on-left={shift.is_erase_on_left} on.keydown={keys.hear_on_page(event)}>
     <Windshield/>
     <Visor on.help={@is_helping = true}/>
     if game.is_reading { <Pages/> } else { <Screen/> }

@@ -6,8 +6,8 @@ import ./saved
 import ./shift
 
 pub view Help(on.close) {
-  fn start_over() {
-    shift.start_over()
+  fn start_over(pressed_x: F64) {
+    shift.start_over(pressed_x)
     on.close()
   }
 
@@ -30,7 +30,7 @@ pub view Help(on.close) {
     <shortcuts.Sheet commands={keys.all_commands}/>
     <footer>
       if not saved.logbook.is_blank() {
-        <button on.click={start_over()}>"Start over"</button>
+        <button on.click={start_over(event.client_x)}>"Start over"</button>
       }
       <button class="primary" on.click={on.close()}>"Got it"</button>
     </footer>

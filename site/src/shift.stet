@@ -54,9 +54,14 @@ action come_down() {
   Window.focus("windshield")
 }
 
-pub action start_over() {
+// "Erase" opens in the other half of the window from the press that asked for it, so pressing one
+// spot again and again never reaches it. style.css puts it there.
+pub var is_erase_on_left = false
+
+pub action start_over(pressed_x: F64) {
   skip if running
 
+  @is_erase_on_left = pressed_x > F64(Window.size().0) / 2.0
   detail = "This erases every road that you've painted, and goes back to the warm-up."
   if await dialog.confirm("Start over?", detail: detail, accept: "Erase", is_destructive: true) {
     rise.stop()

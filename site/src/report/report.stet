@@ -18,7 +18,7 @@ pub view Report(night: Size) {
     }
     <footer>
       <button class="primary" on.click={shift.drive_on()}>"Work another night"</button>
-      <button on.click={shift.start_over()}>"Hand over to a friend"</button>
+      <button on.click={shift.start_over(event.client_x)}>"Hand over to a friend"</button>
     </footer>
     if saved.logbook.finished_nights() > 1 { <Nights logbook={saved.logbook}/> }
   </Sheet>
