@@ -1,4 +1,4 @@
-import test_tabs { css }
+import test_tabs { BrowserTab, css }
 
 import ../driver { log_scoring, open_logbook }
 import ../rules/evidence { three_nights }
@@ -33,4 +33,45 @@ test "the logbook says how many nights it pools, and how many it leaves out" {
   tab = open_logbook(log_scoring(three_nights[..roads], old_nights: old_nights))
   expect tab.texts(css(".pool")) == [said]
   expect tab.count(css(".cue")) == if said.starts_with("Finish") { 0 } else { 3 }
+}
+
+const warning = "Bends open and close each night, and hills come in the middle, "
+  + "so a cold start or a tired finish can look the same."
+
+fn open_nights(night: [Int], count: Size) -> BrowserTab {
+  open_logbook(log_scoring(List.filled_by(6 * count, road => night[road % 6])))
+}
+
+fn warnings(tab: BrowserTab) -> Int { tab.texts(css(".pooled p")).count(text => text == warning) }
+
+const cold_start = [50, 60, 60, 60, 60, 60]
+
+test "a cold start that looks like trouble with bends comes with a warning" {
+  tab = open_nights(cold_start, 5)
+  expect tab.texts(css(".cue h4")) == [
+    "Lampposts make little difference.",
+    "Bends throw you off.",
+    "Hills make little difference.",
+  ]
+  expect tab.texts(css(".matchups b")) == ["3–2–10", "0–5–5", "0–0–10"]
+  expect warnings(tab) == 1
+}
+
+test "she's warned just once when both bends and hills are named" {
+  tab = open_nights([54, 60, 66, 66, 60, 54], 3)
+  expect tab.texts(css(".cue h4"))[1..] == ["Bends throw you off.", "Hills help you."]
+  expect tab.texts(css(".matchups b"))[1..] == ["0–6–0", "6–0–0"]
+  expect warnings(tab) == 1
+}
+
+test "there's no warning while it's too early to tell, or for the lampposts" {
+  early = open_nights(cold_start, 4)
+  expect early.texts(css(".cue h4"))[1] == "Bends: too early to tell."
+  expect early.texts(css(".matchups b"))[1] == "0–4–4" and warnings(early) == 0
+
+  two_nights = [60, 70, 70, 60, 60, 70, 70, 60, 60, 70, 70, 60]
+  lit = open_logbook(log_scoring(two_nights[..] + two_nights))
+  expect lit.texts(css(".cue h4"))
+    == ["Lampposts help you.", "Bends make little difference.", "Hills make little difference."]
+  expect lit.texts(css(".matchups b"))[0] == "12–0–0" and warnings(lit) == 0
 }
