@@ -1,3 +1,4 @@
+import random
 import test_tabs { BrowserTab, css }
 
 import ../driver { log_scoring, open_logbook }
@@ -38,8 +39,12 @@ test "the logbook says how many nights it pools, and how many it leaves out" {
 const warning = "Bends open and close each night, and hills come in the middle, "
   + "so a cold start or a tired finish can look the same."
 
+fn log_of_nights(night: [Int], count: Size) -> Text {
+  log_scoring(List.filled_by(6 * count, road => night[road % 6]))
+}
+
 fn open_nights(night: [Int], count: Size) -> BrowserTab {
-  open_logbook(log_scoring(List.filled_by(6 * count, road => night[road % 6])))
+  open_logbook(log_of_nights(night, count))
 }
 
 fn warnings(tab: BrowserTab) -> Int { tab.texts(css(".pooled p")).count(text => text == warning) }
@@ -74,4 +79,20 @@ test "there's no warning while it's too early to tell, or for the lampposts" {
   expect lit.texts(css(".cue h4"))
     == ["Lampposts help you.", "Bends make little difference.", "Hills make little difference."]
   expect lit.texts(css(".matchups b"))[0] == "12–0–0" and warnings(lit) == 0
+}
+
+// No cue matters to this player. Her score depends only on how far into the night she is.
+test "whatever her form over a night, no cue is named for it without the warning" {
+  set_time_limit(120s)
+  var rng = random.new(1), warned = 0
+  tab = open_nights(cold_start, 1)
+  for _ in 0..60 {
+    (night, count) = (List.filled_by(6, _ => 50 + 6 * rng.below(4)), 1 + rng.below(8))
+    tab.store(:local, "logbook", log_of_nights(night, count))
+    is_named = tab.texts(css(".cue h4")).any(it => it.ends_with("you.") or it.ends_with("you off."))
+    expect (night, count, warnings(tab)) == (night, count, if is_named { 1 } else { 0 })
+    warned += warnings(tab)
+  }
+
+  expect 10 <= warned <= 50
 }
