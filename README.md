@@ -23,7 +23,7 @@ It's written in Stet, whose pages are experimental. It has been tried only in Ch
 
 One night is too few roads to tell which cues help. Once a road is logged, the visor has a Logbook button, and Back (or Escape) returns you to where you were, with your marks and Undo.
 
-- **What holds up** pools the finished nights in the new order. A **matchup** is two roads of one night that differ in just the cue, and the higher score wins it. A lead is clear when (wins − losses)² is more than 4 × (wins + losses). A cue helps you, or throws you off, when that lead is clear and its average is 5 or more points the same way. It makes little difference when four or more nights are pooled and the averages are under 5 apart. Otherwise it's too early to tell.
+- **What holds up** pools the finished nights in the new order. A **matchup** is two roads of one night that differ in just the cue, and the higher score wins it. A lead is clear when (wins − losses)² is more than 4 × (wins + losses). A cue helps you, or throws you off, when that lead is clear and its average is 5 or more points the same way. It makes little difference when four or more nights are pooled and the averages are under 5 apart. Otherwise it's too early to tell. Bends open and close each night, and hills come in the middle, so a cold start or a tired finish can look the same as their helping you or throwing you off. Scores can't tell the two apart, however many nights you work, and the page warns of that whenever it says either of bends or hills.
 - **Near to far** charts the median of each gap and dash over every logged road, or over one kind of road, and names the first that's over 60 cm from 3 m. Of two middle values, it takes the lower.
 - **Your roads** lists the nights. Choosing a strip, there or in a report, shows that road as you painted it. You can practice it, unless a night has one to five roads logged. Practice is never saved.
 
@@ -69,7 +69,7 @@ The report can still name a cue that did nothing, since one bad road counts agai
 
 **"What holds up" weighs each cue as described above.** It pools just the finished nights in the new order, and each matchup is two roads of one night that differ in just the cue. The wins, losses, ties, averages and conclusions all follow their rules (evidence.stet).
 
-**It never says that a cue helps or throws you off after one night, or for a steady change.** A steady change is the same rise or fall from each road to the next, however large, with one amount for all the pooled nights (evidence.stet). Luck can still give a clear lead.
+**It never says that a cue helps or throws you off after one night, or for a steady change.** A steady change is the same rise or fall from each road to the next, however large, with one amount for all the pooled nights (evidence.stet). Luck can still give a clear lead, and for bends and hills so can a cold start or a tired finish. The warning about those is only tested.
 
 **"Near to far" has the medians, and names the first slip,** as described above (spacing.stet). Picking out the roads of a kind is only tested.
 

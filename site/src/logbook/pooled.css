@@ -2,4 +2,5 @@ p { margin: 0 }
 .pool + .cues { margin-top: 10px }
 .matchups { color: #aeb8cc; font-size: 13px }
 b { color: var(--foreground); font-variant-numeric: tabular-nums; white-space: nowrap }
+.caution { margin-top: 10px; font-size: 14px }
 .aside { margin-top: 10px; color: #aeb8cc; font-size: 13px }

@@ -22,6 +22,12 @@ table tone(conclusion: Conclusion) -> Effect {
   else        => :unclear
 }
 
+// Bends and hills have the same places in every night. The lampposts change theirs.
+table could_be_her_form(cue: Cue, conclusion: Conclusion) -> Bool {
+  :bends or :hills | :helps or :throws_off => true
+  _                | _                     => false
+}
+
 pub view Pooled(logbook: Logbook) {
   live nights = evidence.pooled_nights(logbook)
   live left_out = evidence.nights_left_out(logbook)
@@ -40,9 +46,9 @@ pub view Pooled(logbook: Logbook) {
       }
     </p>
     if not @nights.is_empty() {
+      weighed = Cue.all.map(cue => (cue, evidence.weigh(@nights, cue)))
       <div class="cues">
-        for cue in Cue.all {
-          found = evidence.weigh(@nights, cue)
+        for (cue, found) in weighed key cue {
           <Card
             cue={cue}
             title={sentence(cue, found.conclusion())}
@@ -55,6 +61,12 @@ pub view Pooled(logbook: Logbook) {
           </Card>
         }
       </div>
+      if weighed.any(((cue, found)) => could_be_her_form(cue, found.conclusion())) {
+        <p class="caution">
+          "Bends open and close each night, and hills come in the middle, so a cold start or a "
+          "tired finish can look the same."
+        </p>
+      }
       <p class="aside">
         "A cue wins when a road that has it outscores that night's matching road without it."
       </p>
