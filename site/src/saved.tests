@@ -1,6 +1,6 @@
 import test_tabs { css, wait }
 
-import ./driver { log_of, logged_roads, old_log_of }
+import ./driver { log_of, logged_roads, old_log_of, open_game, whereabouts }
 
 with test_tabs
 
@@ -30,4 +30,42 @@ test "whatever another tab did to the logbook, its roads stay, and her try is lo
   expect tab.texts(css(".whereabouts, hgroup p")) == [next]
   expect logged_roads(tab).size == before.size + if is_logged { 1 } else { 0 }
   expect logged_roads(tab)[..before.size] == before
+}
+
+const lost_notice = "Your saved logbook couldn't be read, so this is a new one."
+
+fn cut_short() -> Text {
+  whole = log_of(List.filled(18, 0))
+  whole.first_bytes(whole.size - 9)
+}
+
+test "she's told that her logbook couldn't be read until she rises, and its text is kept" {
+  set_time_limit(120s)
+  tab = open_game(logbook: cut_short())
+  expect whereabouts(tab) == "Warm-up" and tab.is_visible(lost_notice)
+  tab.reload()
+  expect whereabouts(tab) == "Warm-up" and tab.is_visible(lost_notice)
+  driver.mark(tab, driver.stretched)
+  tab.reload()
+  expect tab.is_visible(lost_notice)
+
+  tab.click("Rise overhead")
+  expect not tab.is_visible(lost_notice)
+  wait(4s)
+  driver.drive_on(tab)
+  expect whereabouts(tab) == "Road 1 of 6 · Bend, unlit" and not tab.is_visible(lost_notice)
+  tab.reload()
+  expect whereabouts(tab) == "Road 1 of 6 · Bend, unlit" and not tab.is_visible(lost_notice)
+  expect tab.stored(:local, "logbook.unread") == cut_short()
+}
+
+test "a new player isn't told that, and nor is one who has just erased her logbook" {
+  expect not open_game().is_visible(lost_notice)
+  tab = driver.open_road(18)
+  tab.store(:local, "logbook.unread", cut_short())
+  for label in ["Hand over to a friend", "Erase"] { tab.click(label) }
+  wait(3s)
+  expect whereabouts(tab) == "Warm-up" and not tab.is_visible(lost_notice)
+  tab.reload()
+  expect not tab.is_visible(lost_notice)
 }
