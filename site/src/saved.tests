@@ -69,3 +69,50 @@ test "a new player isn't told that, and nor is one who has just erased her logbo
   tab.reload()
   expect not tab.is_visible(lost_notice)
 }
+
+test "however the saved text is damaged, the page opens with all of her roads or tells her" {
+  set_time_limit(120s)
+  whole = log_of(List.filled(7, 0))
+  var texts = List.filled_by(12, i => Text(whole.first_bytes((whole.size - 1) * i / 11)))
+  for (part, damage) in [
+    ("300,600", "600,300"), ("300,", ""), ("300", "-300"), ("300", "null"), ("[[", "["),
+    ("true", "1"), (":0", ":-1"), ("\"roads\"", "roads"), (whole[..], "null"), (whole[..], "[]"),
+    (",", ", "),
+  ] {
+    texts.push(whole.replace(part, damage))
+  }
+
+  tab = open_game()
+  for text in texts {
+    tab.store(:local, "logbook", text)
+    tab.reload()
+    has_roads = whereabouts(tab).starts_with("Road 2 of 6")
+    expect (text, tab.is_visible(lost_notice)) == (text, not has_roads)
+  }
+
+  // The last one only has more spaces.
+  expect not tab.is_visible(lost_notice)
+}
+
+test "she's also told if the text is damaged while the page is open" {
+  set_time_limit(120s)
+  tab = driver.open_road(2)
+  tab.set_frame_rate(2)
+  driver.mark(tab, driver.stretched)
+  is_heard = each(true, false)
+  tab.store(:local, "logbook", cut_short(), is_heard: is_heard)
+  expect tab.is_visible(lost_notice) == is_heard
+  driver.rise(tab)
+  driver.drive_on(tab)
+  expect whereabouts(tab) == "Warm-up" and tab.is_visible(lost_notice)
+}
+
+test "when storage is full, the notice still goes as she rises, and the text isn't lost" {
+  tab = open_game(logbook: cut_short())
+  tab.set_storage_full(true)
+  driver.mark(tab, driver.stretched)
+  expect tab.is_visible(lost_notice)
+  tab.click("Rise overhead")
+  expect not tab.is_visible(lost_notice)
+  expect ["logbook", "logbook.unread"].any(key => tab.stored(:local, key) == cut_short())
+}
