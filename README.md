@@ -6,7 +6,7 @@ A night crew has painted two dashes on an empty road. You paint the next four fr
 - **Touch:** slide a finger up beside the road, and lift it to mark. Once all eight marks are down, you can drag them. In a window under 540 pixels high, sliding scrolls the page, so tap to mark and use Undo to adjust. Two fingers zoom any screen, and never make or move a mark. A zoom lasts from one screen to the next, until you pinch back out.
 - **Keyboard:** ↑ and ↓ aim (faster with Shift), Space marks, Ctrl+Z undoes, and R rises. To move a mark, undo it and make it again.
 
-Dashes and gaps should be 3 m long. A mark earns 100 points, less 10 for each meter that it's off, and a road's **score** is the average. Its **stretch** is the road that you used, divided by the 24 m that the job needed. A cue counts as helping or hurting at 5 points or more. A road is saved in the browser when you rise, and only the first try at it counts. Until then, its marks outlast a reload, but not the closing of their tab.
+Dashes and gaps should be 3 m long. A mark earns 100 points, less 10 for each meter that it's off, and a road's **score** is the average. Its **stretch** is the road that you used, divided by the 24 m that the job needed. A cue counts as helping or hurting at 5 points or more. A road is saved in the browser when you rise, and only the first try at it counts. Until then, its marks outlast a reload, but not the closing of their tab. If the saved logbook can't be read, the page opens on the warm-up of a new one, and the visor says so until you rise. The unreadable text is then kept under `logbook.unread`, though nothing offers it back.
 
 It's written in Stet, whose pages are experimental. It has been tried only in Chromium, with simulated touch. Running it needs Node 22.15 or later, and the page tests need Chromium.
 
@@ -79,7 +79,7 @@ The report can still name a cue that did nothing, since one bad road counts agai
 
 **The warm-up is never logged as a road.** It comes next exactly when you've done neither a road nor a warm-up, and only erasing the logbook brings it back (logbook.stet).
 
-**A logged road keeps its marks, shape, light and parking until you agree to erase it.** So a road that you revisit has the score that it had. The page erases only after a yes, and every other change keeps each logged road and each night's order (app.stet, logbook.stet, findings.stet). The three one-line functions that do the writing are only tested. This doesn't cover two tabs that save within a few milliseconds of each other, a tab that's still running the old page, or a saved logbook that can't be read, which is set aside without a word.
+**A logged road keeps its marks, shape, light and parking until you agree to erase it.** So a road that you revisit has the score that it had. The page erases only after a yes, and every other change keeps each logged road and each night's order (app.stet, logbook.stet, findings.stet). The three one-line functions that do the writing are only tested. This doesn't cover two tabs that save within a few milliseconds of each other, a tab that's still running the old page, or a saved logbook that can't be read, which is set aside.
 
 **Looking back and practicing save nothing.** What's proved is that the page checks that you're doing neither before it logs a road or saves your unfinished marks (app.stet). That the check gives the right answer, and that Back restores your marks and Undo, is only tested.
 
@@ -107,6 +107,7 @@ The report can still name a cue that did nothing, since one bad road counts agai
 - The mouse, touch, the keys and Undo, with interrupted gestures, resizing, reloads, two tabs and full storage. After each of their events, the tests check that the dashes shown from above are the ones that were scored.
 - That every screen can be zoomed in and back out, that you can finish a road that opened zoomed, and that no gesture with two fingers changes a mark. A page test can't keep a zoom, so test/zoom.mjs drives Chromium itself.
 - That pressing one spot again and again never erases the logbook, for drawn spots and scrolls in five windows, and that you can erase it on purpose by touch, mouse and keys.
+- That you're told when the logbook can't be read, for text that's cut short or spoiled in 22 ways, and that the notice fits the visor.
 - The figures, sentences and strips of the verdict, the report and the logbook, against answers worked out by hand. So are the chart's bars, and its line at 3 m.
 - That looking back and practicing leave the saved logbook and your marks as they were, along random paths, through reloads, and when another tab erases the logbook. And that the logbook works with 200 nights, by keys, and by touch at 320 pixels.
 - That "Try again" and the logbook keep a hill's steepness, that Back restores the original, and that "Steeper" works by keys and by touch.
@@ -127,6 +128,7 @@ How the scenery looks was only checked by eye.
 - Everyone gets the same roads in the same order, so friends can compare nights, apart from those in the old order.
 - The lit roads are 2, 3 and 6 on odd nights, and 1, 4 and 5 on even ones, so that practice doesn't always favor them. The report is a toy, says that six roads are a small sample, and points to the logbook.
 - The logbook compares averages after rounding them to whole points, as the report does, so its words agree with the figures beside them. It counts an unfinished night in the old order as left out, since finishing that won't add it to the pool.
+- A page that's open when the saved text is spoiled goes on with the logbook that it has, and saves that when you next rise. So it shows no notice.
 - The Logbook button and Back wait while the camera is moving.
 - You can leave a practice at any point, and Back then shows that road as it counted. You can also open the logbook from a practice and come back to it, but choosing another road drops it. "Try again" still works if another tab has begun a night meanwhile.
 - "Steeper", like "Try again", still works if another tab has begun a night, and the focus stays on "Try again". Lengths on a steeper hill are measured as seen from above, as on any road. Along the asphalt they're up to 3% longer.
@@ -139,7 +141,7 @@ In site/src, rules/ has the rules, with no vars or views. draw/ has the camera a
 
 The page uses Stet's look, icons, dialog, shortcuts, tabs, undo and data_table. It leaves these parts:
 
-- toasts, since a refused mark is explained on the dashboard, where the player is already reading, and a toast would cover the road on a phone.
+- toasts, since one would cover the road on a phone. A refused mark is explained on the dashboard, where the player is already reading, and an unreadable logbook in the visor.
 - zoomable, since the camera frames the road by itself. A pinch is left to the browser, which enlarges the whole page.
 - tooltips, since the only buttons without words are the usual ones for Undo and help.
 - data_table for the six strips in the report, which are one drawing on a shared scale. The table of nights does use it.

@@ -52,6 +52,8 @@ h1, h2 { letter-spacing: -0.01em }
 
 .cramped { display: none; margin: 0 auto 0 0; color: var(--wet-paint); font-size: 13px; line-height: 1.15 }
 .whereabouts { margin: 0; color: #aeb8cc; font-size: 14px; line-height: 1.15; text-align: right }
+.lost { margin: 0 auto 0 0; color: #ff9d8a; font-size: 15px; font-weight: 600; line-height: 1.15 }
+.lost + .whereabouts { flex: none }
 .visor button { flex: none }
 
 /* A button for a finger is as high as the visor, border and all. */
@@ -63,7 +65,8 @@ h1, h2 { letter-spacing: -0.01em }
   .visor { gap: 4px; padding-left: 10px }
   .visor .captioned { flex-direction: column; gap: 2px; min-width: 44px; height: 42px; padding: 0 2px; font-size: 10px; line-height: 1 }
   .visor h1 { width: 7.6em; flex: none; font-size: 11px; line-height: 1.15; white-space: normal }
-  .whereabouts { font-size: 12px }
+  .whereabouts, .lost, .cramped:has(+ .lost) { font-size: 12px }
+  .visor:has(.lost) h1 { position: absolute; clip-path: inset(50%) }
 }
 
 /* On an old road, a phone needs the title's room for a longer name, or for Back. */

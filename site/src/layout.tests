@@ -389,3 +389,21 @@ test "on a small phone, a steeper hill's verdict shows in full, and covers none 
   lengths = Overlay { camera, site }.lengths(reaches).filter_map(measure => measure.label)
   expect lengths.size == 6 and lengths.all(label => label.at.y + 7.0 < verdict.y)
 }
+
+test "the notice of an unreadable logbook can be read in full, and covers no row that takes a mark" {
+  set_time_limit(120s)
+  site = site_or_warm_up(none)
+  tab = if each(true, false) {
+    driver.open_on_phone(320, 620, "\{")
+  } else {
+    driver.open_game(logbook: "\{")
+  }
+
+  for (width, height) in windows[..] + [(320, 340), (844, 390)] {
+    tab.resize(width, height)
+    expect (width, height, covering(tab, site, Frame(width, height))) == (width, height, [])
+    expect (width, height, visor_flaws(tab)) == (width, height, [])
+    expect is_in_window(tab.bounding_box(css(".lost")), height)
+    expect not tab.overflows_horizontally(css(".visor, .lost"))
+  }
+}

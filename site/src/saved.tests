@@ -94,17 +94,16 @@ test "however the saved text is damaged, the page opens with all of her roads or
   expect not tab.is_visible(lost_notice)
 }
 
-test "she's also told if the text is damaged while the page is open" {
+test "if the text is damaged while the page is open, she loses no road, and isn't told that she has" {
   set_time_limit(120s)
   tab = driver.open_road(2)
   tab.set_frame_rate(2)
   driver.mark(tab, driver.stretched)
-  is_heard = each(true, false)
-  tab.store(:local, "logbook", cut_short(), is_heard: is_heard)
-  expect tab.is_visible(lost_notice) == is_heard
+  tab.store(:local, "logbook", cut_short(), is_heard: each(true, false))
+  expect not tab.is_visible(lost_notice)
   driver.rise(tab)
-  driver.drive_on(tab)
-  expect whereabouts(tab) == "Warm-up" and tab.is_visible(lost_notice)
+  expect logged_roads(tab).size == 3 and not tab.is_visible(lost_notice)
+  expect tab.stored(:local, "logbook.unread") == cut_short()
 }
 
 test "when storage is full, the notice still goes as she rises, and the text isn't lost" {

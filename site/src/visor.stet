@@ -27,6 +27,9 @@ pub view Visor(on.help) {
     <p class="cramped">
       "Scroll down for more" <span class="sideways">", or turn your phone upright"</span>
     </p>
+    if saved.is_lost and game.site.stop.is_warm_up {
+      <p class="lost" role="alert">"Your saved logbook couldn't be read, so this is a new one."</p>
+    }
     if not game.is_reading {
       if game.phase is not :reporting(_) {
         <p class="whereabouts">{@whereabouts}</p>
