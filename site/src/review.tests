@@ -96,3 +96,19 @@ test "reaching for Undo after her last mark doesn't send her overhead" {
   expect driver.logged_roads(tab).size == driver.straight_road
   expect driver.status(tab) == "Mark where dash 4 of 4 ends."
 }
+
+test "bunched marks get a stretch that can be read, and no verdict on her eye" {
+  set_time_limit(120s)
+  bunched = "Your marks were too bunched to judge your eye."
+  (last, used, stretch, eye) = each(
+    (386, "0.7 m", "×0.03", bunched),
+    (343, "5.9 m", "×0.2", bunched),
+    (342, "6.1 m", "×0.3", "To your eye, 10 m out there looked like 39.7 m."),
+  )
+  tab = driver.open_game()
+  driver.click_rows(tab, [393, 392, 391, 390, 389, 388, 387, last])
+  driver.rise(tab)
+  expect tab.texts(css(".verdict p")) == ["You used {used} of road for a 24 m job. {eye}"]
+  expect tab.texts(css(".review dd"))[0] == stretch
+  if last == 386 { expect tab.texts(css(".review dd"))[1] == "16/100" }
+}

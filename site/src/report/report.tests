@@ -157,3 +157,27 @@ test "from the second night on, the report compares the nights" {
   expect tab.is_visible("Night by night")
   expect tab.texts(css("tbody tr")) == ["Night 2 60 ×1.2 +20 -45 +1", "Night 1 57 ×1.3 +27 -55 +1"]
 }
+
+fn bunched_nights(count: Size) -> Text {
+  driver.log_of_roads(List.filled(6 * count, [5, 15, 25, 35, 45, 50, 60, 70]))
+}
+
+fn stretches_shown(tab: BrowserTab) -> List<Text> {
+  tab.screen()
+    .replace("]", " ")
+    .words()
+    .list()
+    .filter(word => word.starts_with("×"))
+    .map(word => Text(word))
+}
+
+test "a night of bunched marks isn't judged, and each of its stretches has two decimals" {
+  tab = open_game(logbook: bunched_nights(2))
+  expect tab.texts(css(".report h2")) == ["Your marks were too bunched to judge your eye."]
+
+  // These are the night's, six roads', two for each cue, and one for each night in the table.
+  expect stretches_shown(tab) == List.filled(1 + 6 + 6 + 2, "×0.03")
+  tab.click("Logbook")
+  tab.click(driver.night_button(1))
+  expect stretches_shown(tab) == List.filled(6 + 2 + 6, "×0.03")
+}
