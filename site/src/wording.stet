@@ -90,6 +90,9 @@ pub fn perception(stretch: F64, points: Int) -> Text {
   // meter on average.
   claim result.starts_with("You saw") == (0.95 <= stretch <= 1.05 and points >= 90)
 
+  // It's left unjudged exactly when she used under a quarter of the road that the job needed.
+  claim result.starts_with("Your marks were too bunched") == (stretch < 0.25)
+
   if 0.95 <= stretch <= 1.05 {
     if points < 90 { return "Overall, your errors canceled out." }
     return "You saw the distance as it is."

@@ -32,3 +32,24 @@ test "any length that she can paint reads back to within 5 cm" {
     expect (shown * 100.0 - F64(length)).abs() < 5.001
   }
 }
+
+// Her eight marks take at least 40 cm.
+test "any stretch that she can paint reads back closely, and never as nothing" {
+  for used in 40..=16_000 {
+    stretch = F64(used) / 2400.0
+    number = times(stretch).strip_prefix("×") else panic("a stretch has its sign")
+    shown = number.to_float() else panic("{number} isn't a number")
+    (size, error) = if used < 240 { (4, 0.005) } else { (3, 0.05) }
+    expect shown > 0.0 and number.size == size and (shown - stretch).abs() < error + 1e-9
+  }
+}
+
+test "she's never told that 10 m looked like more than 40" {
+  for used in 40..=16_000 {
+    (_, figure) = perception(F64(used) / 2400.0, 50).cut_text("looked like ")
+    expect (figure is none) == (used < 600 or 2280 <= used <= 2520)
+    if figure is some(text) {
+      expect (text.replace(" m.", "").to_float() else panic("{text}")) <= 40.0
+    }
+  }
+}
