@@ -6,7 +6,7 @@ A night crew has painted two dashes on an empty road. You paint the next four fr
 - **Touch:** slide a finger up beside the road, and lift it to mark. Once all eight marks are down, you can drag them. In a window under 540 pixels high, sliding scrolls the page, so tap to mark and use Undo to adjust. Two fingers zoom any screen, and never make or move a mark. A zoom lasts from one screen to the next, until you pinch back out.
 - **Keyboard:** ↑ and ↓ aim (faster with Shift), Space marks, Ctrl+Z undoes, and R rises. To move a mark, undo it and make it again.
 
-Dashes and gaps should be 3 m long. A mark earns 100 points, less 10 for each meter that it's off, and a road's **score** is the average. Its **stretch** is the road that you used, divided by the 24 m that the job needed. A cue counts as helping or hurting at 5 points or more. A road is saved in the browser when you rise, and only the first try at it counts. Until then, its marks outlast a reload, but not the closing of their tab. If the saved logbook can't be read, the page opens on the warm-up of a new one, and the visor says so until you rise. The unreadable text is then kept under `logbook.unread`, though nothing offers it back.
+Dashes and gaps should be 3 m long. A mark earns 100 points, less 10 for each meter that it's off, and a road's **score** is the average. Its **stretch** is the road that you used, divided by the 24 m that the job needed. It has two decimals if it's under 0.1, and under 0.25 your marks are too bunched for a verdict or a report to judge your eye. A cue counts as helping or hurting at 5 points or more. A road is saved in the browser when you rise, and only the first try at it counts. Until then, its marks outlast a reload, but not the closing of their tab. If the saved logbook can't be read, the page opens on the warm-up of a new one, and the visor says so until you rise. The unreadable text is then kept under `logbook.unread`, though nothing offers it back.
 
 It's written in Stet, whose pages are experimental. It has been tried only in Chromium, with simulated touch. Running it needs Node 22.15 or later, and the page tests need Chromium.
 
@@ -55,7 +55,7 @@ The proofs cover what the rules work out, and when the page may call its saving 
 
 **The score and the stretch are as defined above.** Nearer marks never score less, and 100 needs every mark to be within 40 cm. The worst dash, which the verdict may name, is the one whose length is furthest from 3 m, and the farther one in a tie (score.stet).
 
-**Praise is earned, and each label has its own dash's length.** The verdict calls every dash close to 3 m exactly when all the dashes and gaps are within 60 cm of that, and such a road scores at least 70. It says that you saw the distance as it is exactly when the stretch is within 5% of right and the score is at least 90 (wording.stet, draw/labels.stet). The other sentences, and rounding a length to meters, are only tested.
+**Praise is earned, and each label has its own dash's length.** The verdict calls every dash close to 3 m exactly when all the dashes and gaps are within 60 cm of that, and such a road scores at least 70. It says that you saw the distance as it is exactly when the stretch is within 5% of right and the score is at least 90, and that your marks were too bunched exactly when the stretch is under 0.25 (wording.stet, draw/labels.stet). The other sentences, and rounding a length or a stretch, are only tested.
 
 #### A night's report
 

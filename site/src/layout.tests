@@ -407,3 +407,22 @@ test "the notice of an unreadable logbook can be read in full, and covers no row
     expect not tab.overflows_horizontally(css(".visor, .lost"))
   }
 }
+
+test "a stretch with two decimals fits the verdict and the report" {
+  set_time_limit(120s)
+  road: List<Int> = [5, 15, 25, 35, 45, 50, 60, 70]
+  tab = driver.open_game(logbook: driver.log_of_roads(List.filled(5, road)))
+  for _ in 0..8 {
+    for key in ["up", "space"] { tab.press(key) }
+  }
+
+  driver.rise(tab)
+  expect tab.texts(css(".review dd"))[0] == "×0.03"
+  expect_to_fit(tab)
+  tab.click("Clock off")
+  for (width, height) in [(320, 620), (720, 620), (1000, 700)] {
+    tab.resize(width, height)
+    expect not tab.overflows_horizontally(css(".report, .stretch, .reading"))
+    expect tab.bounding_boxes(css(".reading")).all(line => line.height < 26.0)
+  }
+}

@@ -10,7 +10,7 @@ pub fn meters(centimeters: Int) -> Text {
   if tenths % 10 == 0 { "{tenths / 10} m" } else { "{tenths / 10}.{tenths % 10} m" }
 }
 
-pub fn times(ratio: F64) -> Text { "×{ratio.to_fixed(1)}" }
+pub fn times(ratio: F64) -> Text { "×{ratio.to_fixed(if ratio < 0.1 { 2 } else { 1 })}" }
 
 table shape_name(shape: Shape) -> Str {
   :straight => "Straight"
@@ -93,6 +93,7 @@ pub fn perception(stretch: F64, points: Int) -> Text {
   // It's left unjudged exactly when she used under a quarter of the road that the job needed.
   claim result.starts_with("Your marks were too bunched") == (stretch < 0.25)
 
+  if stretch < 0.25 { return "Your marks were too bunched to judge your eye." }
   if 0.95 <= stretch <= 1.05 {
     if points < 90 { return "Overall, your errors canceled out." }
     return "You saw the distance as it is."
