@@ -15,10 +15,6 @@ It's written in Stet, whose pages are experimental. It has been tried only in Ch
     stet test --scripts # runs the tests
     stet release        # writes the site to site/dist
 
-## An open question
-
-**Should a hill get steeper than a top at 65 m?** Its ticket asked for 55 m and 45 m too. "Steeper" stops at 65 m, because the brief never allows a dash beyond a crest, or where a pixel would decide the score. At 55 m the crest is within scoring range of the last mark, and one pixel there is 1.1 m of road or more, which can cost 2 points. At 45 m the crest comes about where the last dash ends, and on the highest hill it hides that end. The highest hill also climbs behind a phone's visor at both. Going further would take lower hills, fewer dashes or a looser rule.
-
 ## The logbook
 
 One night is too few roads to tell which cues help. Once a road is logged, the visor has a Logbook button, and Back (or Escape) returns you to where you were, with your marks and Undo.
@@ -32,6 +28,8 @@ A reload leaves the logbook or practice. If another tab erases the logbook, Back
 ## A steeper hill
 
 On a hill, the practice verdict has a third button, **Steeper**. It gives you the bare road with the top of the hill 10 m nearer: 95 m instead of 105, then 85, 75 and 65, where the button is disabled. The hill keeps its height, and its foot stays 14 m ahead. The light, the parking, the crew's dashes and the scoring stay as they were.
+
+Hills stop at 65 m because the brief never allows a dash beyond a crest, or where a pixel would decide the score. At 55 m the crest is within scoring range of the last mark, and one pixel there is 1.1 m of road or more, which can cost 2 points.
 
 The visor then says "Steeper hill", and the verdict says where the top was. "Try again" keeps the steepness, and so does opening the logbook and coming back. Back shows the road as it counted, and practice from there begins on the original hill. Like any practice, it's never saved.
 
@@ -117,9 +115,11 @@ How the scenery looks was only checked by eye.
 ## Choices that the brief left open
 
 - Cues are judged by score alone, since a far pixel mustn't decide a finding: at 160 m, one moves the stretch by almost 0.3. But a mark earns nothing once it's 10 m off, so roads of ×1.6 and ×5.4 can both score 32, and a cue that made that difference is said to make none. The report gives the stretches beside the scores.
-- The score counts places and not lengths, so four specks of 10 cm, each in the middle of its dash's place, score 86. And since marks go by rows, 99 may be the best that a road allows.
+- The score counts places and not lengths, so four specks of 10 cm, each in the middle of its dash's place, score 86. And since marks go by rows, 99 may be the best that a road allows. In some windows even the best pixels, scoring 99, can have a dash called too short.
 - An unfinished road is kept for its own tab alone, so closing the tab loses it. A reload after a night's last road opens the report, until you've made a mark on the next.
 - The keyboard moves a mark by undoing it, so the marks that came after it have to be made again too.
+- R doesn't rise on a keyboard without Latin letters, such as a Russian one. The Rise button still does.
+- Large default type can push part of a button, such as "Steeper", off a narrow screen.
 - A small window crops the picture and never shrinks it, since that would make a pixel worth more. One that's under 620 pixels high scrolls, so a phone is best held upright. The dashboard stays in view as it scrolls, unless that would cover a row that takes a mark, as it would under about 400 pixels. Under 540, the visor says to scroll.
 - The briefing hangs in the sky. Where a hill leaves too little sky for it, it goes beside the crew's dashes. In a window under 540 pixels high the dashboard needs that space, so there a hill has no briefing.
 - The warm-up is an unlit straight. Once you've risen from it, only starting over or handing over brings it back, and the help offers to start over from then on. A logbook that has a road needs no warm-up.
@@ -137,7 +137,7 @@ How the scenery looks was only checked by eye.
 
 ## The code
 
-In site/src, rules/ has the rules, with no vars or views. draw/ has the camera and all that's painted on the canvas, report/ has the night's report, and logbook/ has the logbook's screen. game.stet, painting.stet, flight.stet, draft.stet and saved.stet hold the state, and shift.stet moves from one phase to the next. detour.stet sets your work aside while you look back, and returns you to it.
+In site/src, rules/ has the rules, with no vars or views. draw/ has the camera and all that's painted on the canvas, report/ has the night's report, and logbook/ has the logbook's screen. game.stet, painting.stet, flight.stet, draft.stet and saved.stet hold the state, and shift.stet moves from one phase to the next. detour.stet sets your work aside while you look back, and returns you to it. test/ has the script that zooms the built page.
 
 The page uses Stet's look, icons, dialog, shortcuts, tabs, undo and data_table. It leaves these parts:
 
