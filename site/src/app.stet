@@ -43,7 +43,11 @@ view Page() {
     }
   }
 
-  <main class="stage dark" class.erase-on-left={shift.is_erase_on_left} on.keydown={keys.hear_on_page(event)}>
+  <main
+    class="stage dark"
+    class.erase-on-left={shift.is_erase_on_left}
+    on.keydown={keys.hear_on_page(event)}
+  >
     <Windshield/>
     <Visor on.help={@is_helping = true}/>
     if game.is_reading { <Pages/> } else { <Screen/> }
