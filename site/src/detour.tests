@@ -60,13 +60,14 @@ test "Back returns to a verdict, with the camera where she left it" {
   expect tab.screen() == verdict
 }
 
-test "the report points to the logbook, and Back returns to that place in it" {
+const logbook_link = "See what holds up in your logbook."
+
+test "the report links to the logbook, and Back returns to that place in it" {
   tab = open_road(6)
-  pointer = "See what holds up in your logbook."
-  tab.click(pointer)
+  tab.click(logbook_link)
   expect tab.texts(css("h2")) == ["Your logbook"]
   tab.click("Back")
-  expect tab.is_visible("Night 1, clocking off") and tab.is_focused(pointer)
+  expect tab.is_visible("Night 1, clocking off") and tab.is_focused(logbook_link)
 }
 
 test "a reload leaves the logbook, and so does starting over" {
@@ -111,5 +112,45 @@ test "a road that another tab logs while she's away doesn't change where Back le
   expect tab.count(css("button.lane")) == 3
   tab.click("Back")
   expect whereabouts(tab) == "Road 3 of 6 · Hill, lampposts"
+  expect status(tab) == "Mark where dash 1 of 4 ends."
+}
+
+test "Escape retraces each step from a practice to the report, and then does nothing" {
+  set_time_limit(120s)
+  tab = open_road(6)
+  for target in [logbook_link, driver.night_button(1), driver.strip(2)] { tab.click(target) }
+  driver.come_down(tab, "Practice this road")
+  driver.mark(tab, [30.0, 36.0])
+  expect status(tab) == "Mark where dash 2 of 4 begins."
+  tab.press("escape")
+  expect whereabouts(tab) == "Night 1, road 3 · Hill, lampposts"
+  tab.press("escape")
+  expect tab.is_visible("Your logbook") and tab.is_focused(driver.strip(2))
+  tab.press("escape")
+  expect tab.is_visible("Night 1, clocking off") and tab.is_focused(logbook_link)
+  report = tab.screen()
+  tab.press("escape")
+  expect tab.screen() == report and tab.is_focused(logbook_link)
+}
+
+test "starting over from an old road forgets the work that she had left" {
+  set_time_limit(120s)
+  tab = open_road(6)
+  driver.come_down(tab, "Work another night")
+  driver.mark(tab, stretched[..3])
+  driver.revisit(tab, 0)
+  for label in ["How to play", "Start over", "Erase"] { tab.click(label) }
+  wait(3s)
+  expect (whereabouts(tab), status(tab)) == ("Warm-up", "Mark where dash 1 of 4 begins.")
+  for _ in 0..2 {
+    driver.mark(tab, stretched)
+    driver.rise(tab)
+    driver.drive_on(tab)
+  }
+
+  driver.mark(tab, [30.0])
+  driver.revisit(tab, 0)
+  for _ in 0..2 { tab.click("Back") }
+  expect whereabouts(tab) == "Road 2 of 6 · Straight, lampposts"
   expect status(tab) == "Mark where dash 1 of 4 ends."
 }

@@ -98,3 +98,23 @@ test "she can still erase on purpose, by touch, mouse or keys" {
   wait(3s)
   expect logged_roads(tab) == [] and whereabouts(tab) == "Warm-up"
 }
+
+fn is_erase_left_of_cancel(tab: BrowserTab) -> Bool {
+  tab.bounding_box("Erase").x < tab.bounding_box("Cancel").x
+}
+
+test "\"Erase\" is on the left after a click on the right, and on the right again after Enter" {
+  tab = driver.open_road(6)
+  tab.resize(390, 844)
+  scroll_hand_over_to(tab, 450.0)
+  button = tab.bounding_box(hand_over)
+  expect button.x + button.width - 10.0 > 195.0
+  press_at(tab, button.x + button.width - 10.0, button.y + 20.0, is_finger: false)
+  expect is_erase_left_of_cancel(tab)
+  tab.press("escape")
+  expect tab.is_focused(hand_over)
+  tab.press("enter")
+  expect not is_erase_left_of_cancel(tab) and tab.is_focused("Cancel")
+  tab.press("enter")
+  expect not tab.is_visible("Erase") and logged_roads(tab).size == 6
+}

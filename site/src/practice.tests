@@ -182,3 +182,22 @@ test "no way of wandering through the logbook and practice changes what's saved,
   for _ in 0..4 { tab.press("escape") }
   expect is_at_her_two_marks(tab) and stored(tab) == before
 }
+
+test "closing the help or declining to start over leaves her practice, and its way back" {
+  set_time_limit(120s)
+  tab = driver.open_road(6)
+  tab.click(driver.strip(0))
+  driver.come_down(tab, "Practice this road")
+  driver.mark(tab, [30.0, 36.0])
+  tab.click("How to play")
+  expect tab.is_visible(css(".help"))
+  tab.press("escape")
+  expect not tab.is_visible(css(".help")) and whereabouts(tab) == "Practice · Bend, unlit"
+  for label in ["How to play", "Start over", "Cancel"] { tab.click(label) }
+  expect not tab.is_visible(css(".help")) and whereabouts(tab) == "Practice · Bend, unlit"
+  expect status(tab) == "Mark where dash 2 of 4 begins."
+  tab.click("Undo")
+  expect status(tab) == "Mark where dash 1 of 4 ends."
+  for _ in 0..2 { tab.click("Back") }
+  expect tab.is_visible("Night 1, clocking off") and tab.is_focused(driver.strip(0))
+}

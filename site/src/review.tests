@@ -112,3 +112,16 @@ test "bunched marks get a stretch that can be read, and no verdict on her eye" {
   expect tab.texts(css(".review dd"))[0] == stretch
   if last == 386 { expect tab.texts(css(".review dd"))[1] == "16/100" }
 }
+
+test "a stroke into the sky keeps its first mark, and the warm-up is judged with it" {
+  tab = driver.open_game()
+  driver.drag(tab, 371.0, 150.0)
+  expect driver.status(tab) == "You can't paint that far. Aim lower, on the road."
+  driver.click_rows(tab, [341, 311, 291, 271, 263, 251, 218])
+  driver.rise(tab)
+  expect tab.texts(css(".verdict > *")) == [
+    "Dash 4 is 73.4 m long, the size of a jumbo jet.",
+    "You used 115.6 m of road for a 24 m job. To your eye, 10 m out there looked like 2.1 m.",
+  ]
+  expect tab.texts(css(".review dd")) == ["×4.8", "37/100"]
+}

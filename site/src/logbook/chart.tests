@@ -50,3 +50,12 @@ test "the chart goes back to all roads if another tab takes away the kind that s
   tab.store(:local, "logbook", none)
   expect not tab.is_visible(css(".chart"))
 }
+
+test "her choice of roads outlasts closing the logbook, but not a reload" {
+  tab = open_logbook(log_scoring(three_nights[..6]))
+  for label in ["Hills 2 roads", "Back", "Logbook"] { tab.click(label) }
+  expect tab.texts(css("[aria-selected=true]")) == ["Hills 2 roads"]
+  tab.reload()
+  tab.click("Logbook")
+  expect tab.texts(css("[aria-selected=true]")) == ["All 6 roads"]
+}

@@ -158,6 +158,18 @@ test "from the second night on, the report compares the nights" {
   expect tab.texts(css("tbody tr")) == ["Night 2 60 ×1.2 +20 -45 +1", "Night 1 57 ×1.3 +27 -55 +1"]
 }
 
+fn nights_listed(tab: BrowserTab) -> List<Text> { tab.texts(css("tbody tr > :first-child")) }
+
+test "the nights are listed newest first, and their scores sort as numbers" {
+  scores = [70, 9, 100].flat_map(points => List.filled(6, points))
+  tab = open_game(logbook: driver.log_scoring(scores))
+  expect nights_listed(tab) == ["Night 3", "Night 2", "Night 1"]
+  tab.click(css("th button", text: "Score"))
+  expect nights_listed(tab) == ["Night 2", "Night 1", "Night 3"]
+  tab.click(css("th button", text: "Score"))
+  expect nights_listed(tab) == ["Night 3", "Night 1", "Night 2"]
+}
+
 fn bunched_nights(count: Size) -> Text {
   driver.log_of_roads(List.filled(6 * count, [5, 15, 25, 35, 45, 50, 60, 70]))
 }
