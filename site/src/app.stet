@@ -37,7 +37,7 @@ view Page() {
     await next_draw()
     Window.scroll("html", 0, 0)
     match detour.take_landmark() {
-      some(:pointer) => Window.focus("report-pointer")
+      some(:logbook_link) => Window.focus("logbook-link")
       some(:strip(road)) => Window.focus("road-{road}")
       none => return
     }
@@ -67,8 +67,8 @@ view Screen() {
     }
     :rising(_) => <p class="sr-only" role="status">"Rising overhead"</p>
     :reviewing(landings, is_dropped) => {
-      if game.counted is some(counted) {
-        <PracticeReview landings={landings} counted={counted.landings}/>
+      if game.place.visit() is some(visit) {
+        <PracticeReview landings={landings} counted={visit.counted.landings}/>
       } else {
         <Review landings={landings} is_dropped={is_dropped}/>
       }

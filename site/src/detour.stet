@@ -1,95 +1,91 @@
 // Leaving her work to look back at it, and returning to it as it was.
 import ./flight
-import ./game { Phase }
-import ./painting { Work }
+import ./game
+import ./painting
+import ./place { Departure, Parked, Place, Visit }
 import ./rules/findings { PaintedRoad }
-import ./rules/logbook { Logbook }
 import ./saved
 import ./shift
 import ./worksite { Worksite }
 
-// What a logged road has taken the place of.
-data Parked { site: Worksite, phase: Phase, lift: F64, work: Work }
-
 // A control by which she leaves a long page, and which has the focus again when she comes back.
-pub type Landmark = pointer | strip(road: Size)
-
-// This means something only while she's on an old road.
-var parked: Parked? = none
-
-// The logbook as it was when she left her work.
-var left_with = Logbook {}
-
-var is_from_pointer = false
-var is_from_logbook = false
+pub type Landmark = logbook_link | strip(road: Size)
 
 // Where she has just come back to, until the page has brought that into view.
 pub var landmark: Landmark? = none
 
-pub live can_go_back = (game.is_reading or game.is_on_old_road()) and not game.is_camera_moving
+pub live can_go_back = game.place is not :at_work and not game.is_camera_moving
 
 pub fn take_landmark() -> Landmark? { @landmark.take() }
 
-fn note_departure(is_from_pointer: Bool) {
-  if game.is_reading or game.is_on_old_road() { return }
-  @left_with = saved.logbook
-  @is_from_pointer = is_from_pointer
-}
-
-pub fn open_logbook(is_from_pointer: Bool = false) {
-  note_departure(is_from_pointer)
+pub fn open_logbook(is_by_link: Bool = false) {
   painting.cancel()
   painting.stop_aiming()
-  game.set_reading(true)
-}
-
-pub fn revisit(road: PaintedRoad) {
-  note_departure(false)
-  if not game.is_on_old_road() {
-    @parked = Parked {
-      site: game.site,
-      phase: game.phase,
-      lift: flight.lift,
-      work: painting.work(),
-    }
+  match game.place {
+    :at_work => game.move_to(:reading(Departure { logbook: saved.logbook, is_by_link }))
+    :visiting(visit) => game.move_to(:reading_on_visit(visit))
+    :reading(_) | :reading_on_visit(_) => return
   }
-
-  @is_from_logbook = game.is_reading
-  show(road)
 }
 
-fn show(road: PaintedRoad) {
-  game.go_to(Worksite(road.stop), :revisiting(road.landings))
-  painting.start_afresh()
-  painting.stop_aiming()
-  flight.set_lift(1.0)
+// Going from one logged road to another leaves her work parked as it was.
+pub fn revisit(road: PaintedRoad) {
+  show(Visit {
+    departure: game.place.departure() else Departure { logbook: saved.logbook, is_by_link: false },
+    parked: game.place.visit()?.parked else park(),
+    counted: road,
+    chosen_in: if game.is_reading { :logbook } else { :report },
+  })
 }
 
 pub fn go_back() {
-  if not saved.logbook.continues(@left_with) {
-    catch_up()
-  } else if game.is_reading {
-    close_logbook()
-  } else if game.is_practicing and game.counted is some(road) {
-    show(road)
-  } else {
-    @landmark = :strip(game.site.stop.number)
-    unpark()
-    game.set_reading(@is_from_logbook)
+  match game.place {
+    :at_work => return
+    _ if is_logbook_erased() => catch_up()
+    :reading(departure) => close_logbook(departure)
+    :reading_on_visit(visit) => game.move_to(:visiting(visit))
+    :visiting(visit) if game.is_practicing => show(visit)
+    :visiting(visit) => leave(visit)
   }
 
   if game.is_painting { Window.focus("windshield") }
 }
 
-fn close_logbook() {
-  game.set_reading(false)
-  if not game.is_on_old_road() and @is_from_pointer { @landmark = :pointer }
+// Shows the road as it counted.
+fn show(take visit: Visit) {
+  game.go_to(Worksite(visit.counted.stop), :revisiting(visit.counted.landings), :visiting(visit))
+  painting.start_afresh()
+  painting.stop_aiming()
+  flight.set_lift(1.0)
 }
 
-// Another tab has erased the logbook. She keeps her marks if it has come back to her very road.
+// Returns to the strip by which she chose the road.
+fn leave(take visit: Visit) {
+  @landmark = :strip(visit.counted.stop.number)
+  unpark(visit.parked, match visit.chosen_in {
+    :report => :at_work
+    :logbook => :reading(visit.departure)
+  })
+}
+
+fn close_logbook(departure: Departure) {
+  if departure.is_by_link { @landmark = :logbook_link }
+  game.move_to(:at_work)
+}
+
+// Whether another tab has erased the logbook since she left her work.
+fn is_logbook_erased() -> Bool {
+  game.place.departure() is some(departure) and not saved.logbook.continues(departure.logbook)
+}
+
+// Goes to wherever the logbook now stands. She keeps her marks if that's her very road.
 fn catch_up() {
-  if game.is_on_old_road() { unpark() }
-  game.set_reading(false)
+  if game.place.visit() is some(visit) {
+    unpark(visit.parked, :at_work)
+  } else {
+    game.move_to(:at_work)
+  }
+
   if game.is_painting and game.site.stop == saved.logbook.next_stop() { return }
   if saved.logbook.night_just_ended() is some(night) {
     game.enter(:reporting(night))
@@ -98,9 +94,12 @@ fn catch_up() {
   }
 }
 
-fn unpark() {
-  left = @parked.take() else panic("her work is parked while she's on a logged road")
-  game.go_to(left.site, left.phase)
-  painting.take_up(left.work)
-  flight.set_lift(left.lift)
+fn park() -> Parked {
+  Parked { site: game.site, phase: game.phase, lift: flight.lift, progress: painting.progress() }
+}
+
+fn unpark(take parked: Parked, take place: Place) {
+  game.go_to(parked.site, parked.phase, place)
+  painting.take_up(parked.progress)
+  flight.set_lift(parked.lift)
 }

@@ -3,6 +3,7 @@ import extra/undo { History }
 
 import ./draft
 import ./game
+import ./place { Progress }
 import ./rules/marks { Marks, Refusal }
 
 // A press within this many rows of a mark picks it up.
@@ -30,11 +31,8 @@ pub var notice: Notice? = none
 var gesture: Gesture? = none
 var history = history_of(@placed)
 
-// Her marks on a road, and the steps that Undo would take back.
-pub type Work { placed: Marks, history: History<Marks> }
-
 task keep_draft {
-  restart on @placed, game.counted
+  restart on @placed, game.is_on_old_road()
 
   if not game.is_on_old_road() { draft.keep(game.site.stop, @placed.spots) }
 }
@@ -184,11 +182,11 @@ pub fn start_afresh() {
   @history.clear()
 }
 
-pub fn work() -> Work { Work { placed: @placed, history: @history } }
+pub fn progress() -> Progress { Progress { placed: @placed, history: @history } }
 
-pub fn take_up(work: Work) {
+pub fn take_up(progress: Progress) {
   cancel()
-  (@placed, @history) = (work.placed, work.history)
+  (@placed, @history) = (progress.placed, progress.history)
 }
 
 pub fn stop_aiming() { @aim = none }

@@ -40,11 +40,7 @@ pub view Cues(roads: WholeNight) {
         "bends and hills."
       }
       " "
-      <button
-        id="report-pointer"
-        class="link"
-        on.click={detour.open_logbook(is_from_pointer: true)}
-      >
+      <button id="logbook-link" class="link" on.click={detour.open_logbook(is_by_link: true)}>
         "See what holds up in your logbook."
       </button>
     </p>
