@@ -3,7 +3,7 @@ import ./flight
 import ./game
 import ./painting
 import ./place { Departure, Parked, Place, Visit }
-import ./rules/findings { PaintedRoad }
+import ./rules/logbook { PaintedRoad }
 import ./saved
 import ./shift
 import ./worksite { Worksite }

@@ -1,8 +1,7 @@
 // Where she is in the game. game.stet holds these values, and detour.stet moves her between places.
 import extra/undo { History }
 
-import ./rules/findings { PaintedRoad }
-import ./rules/logbook { Logbook }
+import ./rules/logbook { Logbook, PaintedRoad }
 import ./rules/marks { Marks }
 import ./rules/score { Landings }
 import ./worksite { Worksite }

@@ -1,7 +1,7 @@
 // Her usual lengths from near to far, against a line at 3 m.
 import widgets/tabs
 
-import ../rules/findings { PaintedRoad }
+import ../rules/logbook { PaintedRoad }
 import ../rules/score { dash_length }
 import ../rules/spacing { Kind, roads_of_kind }
 import ../wording

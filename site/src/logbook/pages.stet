@@ -1,5 +1,5 @@
 // The logbook, lying open.
-import ../rules/findings
+import ../rules/logbook { logged_roads }
 import ../saved
 import ../sheet { Sheet }
 import ./chart { NearToFar }
@@ -7,7 +7,7 @@ import ./pooled { Pooled }
 import ./roads { YourRoads }
 
 pub view Pages() {
-  live roads = findings.logged_roads(saved.logbook, 0, saved.logbook.roads.size)
+  live roads = logged_roads(saved.logbook, 0, saved.logbook.roads.size)
 
   <Sheet class="logbook" aria-label="Your logbook">
     <h2>"Your logbook"</h2>

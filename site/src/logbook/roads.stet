@@ -3,7 +3,8 @@ import icons { Icon }
 
 import ../detour
 import ../report/strips { Strips }
-import ../rules/findings { PaintedRoad }
+import ../rules/findings
+import ../rules/logbook { PaintedRoad }
 import ../rules/route { roads_per_night }
 import ../wording
 

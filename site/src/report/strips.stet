@@ -1,7 +1,7 @@
 // The night's roads side by side, straightened out and drawn to one scale.
 import ../detour
 import ../draw/paint { crew_dashes }
-import ../rules/findings { PaintedRoad }
+import ../rules/logbook { PaintedRoad }
 import ../rules/job { crew_length }
 import ../rules/marks { mark_count }
 import ../rules/score { Dash }

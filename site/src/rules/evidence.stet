@@ -1,9 +1,8 @@
 // What holds up over several nights.
 import ./findings {
-  Average, Comparison, Cue, PaintedRoad, WholeNight, is_average_of, one_of, one_of_each_shape,
-  points,
+  Average, Comparison, Cue, WholeNight, is_average_of, one_of, one_of_each_shape, points,
 }
-import ./logbook { Logbook }
+import ./logbook { Logbook, PaintedRoad }
 import ./road { Shape }
 import ./score
 

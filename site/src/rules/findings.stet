@@ -1,14 +1,12 @@
 // What a night's six roads say about her eye.
-import ./logbook { Logbook }
+import ./logbook { Logbook, PaintedRoad, logged_roads }
 import ./marks { mark_count }
 import ./road { Shape }
-import ./route { Order, Stop, roads_per_night }
-import ./score { Landings }
+import ./route { Order, roads_per_night }
+import ./score
 
 // Scores that are closer than this could easily be luck.
 const clear_difference = 5
-
-pub data PaintedRoad { stop: Stop, landings: Landings }
 
 // Where in a night the two roads of a shape come.
 table places(order: Order, shape: Shape) -> (Size, Size) {
@@ -30,20 +28,6 @@ fn has_pair(roads: [PaintedRoad], shape: Shape) -> Bool {
   (early, late) = places(roads[0].stop.order, shape)
   (first, second) = (roads[early].stop, roads[late].stop)
   first.layout.shape == shape and second.layout.shape == shape and first.is_lit != second.is_lit
-}
-
-// The roads with these numbers, as she painted them.
-pub fn logged_roads(logbook: Logbook, from: Size, to: Size) -> List<PaintedRoad> {
-  require from <= to <= logbook.roads.size
-  claim result.size == to - from
-  claim every i, road in result {
-    identical(road.stop, logbook.stop(from + i)) and road.landings == logbook.roads[from + i]
-  }
-
-  List.filled_by(to - from, i => PaintedRoad {
-    stop: logbook.stop(from + i),
-    landings: logbook.roads[from + i],
-  })
 }
 
 // Nights are numbered from 0.
@@ -201,15 +185,4 @@ pub proof fn cues_get_no_credit_for_practice(logbook: Logbook, night: Size, step
   prove roads[0].stop.is_lit == roads[3].stop.is_lit
     and roads[0].stop.is_lit == roads[4].stop.is_lit
   prove lead == step or lead == -step
-}
-
-spec fn after_logging(before: Logbook, painted: PaintedRoad) -> Logbook? {
-  var logbook = before
-  if logbook.record(painted.stop, painted.landings) { logbook } else { none }
-}
-
-// Another harm is a road that isn't the same when she goes back to it, however many came after.
-pub proof fn a_road_is_revisited_as_painted(before: Logbook, painted: PaintedRoad, later: Logbook) {
-  require after_logging(before, painted) is some(logbook) and later.continues(logbook)
-  claim logged_roads(later, 0, later.roads.size)[before.roads.size] == painted
 }

@@ -97,3 +97,31 @@ pub fn Logbook.night_just_ended(self) -> Size? {
   if @roads.is_empty() or @roads.size % roads_per_night != 0 { return none }
   @finished_nights() - 1
 }
+
+pub data PaintedRoad { stop: Stop, landings: Landings }
+
+// The roads with these numbers, as she painted them.
+pub fn logged_roads(logbook: Logbook, from: Size, to: Size) -> List<PaintedRoad> {
+  require from <= to <= logbook.roads.size
+  claim result.size == to - from
+  claim every i, road in result {
+    identical(road.stop, logbook.stop(from + i)) and road.landings == logbook.roads[from + i]
+  }
+
+  List.filled_by(to - from, i => PaintedRoad {
+    stop: logbook.stop(from + i),
+    landings: logbook.roads[from + i],
+  })
+}
+
+spec fn after_logging(before: Logbook, painted: PaintedRoad) -> Logbook? {
+  var logbook = before
+  if logbook.record(painted.stop, painted.landings) { logbook } else { none }
+}
+
+// The harm to rule out is a road that isn't the same when she goes back to it, however many came
+// after.
+pub proof fn a_road_is_revisited_as_painted(before: Logbook, painted: PaintedRoad, later: Logbook) {
+  require after_logging(before, painted) is some(logbook) and later.continues(logbook)
+  claim logged_roads(later, 0, later.roads.size)[before.roads.size] == painted
+}

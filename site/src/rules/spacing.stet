@@ -1,5 +1,5 @@
 // Where her spacing goes wrong, from near to far. Lengths are in centimeters.
-import ./findings { PaintedRoad }
+import ./logbook { PaintedRoad }
 import ./marks { mark_count }
 import ./score { Landings }
 

@@ -1,4 +1,4 @@
-import ./logbook { Logbook }
+import ./logbook { Logbook, logged_roads }
 
 // An unlit bend, a lit straight and a lit hill. Their lengths are those in the first test.
 pub const three_roads: List<Landings> = [
@@ -9,7 +9,7 @@ pub const three_roads: List<Landings> = [
 
 fn charted(kind: Kind) -> List<Int> {
   logbook = Logbook { roads: three_roads, old_nights: 0 }
-  medians(roads_of_kind(findings.logged_roads(logbook, 0, 3), kind))
+  medians(roads_of_kind(logged_roads(logbook, 0, 3), kind))
 }
 
 test "the medians of one road are its lengths" {
