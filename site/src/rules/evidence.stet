@@ -1,9 +1,6 @@
 // What holds up over several nights.
-import ./findings {
-  Average, Comparison, Cue, WholeNight, is_average_of, one_of, one_of_each_shape, points,
-}
-import ./logbook { Logbook, PaintedRoad }
-import ./road { Shape }
+import ./findings { Average, Comparison, Cue, WholeNight, contenders, is_average_of, points, side }
+import ./logbook { Logbook }
 import ./score
 
 // It takes this many nights to say that a cue makes little difference.
@@ -34,13 +31,6 @@ pub fn nights_left_out(logbook: Logbook) -> Size {
   min(logbook.first_new_night(), logbook.begun_nights())
 }
 
-// The roads of a night that have a cue, or in the same order, those that they're matched with.
-spec fn side(night: WholeNight, cue: Cue, has_cue: Bool) -> [PaintedRoad] {
-  if cue == :lampposts { return one_of_each_shape(night, has_cue) }
-  shape: Shape = if not has_cue { :straight } else if cue == :bends { :bend } else { :hill }
-  [one_of(night, shape, true), one_of(night, shape, false)]
-}
-
 // What the cue gained her in each of a night's matchups.
 spec fn margins(night: WholeNight, cue: Cue) -> [Int] {
   (present, absent) = (side(night, cue, true), side(night, cue, false))
@@ -63,28 +53,6 @@ pub proof fn a_matchup_differs_in_just_the_cue(night: WholeNight, cue: Cue, i: S
     :bends => present.is_lit == absent.is_lit and shapes == (:bend, :straight)
     :hills => present.is_lit == absent.is_lit and shapes == (:hill, :straight)
   }
-}
-
-fn road_with(night: WholeNight, shape: Shape, is_lit: Bool) -> PaintedRoad {
-  claim identical(result, one_of(night, shape, is_lit))
-
-  night.first_where(road => road.stop.layout.shape == shape and road.stop.is_lit == is_lit)
-    else panic("a night has every kind of road")
-}
-
-fn contenders(night: WholeNight, cue: Cue, has_cue: Bool) -> List<PaintedRoad> {
-  claim identical(result, side(night, cue, has_cue))
-
-  match cue {
-    :lampposts => Shape.all.map(shape => road_with(night, shape, has_cue))
-    :bends if has_cue => in_both_lights(night, :bend)
-    :hills if has_cue => in_both_lights(night, :hill)
-    else => in_both_lights(night, :straight)
-  }
-}
-
-fn in_both_lights(night: WholeNight, shape: Shape) -> List<PaintedRoad> {
-  [road_with(night, shape, true), road_with(night, shape, false)]
 }
 
 data Tally { wins: Size, losses: Size, ties: Size }

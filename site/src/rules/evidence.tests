@@ -1,5 +1,6 @@
 import ./findings { late_by }
 import ./score
+import ./road { Shape }
 
 type Points = Int where 0 <= it <= 100
 

@@ -75,19 +75,55 @@ pub type Effect = helped | hurt | unclear
 
 pub data Comparison { present: Average, absent: Average }
 
+// The claims go by these four, which find a night's roads by their places in it. `contenders` looks
+// at each road's shape and light instead, so that one slip can't change both.
 spec fn pair(night: WholeNight, shape: Shape) -> [PaintedRoad] {
   (early, late) = places(night[0].stop.order, shape)
   [night[early], night[late]]
 }
 
 // The lit or the unlit road of a pair.
-pub spec fn one_of(night: WholeNight, shape: Shape, is_lit: Bool) -> PaintedRoad {
+spec fn one_of(night: WholeNight, shape: Shape, is_lit: Bool) -> PaintedRoad {
   (early, late) = places(night[0].stop.order, shape)
   night[if night[early].stop.is_lit == is_lit { early } else { late }]
 }
 
-pub spec fn one_of_each_shape(night: WholeNight, is_lit: Bool) -> [PaintedRoad] {
+spec fn one_of_each_shape(night: WholeNight, is_lit: Bool) -> [PaintedRoad] {
   [one_of(night, :straight, is_lit), one_of(night, :bend, is_lit), one_of(night, :hill, is_lit)]
+}
+
+// The roads of a night that have a cue, or in the same order, those that they're matched with.
+pub spec fn side(night: WholeNight, cue: Cue, has_cue: Bool) -> [PaintedRoad] {
+  if cue == :lampposts { return one_of_each_shape(night, has_cue) }
+  shape: Shape = if not has_cue { :straight } else if cue == :bends { :bend } else { :hill }
+  [one_of(night, shape, true), one_of(night, shape, false)]
+}
+
+// The roads that a cue is judged by, both in a night's report and over several nights.
+pub fn contenders(night: WholeNight, cue: Cue, has_cue: Bool) -> List<PaintedRoad> {
+  claim identical(result, side(night, cue, has_cue))
+
+  match cue {
+    :lampposts => Shape.all.map(shape => road_with(night, shape, has_cue))
+    :bends if has_cue => in_both_lights(night, :bend)
+    :hills if has_cue => in_both_lights(night, :hill)
+    else => in_both_lights(night, :straight)
+  }
+}
+
+fn in_both_lights(night: WholeNight, shape: Shape) -> List<PaintedRoad> {
+  [road_with(night, shape, true), road_with(night, shape, false)]
+}
+
+fn road_with(night: WholeNight, shape: Shape, is_lit: Bool) -> PaintedRoad {
+  claim identical(result, one_of(night, shape, is_lit))
+
+  found: read PaintedRoad? =
+    night.first_where(road => road.stop.layout.shape == shape and road.stop.is_lit == is_lit)
+
+  // A claim says nothing about a call that panics, so this shows that none does.
+  prove found is not none
+  found else panic("a night has every kind of road")
 }
 
 // Lit roads are compared with unlit ones, and bends and hills with the straight roads.
@@ -103,35 +139,10 @@ pub fn compare(night: WholeNight, cue: Cue) -> Comparison {
     :bends | :hills => pair(night, :straight)
   })
 
-  (present, absent) = match cue {
-    :lampposts => (average_by_light(night, true), average_by_light(night, false))
-    :bends => (average_by_shape(night, :bend), average_by_shape(night, :straight))
-    :hills => (average_by_shape(night, :hill), average_by_shape(night, :straight))
+  Comparison {
+    present: average(contenders(night, cue, true)),
+    absent: average(contenders(night, cue, false)),
   }
-
-  Comparison { present, absent }
-}
-
-fn average_by_light(night: WholeNight, is_lit: Bool) -> Average {
-  claim is_average_of(result, one_of_each_shape(night, is_lit))
-
-  roads = night.filter(road => road.stop.is_lit == is_lit)
-  spec meant = one_of_each_shape(night, is_lit)
-  prove roads.size == 3
-  prove roads.sum(points) == meant.sum(points)
-  prove roads.sum(length) == meant.sum(length)
-  average(roads)
-}
-
-fn average_by_shape(night: WholeNight, shape: Shape) -> Average {
-  claim is_average_of(result, pair(night, shape))
-
-  roads = night.filter(road => road.stop.layout.shape == shape)
-  spec meant = pair(night, shape)
-  prove roads.size == 2
-  prove roads.sum(points) == meant.sum(points)
-  prove roads.sum(length) == meant.sum(length)
-  average(roads)
 }
 
 pub fn Comparison.gain(self) -> Int {
