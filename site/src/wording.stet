@@ -80,7 +80,7 @@ pub fn headline(landings: Landings) -> Text {
 
 pub fn summary(landings: Landings) -> Text {
   used = meters(landings[mark_count - 1])
-  "You used {used} of road for a {meters(score.target(mark_count - 1))} job. "
+  "You used {used} of road for a {meters(score.job_length)} job. "
     + perception(score.stretch(landings), score.score(landings))
 }
 

@@ -3,6 +3,7 @@ import math { pi }
 
 import ../rules/frame { Frame, visor_height }
 import ../rules/road { eye_height }
+import ../rules/score { job_length }
 import ../worksite { Worksite }
 import ./camera { Camera, Pixel }
 import ./land
@@ -22,6 +23,11 @@ pub fn is_sideways(frame: Frame) -> Bool { frame.width >= 720 }
 pub fn panel_height(frame: Frame) -> F64 {
   if not is_sideways(frame) { return 236.0 }
   if frame.width < 930 { 214.0 } else { 190.0 }
+}
+
+// How many meters along the road the overhead view ends. It takes in the job and all of her marks.
+pub fn last_shown_for(site: Worksite, reaches: [Int]) -> F64 {
+  site.along(max(job_length, reaches.last() else 0))
 }
 
 // `lift` is 0 in the cab. At 1, the camera looks straight down on the road as far as `last_shown`.

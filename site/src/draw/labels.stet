@@ -1,5 +1,4 @@
 // What the overlay says from overhead, and where. Nothing here draws, so tests can read all of it.
-import ../rules/marks { mark_count }
 import ../rules/road { station_gap }
 import ../rules/score { Dash }
 import ../wording
@@ -49,11 +48,10 @@ pub fn lengths_of(reaches: [Int]) -> List<Length> {
 // by how far along the road, which would crowd them on the inside of a bend.
 pub fn Overlay.lengths(self, reaches: [Int]) -> List<Measure> {
   lengths = lengths_of(reaches)
-  last_shown = @site.along(max(score.target(mark_count - 1), reaches.last() else 0))
   places = spread_out(
     lengths.map(length => @middle_of(length.dash, :left).ahead),
     lengths.map(length => @room_for(length.text)),
-    @site.point(last_shown).ahead,
+    @site.point(crane.last_shown_for(@site, reaches)).ahead,
   )
 
   List.filled_by(lengths.size, i => @measure(lengths[i].dash, :left, lengths[i].text, places[i]))
@@ -61,7 +59,7 @@ pub fn Overlay.lengths(self, reaches: [Int]) -> List<Measure> {
 
 // Spans the true dashes.
 pub fn Overlay.truth(self) -> Measure {
-  asked = Dash { from: score.target(0), to: score.target(mark_count - 1) }
+  asked = Dash { from: score.target(0), to: score.job_length }
   caption = if crane.is_sideways(@camera.frame) { "Where they belong" } else { "Target" }
   @measure(asked, :right, caption, @middle_of(asked, :right).ahead)
 }

@@ -3,7 +3,6 @@ import browser
 
 import ../rules/frame { Frame }
 import ../rules/marks { mark_count }
-import ../rules/score
 import ../worksite { Worksite }
 import ./aim { Aim }
 import ./brush { Brush }
@@ -29,12 +28,8 @@ pub data Scene {
 }
 
 pub fn draw(pen: CanvasRenderingContext2D, site: Worksite, roadside: [Prop], scene: Scene) {
-  farthest = max(score.target(mark_count - 1), scene.reaches.last() else 0)
-  brush = Brush {
-    pen,
-    camera: crane.camera_at(scene.lift, scene.frame, site, site.along(farthest)),
-  }
-
+  last_shown = crane.last_shown_for(site, scene.reaches)
+  brush = Brush { pen, camera: crane.camera_at(scene.lift, scene.frame, site, last_shown) }
   pen.line_cap = :round
   pen.line_join = :round
   draw_world(brush, site, roadside)

@@ -1,5 +1,5 @@
 // The crew's truck, as it's seen from above.
-import ../rules/road { eye_height }
+import ../rules/road { eye_height, eye_offset }
 import ./brush { Brush, Color, rgb }
 import ./space { Point }
 
@@ -29,7 +29,7 @@ pub fn draw(brush: Brush, opacity: F64) {
 
 // The truck straddles the center line, which is to the driver's left.
 fn place(across: F64, height: F64, ahead: F64) -> Point {
-  Point { right: across - 0.45, up: height - eye_height, ahead }
+  Point { right: across - eye_offset, up: height - eye_height, ahead }
 }
 
 fn draw_block(brush: Brush, block: Block, opacity: F64) {

@@ -12,7 +12,7 @@ const margin = 150
 
 pub view Strips(roads: List<PaintedRoad>) {
   live longest = roads.map(road => Int(road.landings[mark_count - 1])).max() else 0
-  live shown = max(@longest, score.target(mark_count - 1))
+  live shown = max(@longest, score.job_length)
 
   <ul>
     <li class="truth lane">

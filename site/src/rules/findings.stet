@@ -66,7 +66,7 @@ pub fn average(roads: [PaintedRoad]) -> Average {
   used = roads.sum(road => Int(road.landings[mark_count - 1]))
   Average {
     score: (2 * total + roads.size) / (2 * roads.size),
-    stretch: F64(used) / F64(roads.size * score.target(mark_count - 1)),
+    stretch: F64(used) / F64(roads.size * score.job_length),
   }
 }
 

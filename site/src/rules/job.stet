@@ -1,7 +1,7 @@
 // A job is a road on which it's fair to ask for the dashes.
 import ./marks { Marks, mark_count }
 import ./road { Station }
-import ./score { Landings, Reach, credit, dash_length, target, widest_miss }
+import ./score { Landings, Reach, credit, dash_length, job_length, target, widest_miss }
 import ./sight { Sight }
 
 // The crew paints a dash, a gap and a dash.
@@ -11,7 +11,7 @@ pub const crew_length = 3 * dash_length
 const widest_pixel = 80
 
 // No mark earns anything beyond this many centimeters from the end of the crew's paint.
-const scored_length = mark_count * dash_length + widest_miss
+const scored_length = job_length + widest_miss
 
 // How many centimeters ahead of the driver the crew's paint begins.
 pub type Start = Int where 0 <= it <= 2000

@@ -9,7 +9,7 @@ const station_count = 6000
 
 // The driver's eye is this many meters above the asphalt, and this far right of the center line.
 pub const eye_height = 3.6
-const eye_offset = 0.45
+pub const eye_offset = 0.45
 
 // These are in millimeters. The rules use whole numbers, so that they can be proved exactly.
 pub type Offset = Int where -1_000_000 <= it <= 1_000_000

@@ -4,6 +4,9 @@ import ./marks { mark_count }
 // Every dash should be this long, and so should every gap.
 pub const dash_length = 300
 
+// The whole job is four gaps and four dashes, which is 24 m.
+pub const job_length = mark_count * dash_length
+
 // A mark that misses by this much or more earns nothing.
 pub const widest_miss = 1000
 
@@ -105,7 +108,7 @@ pub fn stretch(landings: Landings) -> F64 {
   claim if used > 2400 { result > 1.0 }
   claim if used < 2400 { 0.0 < result < 1.0 }
 
-  F64(landings[mark_count - 1]) / F64(target(mark_count - 1))
+  F64(landings[mark_count - 1]) / F64(job_length)
 }
 
 pub data Dash { from: Int, to: Int }
