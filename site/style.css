@@ -92,13 +92,3 @@ h1, h2 { letter-spacing: -0.01em }
 .confirm-buttons { flex-wrap: nowrap; justify-content: space-between }
 .confirm-buttons .danger { max-width: calc(50% - 24px) }
 .erase-on-left .confirm-buttons { flex-direction: row-reverse }
-
-.figures { display: flex; gap: 28px; margin: 0 }
-.figures dt { color: #aeb8cc; font-size: 11px; letter-spacing: 0.1em; text-transform: uppercase }
-.figures dd { margin: 0; color: var(--wet-paint); font-size: 36px; font-weight: 800; line-height: 1.1 }
-.figures small { color: #aeb8cc; font-size: 13px; font-weight: 500 }
-
-@media (width < 720px) {
-  .figures { gap: 18px }
-  .figures dd { font-size: 25px }
-}

@@ -38,7 +38,7 @@ p { margin: 0; color: #aeb8cc; font-size: 15px; line-height: 1.35 }
   .steepened p { font-size: 12px }
 }
 
-.figures { grid-area: figures }
+.review :global(.figures) { grid-area: figures }
 
 .crane { grid-area: crane; display: flex; align-items: center; gap: 10px; max-width: 24rem }
 .crane span { color: #aeb8cc; font-size: 13px }

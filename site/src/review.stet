@@ -2,6 +2,7 @@
 import ./detour
 import ./flight
 import ./game
+import ./parts/figures { Figures }
 import ./rules/score { Landings }
 import ./saved
 import ./shift
@@ -61,10 +62,7 @@ view Verdict(landings: Landings, note: Str?, children: view(), ...section) {
       <p>{wording.summary(landings)}</p>
       if note is some(text) { <p class="note">{text}</p> }
     </div>
-    <dl class="figures">
-      <div><dt>"Stretch"</dt><dd>{wording.times(score.stretch(landings))}</dd></div>
-      <div><dt>"Score"</dt><dd>"{score.score(landings)}"<small>"/100"</small></dd></div>
-    </dl>
+    <Figures stretch={score.stretch(landings)} score={score.score(landings)}/>
     <div class="crane">
       <span>"Cab"</span>
       <input

@@ -1,7 +1,7 @@
 // The logbook, lying open.
+import ../parts/sheet { Sheet }
 import ../rules/logbook { logged_roads }
 import ../saved
-import ../sheet { Sheet }
 import ./chart { NearToFar }
 import ./pooled { Pooled }
 import ./roads { YourRoads }

@@ -1,5 +1,5 @@
 // Which cues help her, over all of her nights.
-import ../report/cues { Card, subject }
+import ../parts/cue_card { CueCard, subject }
 import ../rules/evidence { Conclusion }
 import ../rules/findings { Cue, Effect }
 import ../rules/logbook { Logbook }
@@ -49,7 +49,7 @@ pub view Pooled(logbook: Logbook) {
       weighed = Cue.all.map(cue => (cue, evidence.weigh(@nights, cue)))
       <div class="cues">
         for (cue, found) in weighed key cue {
-          <Card
+          <CueCard
             cue={cue}
             title={sentence(cue, found.conclusion())}
             effect={tone(found.conclusion())}
@@ -58,7 +58,7 @@ pub view Pooled(logbook: Logbook) {
             <p class="matchups">
               "Won, lost and tied: " <b>"{found.wins}–{found.losses}–{found.ties}"</b>
             </p>
-          </Card>
+          </CueCard>
         }
       </div>
       if weighed.any(((cue, found)) => could_be_her_form(cue, found.conclusion())) {

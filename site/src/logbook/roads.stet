@@ -2,7 +2,7 @@
 import icons { Icon }
 
 import ../detour
-import ../report/strips { Strips }
+import ../parts/strips { Strips }
 import ../rules/findings
 import ../rules/logbook { PaintedRoad }
 import ../rules/route { roads_per_night }

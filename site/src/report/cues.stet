@@ -1,20 +1,7 @@
 // Which cues helped her.
 import ../detour
-import ../rules/findings { Average, Comparison, Cue, Effect, WholeNight }
-import ../wording
-
-pub table subject(cue: Cue) -> Str {
-  :lampposts => "Lampposts"
-  :bends     => "Bends"
-  :hills     => "Hills"
-}
-
-// What to call the roads that have the cue, and those that they're compared with.
-table groups(cue: Cue) -> (Str, Str) {
-  :lampposts => ("Lit", "Unlit")
-  :bends     => ("Bend", "Straight")
-  :hills     => ("Hill", "Straight")
-}
+import ../parts/cue_card { CueCard, subject }
+import ../rules/findings { Comparison, Cue, WholeNight }
 
 fn verdict(cue: Cue, found: Comparison) -> Text {
   match found.effect() {
@@ -30,7 +17,7 @@ pub view Cues(roads: WholeNight) {
     <div class="cues">
       for cue in Cue.all {
         found = findings.compare(roads, cue)
-        <Card cue={cue} title={verdict(cue, found)} effect={found.effect()} averages={found}/>
+        <CueCard cue={cue} title={verdict(cue, found)} effect={found.effect()} averages={found}/>
       }
     </div>
     <p>
@@ -45,21 +32,4 @@ pub view Cues(roads: WholeNight) {
       </button>
     </p>
   </section>
-}
-
-pub view Card(cue: Cue, title: Str, effect: Effect, averages: Comparison, children: view()) {
-  <div class="cue {effect.name}">
-    <h4>{title}</h4>
-    <Bar label={groups(cue).0} average={averages.present}/>
-    <Bar label={groups(cue).1} average={averages.absent}/>
-    children()
-  </div>
-}
-
-view Bar(label: Str, average: Average) {
-  <div class="bar">
-    <span>{label}</span>
-    <div class="track"><div style.width="{average.score}%"></div></div>
-    <span class="reading">"{average.score} pts, {wording.times(average.stretch)}"</span>
-  </div>
 }

@@ -1,12 +1,13 @@
 // The end of a night: how far she stretched the road, and what helped.
+import ../parts/figures { Figures }
+import ../parts/sheet { Sheet }
+import ../parts/strips { Strips }
 import ../rules/findings
 import ../saved
-import ../sheet { Sheet }
 import ../shift
 import ../wording
 import ./cues { Cues }
 import ./nights { Nights }
-import ./strips { Strips }
 
 pub view Report(night: Size) {
   // Another tab may have cleared the logbook since this one opened the report.
@@ -32,10 +33,7 @@ view Findings(night: Size, roads: findings.WholeNight) {
       <p>"Night {night + 1}, clocking off"</p>
       <h2>{wording.perception(@overall.stretch, @overall.score)}</h2>
     </hgroup>
-    <dl class="figures">
-      <div><dt>"Stretch"</dt><dd>{wording.times(@overall.stretch)}</dd></div>
-      <div><dt>"Score"</dt><dd>"{@overall.score}"<small>"/100"</small></dd></div>
-    </dl>
+    <Figures stretch={@overall.stretch} score={@overall.score}/>
   </header>
   <section>
     <h3>"Your roads, from above"</h3>

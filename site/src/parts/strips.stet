@@ -1,4 +1,4 @@
-// The night's roads side by side, straightened out and drawn to one scale.
+// A night's roads side by side, straightened out and drawn to one scale.
 import ../detour
 import ../draw/paint { crew_dashes }
 import ../rules/logbook { PaintedRoad }
