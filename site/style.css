@@ -87,8 +87,3 @@ h1, h2 { letter-spacing: -0.01em }
 
 .help h2 { outline: none }
 .help p { margin-block: 0.7em; color: inherit }
-
-/* src/shift.stet relies on "Erase" keeping to its own half of the window, whatever the font. */
-.confirm-buttons { flex-wrap: nowrap; justify-content: space-between }
-.confirm-buttons .danger { max-width: calc(50% - 24px) }
-.erase-on-left .confirm-buttons { flex-direction: row-reverse }

@@ -4,6 +4,7 @@ import ./briefing { Briefing }
 import ./dashboard { Dashboard }
 import ./detour
 import ./draft
+import ./erasing { EraseDialog }
 import ./game
 import ./help { Help }
 import ./keys
@@ -12,7 +13,6 @@ import ./painting
 import ./report/report { Report }
 import ./review { PracticeReview, Review, Revisit }
 import ./saved
-import ./shift
 import ./visor { Visor }
 import ./windshield { Windshield }
 
@@ -43,16 +43,12 @@ view Page() {
     }
   }
 
-  <main
-    class="stage dark"
-    class.erase-on-left={shift.is_erase_on_left}
-    on.keydown={keys.hear_on_page(event)}
-  >
+  <main class="stage dark" on.keydown={keys.hear_on_page(event)}>
     <Windshield/>
     <Visor on.help={@is_helping = true}/>
     if game.is_reading { <Pages/> } else { <Screen/> }
     if @is_helping { <Help on.close={@is_helping = false}/> }
-    <dialog.ConfirmDialog/>
+    <EraseDialog/>
   </main>
 }
 

@@ -1,16 +1,11 @@
 import widgets/dialog
 import widgets/shortcuts
 
+import ./erasing
 import ./keys
 import ./saved
-import ./shift
 
 pub view Help(on.close) {
-  fn start_over(pressed_x: F64) {
-    shift.start_over(pressed_x)
-    on.close()
-  }
-
   <dialog.Dialog aria-label="How to play" class="help" on.close={on.close()}>
     // With the focus on a button, a short window would open this scrolled to its end.
     <h2 tabindex="-1" autofocus>"How to play"</h2>
@@ -30,7 +25,14 @@ pub view Help(on.close) {
     <shortcuts.Sheet commands={keys.all_commands}/>
     <footer>
       if not saved.logbook.is_blank() {
-        <button on.click={start_over(event.client_x)}>"Start over"</button>
+        <button
+          on.click={
+            erasing.ask(event)
+            on.close()
+          }
+        >
+          "Start over"
+        </button>
       }
       <button class="primary" on.click={on.close()}>"Got it"</button>
     </footer>

@@ -1,6 +1,4 @@
 // The steps that take the game from one phase to the next.
-import widgets/dialog
-
 import ./flight
 import ./game
 import ./painting
@@ -32,6 +30,12 @@ pub fn drive_on() {
   come_down()
 }
 
+// Leaves whatever she was doing, even a rise, for the first road of a logbook that's been erased.
+pub fn start_over() {
+  rise.stop()
+  drive_on()
+}
+
 // Gives her the logged road that she's on, bare.
 pub fn practice() {
   game.enter(:arriving)
@@ -52,20 +56,4 @@ action come_down() {
   await flight.glide(0.0, 2200.0)
   game.enter(:painting)
   Window.focus("windshield")
-}
-
-// "Erase" opens in the other half of the window from the press that asked for it, so pressing one
-// spot again and again never reaches it. style.css puts it there.
-pub var is_erase_on_left = false
-
-pub action start_over(pressed_x: F64) {
-  skip if running
-
-  @is_erase_on_left = pressed_x > F64(Window.size().0) / 2.0
-  detail = "This erases every road that you've painted, and goes back to the warm-up."
-  if await dialog.confirm("Start over?", detail: detail, accept: "Erase", is_destructive: true) {
-    rise.stop()
-    saved.erase()
-    drive_on()
-  }
 }

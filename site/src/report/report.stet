@@ -1,4 +1,5 @@
 // The end of a night: how far she stretched the road, and what helped.
+import ../erasing
 import ../parts/figures { Figures }
 import ../parts/sheet { Sheet }
 import ../parts/strips { Strips }
@@ -19,7 +20,7 @@ pub view Report(night: Size) {
     }
     <footer>
       <button class="primary" on.click={shift.drive_on()}>"Work another night"</button>
-      <button on.click={shift.start_over(event.client_x)}>"Hand over to a friend"</button>
+      <button on.click={erasing.ask(event)}>"Hand over to a friend"</button>
     </footer>
     if saved.logbook.finished_nights() > 1 { <Nights logbook={saved.logbook}/> }
   </Sheet>
