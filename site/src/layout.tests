@@ -259,7 +259,7 @@ test "any key that aims or changes a mark brings every row that takes one into t
 test "on a hill in a short window, she's told to scroll" {
   tab = open_road(3)
   tab.resize(740, 340)
-  expect is_in_window(tab.bounding_box(css(".cramped")), 340)
+  expect is_in_window(tab.bounding_box(css(".scroll-hint")), 340)
 }
 
 test "whenever something that she needs is below the window, a hint in the window says so" {
@@ -281,8 +281,8 @@ test "whenever something that she needs is below the window, a hint in the windo
         continue
       }
 
-      expect (width, height, tab.is_visible(css(".cramped"))) == (width, height, true)
-      expect is_in_window(tab.bounding_box(css(".cramped")), height)
+      expect (width, height, tab.is_visible(css(".scroll-hint"))) == (width, height, true)
+      expect is_in_window(tab.bounding_box(css(".scroll-hint")), height)
       expect width < 320 or not tab.overflows_horizontally(css("html, .visor"))
     }
   }

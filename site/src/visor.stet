@@ -16,7 +16,7 @@ live whereabouts = match game.phase {
 live has_back = game.is_reading or (game.is_practicing and game.phase is not :reviewing(_, _))
 
 pub view Visor(on.help) {
-  <header class="visor" class.crowded={game.is_on_old_road() and not game.is_reading}>
+  <header class="visor" class.on-old-road={game.is_on_old_road() and not game.is_reading}>
     if @has_back {
       <button class="ghost captioned" disabled={not detour.can_go_back} on.click={detour.go_back()}>
         <Icon name={icons.arrow_left}/>
@@ -24,7 +24,7 @@ pub view Visor(on.help) {
       </button>
     }
     <h1>"Paint the Lane Lines"</h1>
-    <p class="cramped">
+    <p class="scroll-hint">
       "Scroll down for more" <span class="sideways">", or turn your phone upright"</span>
     </p>
     if saved.is_lost and game.site.stop.is_warm_up {

@@ -2,8 +2,8 @@
 // row of the picture is always at least one CSS pixel high.
 import ./sight { Sight, highest_row, lowest_row, widest_column }
 
-// style.css gives the stage these least sizes too, and the bars at its bottom and top these
-// heights.
+// style.css gives the stage these least sizes too, and dashboard.css and visor.css give its bars
+// these heights.
 const least_width = 320
 const least_height = 620
 pub const dashboard_height = 84
