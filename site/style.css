@@ -5,6 +5,7 @@
 :root {
   --wet-paint: #ffc53d;
   --true-paint: #5eead4;
+  --dim-text: #aeb8cc;
   --trim: #07090f;
   background: var(--trim);
 }

@@ -21,7 +21,7 @@
 
 .verdict { grid-area: verdict }
 h2 { margin: 0 0 4px; font-size: 23px; line-height: 1.2 }
-p { margin: 0; color: #aeb8cc; font-size: 15px; line-height: 1.35 }
+p { margin: 0; color: var(--dim-text); font-size: 15px; line-height: 1.35 }
 
 /* Smaller type makes room for a note, in the same space. */
 .noted h2 { font-size: 17px }
@@ -41,7 +41,7 @@ p { margin: 0; color: #aeb8cc; font-size: 15px; line-height: 1.35 }
 .review :global(.figures) { grid-area: figures }
 
 .crane { grid-area: crane; display: flex; align-items: center; gap: 10px; max-width: 24rem }
-.crane span { color: #aeb8cc; font-size: 13px }
+.crane span { color: var(--dim-text); font-size: 13px }
 .crane input { flex: 1; min-width: 0; width: 100% }
 
 .next { grid-area: next; display: flex; gap: 8px }

@@ -27,7 +27,7 @@ h1 {
 }
 
 .scroll-hint { display: none; margin: 0 auto 0 0; color: var(--wet-paint); font-size: 13px; line-height: 1.15 }
-.whereabouts { margin: 0; color: #aeb8cc; font-size: 14px; line-height: 1.15; text-align: right }
+.whereabouts { margin: 0; color: var(--dim-text); font-size: 14px; line-height: 1.15; text-align: right }
 .lost { margin: 0 auto 0 0; color: #ff9d8a; font-size: 15px; font-weight: 600; line-height: 1.15 }
 .lost + .whereabouts { flex: none }
 button { flex: none }

@@ -16,7 +16,7 @@
 }
 
 .kinds :global([aria-selected=true]) { border-color: var(--wet-paint); color: var(--wet-paint) }
-small { color: #aeb8cc; font-size: 12px; font-weight: 400 }
+small { color: var(--dim-text); font-size: 12px; font-weight: 400 }
 
 @media (width < 720px) {
   .kinds { grid-template-columns: repeat(3, 1fr) }
@@ -32,7 +32,7 @@ li { display: grid; grid-template-columns: var(--name) minmax(0, 1fr) var(--read
 
 .name::first-letter { text-transform: uppercase }
 .length { height: 14px; min-width: 1px; background: #66708a }
-.reading { color: #aeb8cc; font-variant-numeric: tabular-nums; text-align: right }
+.reading { color: var(--dim-text); font-variant-numeric: tabular-nums; text-align: right }
 .slips .length { background: var(--wet-paint) }
 .slips .reading { color: var(--wet-paint); font-weight: 700 }
 

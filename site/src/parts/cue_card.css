@@ -1,5 +1,5 @@
 .cue {
-  --tone: #aeb8cc;
+  --tone: var(--dim-text);
   padding: 14px;
   display: grid;
   align-content: space-between;
@@ -15,7 +15,7 @@
 h4 { margin: 0 0 3px; color: var(--tone); font-size: 15px }
 
 .bar { display: grid; grid-template-columns: 3.3rem 1fr 5.6rem; align-items: center; gap: 8px; font-size: 13px }
-.reading { color: #aeb8cc; font-variant-numeric: tabular-nums; text-align: right }
+.reading { color: var(--dim-text); font-variant-numeric: tabular-nums; text-align: right }
 .track { background: #ffffff12 }
 .track div { height: 8px; background: #66708a }
 h4 + .bar .track div { background: var(--tone) }

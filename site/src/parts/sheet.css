@@ -20,7 +20,7 @@
 
 .sheet :global(h3) {
   margin: 0 0 10px;
-  color: #aeb8cc;
+  color: var(--dim-text);
   font-size: 12px;
   letter-spacing: 0.1em;
   text-transform: uppercase;

@@ -1,6 +1,6 @@
 ul { display: grid; gap: 5px; margin: 0; padding: 0; list-style: none }
 li { margin: 0 }
-p { margin: 10px 0 0; color: #aeb8cc; font-size: 13px }
+p { margin: 10px 0 0; color: var(--dim-text); font-size: 13px }
 
 .lane {
   width: 100%;
@@ -17,7 +17,7 @@ p { margin: 10px 0 0; color: #aeb8cc; font-size: 13px }
 button .name { text-decoration: underline #66708a; text-underline-offset: 3px }
 button:hover svg { background: #2a3144 }
 .stretch { grid-area: stretch; color: var(--wet-paint); font-weight: 700; text-align: right }
-.points { grid-area: points; color: #aeb8cc; text-align: right }
+.points { grid-area: points; color: var(--dim-text); text-align: right }
 
 svg { grid-area: strip; width: 100%; height: 26px; border-block: 1px solid #4a5266; background: #1d2230 }
 .crew { fill: #f0f3f8 }

@@ -1,1 +1,1 @@
-p { margin: 10px 0 0; color: #aeb8cc; font-size: 13px }
+p { margin: 10px 0 0; color: var(--dim-text); font-size: 13px }

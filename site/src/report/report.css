@@ -1,5 +1,5 @@
 header { display: flex; flex-wrap: wrap; align-items: end; justify-content: space-between; gap: 14px 28px }
-hgroup p { margin: 0 0 4px; color: #aeb8cc; font-size: 14px }
+hgroup p { margin: 0 0 4px; color: var(--dim-text); font-size: 14px }
 
 /* On a phone, the table of nights becomes cards, which need neither of these. */
 @media (width >= 720px) {
