@@ -8,7 +8,7 @@ import ./erasing { EraseDialog }
 import ./game
 import ./help { Help }
 import ./keys
-import ./logbook/pages { Pages }
+import ./logbook/screen { LogbookScreen }
 import ./painting
 import ./report/report { Report }
 import ./review { PracticeReview, Review, Revisit }
@@ -46,13 +46,13 @@ view Page() {
   <main class="stage dark" on.keydown={keys.hear_on_page(event)}>
     <Windshield/>
     <Visor on.help={@is_helping = true}/>
-    if game.is_reading { <Pages/> } else { <Screen/> }
+    if game.is_reading { <LogbookScreen/> } else { <PhaseScreen/> }
     if @is_helping { <Help on.close={@is_helping = false}/> }
     <EraseDialog/>
   </main>
 }
 
-view Screen() {
+view PhaseScreen() {
   match game.phase {
     :arriving => <p class="sr-only" role="status">"Driving to the next road"</p>
     :painting => {

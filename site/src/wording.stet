@@ -5,7 +5,7 @@ import ./rules/route { Stop, roads_per_night }
 import ./rules/score { Landings, is_close }
 
 // Rounds centimeters to a tenth of a meter.
-pub fn meters(centimeters: Int) -> Text {
+pub fn length_text(centimeters: Int) -> Text {
   tenths = (centimeters + 5) / 10
   if tenths % 10 == 0 { "{tenths / 10} m" } else { "{tenths / 10}.{tenths % 10} m" }
 }
@@ -66,21 +66,21 @@ pub fn headline(landings: Landings) -> Text {
   worst = score.worst_dash(landings)
   length = score.dashes(landings)[worst].length()
   if not is_close(length) {
-    return "Dash {worst + 1} is {meters(length)} long, the size of {likeness(length)}."
+    return "Dash {worst + 1} is {length_text(length)} long, the size of {likeness(length)}."
   }
 
   next_dash = score.worst_gap(landings)
   gap = score.gap_before(landings, next_dash)
   if not is_close(gap) {
-    return "The gap before dash {next_dash + 1} is {meters(gap)} long."
+    return "The gap before dash {next_dash + 1} is {length_text(gap)} long."
   }
 
   "Every dash is close to 3 m long."
 }
 
 pub fn summary(landings: Landings) -> Text {
-  used = meters(landings[mark_count - 1])
-  "You used {used} of road for a {meters(score.job_length)} job. "
+  used = length_text(landings[mark_count - 1])
+  "You used {used} of road for a {length_text(score.job_length)} job. "
     + perception(score.stretch(landings), score.score(landings))
 }
 

@@ -1,4 +1,4 @@
-expect [300, 304, 305, 1996, 5].map(meters) == ["3 m", "3 m", "3.1 m", "20 m", "0.1 m"]
+expect [300, 304, 305, 1996, 5].map(length_text) == ["3 m", "3 m", "3.1 m", "20 m", "0.1 m"]
 
 test "a good road isn't mocked" {
   landings: Landings = [300, 660, 900, 1150, 1500, 1800, 2100, 2450]
@@ -27,7 +27,7 @@ test "a road that's too short says so" {
 
 test "any length that she can paint reads back to within 5 cm" {
   for length in 5..=16_000 {
-    number = meters(length).strip_suffix(" m") else panic("a length has its unit")
+    number = length_text(length).strip_suffix(" m") else panic("a length has its unit")
     shown = number.to_float() else panic("{number} isn't a number")
     expect (shown * 100.0 - F64(length)).abs() < 5.001
   }

@@ -29,7 +29,7 @@ pub data Length { dash: Dash, text: Text }
 pub fn lengths_of(reaches: [Int]) -> List<Length> {
   claim result.size == 2 + reaches.size / 2
   claim every length in result {
-    length.text == wording.meters(length.dash.to - length.dash.from)
+    length.text == wording.length_text(length.dash.to - length.dash.from)
   }
 
   claim result[0].dash == Dash { from: -900, to: -600 }
@@ -40,7 +40,7 @@ pub fn lengths_of(reaches: [Int]) -> List<Length> {
 
   (crew_dashes + score.dashes(reaches)).map(dash => Length {
     dash,
-    text: wording.meters(dash.length()),
+    text: wording.length_text(dash.length()),
   })
 }
 

@@ -56,7 +56,7 @@ view Chart(lengths: List<Int>) {
   <p class="slip" role="status">
     if spacing.first_slip(lengths) is some(mark) {
       "Your spacing first slips at {length_name(mark)}, which you make "
-      "{wording.meters(lengths[mark])}."
+      "{wording.length_text(lengths[mark])}."
     } else {
       "Your spacing holds all the way out."
     }
@@ -67,12 +67,14 @@ view Chart(lengths: List<Int>) {
         <li class.slips={not score.is_close(length)}>
           <span class="name">{length_name(mark)}</span>
           <div class="length" style.width="{percent(length)}%"></div>
-          <span class="reading">{wording.meters(length)}</span>
+          <span class="reading">{wording.length_text(length)}</span>
         </li>
       }
     </ol>
     <div class="scale">
-      <div class="target" style.left="{percent(dash_length)}%">{wording.meters(dash_length)}</div>
+      <div class="target" style.left="{percent(dash_length)}%">
+        {wording.length_text(dash_length)}
+      </div>
     </div>
   </div>
 }

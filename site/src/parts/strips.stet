@@ -35,7 +35,7 @@ pub view Strips(roads: List<PaintedRoad>) {
 
 // The drawing's units are centimeters from the end of the crew's paint.
 view Strip(dashes: List<Dash>, shown: Int) {
-  live lengths = dashes.map(dash => wording.meters(dash.length())).join(", ")
+  live lengths = dashes.map(dash => wording.length_text(dash.length())).join(", ")
 
   <svg
     viewBox="{-crew_length - margin} 0 {crew_length + shown + 2 * margin} 26"

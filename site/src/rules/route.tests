@@ -18,7 +18,7 @@ test "every road on the route is fair, with room to go three times too far" {
 }
 
 // The claims allow the spots to end where a road dips by a hair, leaves the windshield or jumps a
-// row. This checks that none of ours does that before its real crest or the end of the paint.
+// row. This checks that none of ours does that before its real crest or 160 m.
 test "on every road, the rows that take a mark run from the crew's paint to the top of the road" {
   for place in every_stop() {
     stations = place.layout.survey()

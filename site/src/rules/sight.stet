@@ -10,7 +10,7 @@ pub const lowest_row = -425
 pub const highest_row = 62
 pub const widest_column = 155
 
-// The crew's paint runs out at this many centimeters from the truck.
+// No mark can go more than this many centimeters along the road from the truck.
 pub const farthest_mark = 16_000
 
 pub fn row_of(station: Station) -> Int {
@@ -65,7 +65,7 @@ pub type Sight {
   }
 
 // Finds the spots that are more than `after` centimeters along the road. They end at a crest, at
-// the windshield's edge, or where the paint runs out.
+// the windshield's edge, or at `farthest_mark`.
 pub fn Sight.new(take stations: List<Station>, after: Int) -> Sight {
   claim result.stations == stations
   claim every spot in result.spots { after < spot * station_gap <= farthest_mark }

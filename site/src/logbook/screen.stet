@@ -6,7 +6,7 @@ import ./chart { NearToFar }
 import ./pooled { Pooled }
 import ./roads { YourRoads }
 
-pub view Pages() {
+pub view LogbookScreen() {
   live roads = logged_roads(saved.logbook, 0, saved.logbook.roads.size)
 
   <Sheet class="logbook" aria-label="Your logbook">
