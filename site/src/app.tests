@@ -25,7 +25,7 @@ test "every screen fits the smallest window" {
   tab = driver.open_with_log([0, 0, 0, 0, 0, 0, 0, 0, 0, 0, 0])
   tab.resize(320, 620)
   for _ in 0..8 {
-    for key in ["shift+up", "shift+up", "space"] { tab.press(key) }
+    driver.mark_by_keys(tab, count: 1)
     expect not tab.overflows_horizontally(css("html, .visor, .dashboard"))
   }
 

@@ -1,4 +1,4 @@
-import test_tabs { css, wait }
+import test_tabs { css }
 
 import ./driver { log_of, old_log_of, open_game, open_road, status, stretched, whereabouts }
 
@@ -10,7 +10,7 @@ test "there's a Logbook button once a road is logged, and it waits while the cam
   expect not tab.is_visible("Logbook")
   tab.click("Rise overhead")
   expect tab.is_disabled("Logbook")
-  wait(4s)
+  driver.wait_to_rise()
   expect tab.is_enabled("Logbook")
 }
 
@@ -76,8 +76,8 @@ test "a reload leaves the logbook, and so does starting over" {
   tab.click("Logbook")
   tab.reload()
   expect status(tab) == "Mark where dash 1 of 4 ends."
-  for label in ["Logbook", "How to play", "Start over", "Erase"] { tab.click(label) }
-  wait(3s)
+  tab.click("Logbook")
+  driver.start_over(tab)
   expect (whereabouts(tab), status(tab)) == ("Warm-up", "Mark where dash 1 of 4 begins.")
 }
 
@@ -92,12 +92,11 @@ test "after another tab erases the logbook, Back leads to wherever that now stan
     (log_of([50, 60, 70, 80, 90, 100]), "Night 1, clocking off", false),
   )
   tab = driver.open_with_log([10, 20])
-  tab.set_frame_rate(2)
+  driver.skip_frames(tab)
   driver.mark(tab, [30.0])
   if each(true, false) { tab.click("Logbook") } else { driver.revisit(tab, 1) }
   tab.store(:local, "logbook", logbook)
-  tab.click("Back")
-  wait(3s)
+  driver.come_down(tab, "Back")
   expect tab.texts(css(".whereabouts, hgroup p")) == [place]
   expect (status(tab) == "Mark where dash 1 of 4 ends.") == has_mark
   expect tab.stored(:local, "logbook") == logbook
@@ -139,8 +138,7 @@ test "starting over from an old road forgets the work that she had left" {
   driver.come_down(tab, "Work another night")
   driver.mark(tab, stretched[..3])
   driver.revisit(tab, 0)
-  for label in ["How to play", "Start over", "Erase"] { tab.click(label) }
-  wait(3s)
+  driver.start_over(tab)
   expect (whereabouts(tab), status(tab)) == ("Warm-up", "Mark where dash 1 of 4 begins.")
   for _ in 0..2 {
     driver.mark(tab, stretched)

@@ -1,7 +1,8 @@
 // Helpers for page tests. They work out where things are by hand, and not with the page's code.
 import json
-import test_tabs { BrowserTab, TestColor, css, open_blank_tab, wait }
+import test_tabs { BoundingBox, BrowserTab, TestColor, css, open_blank_tab, wait }
 
+import ./rules/score { Landings, late_by }
 import ./rules/spacing { three_roads }
 
 // Saves the logbook, if one is given, and opens the game. In this window the picture isn't
@@ -15,12 +16,16 @@ pub fn open_game(logbook: Str? = none) -> BrowserTab {
   tab
 }
 
+// A test's waits take no time, but each frame of a moving camera still has to be drawn. So a test
+// that moves it often, and doesn't look at it on the way, is much quicker with fewer frames.
+pub fn skip_frames(tab: BrowserTab) { tab.set_frame_rate(2) }
+
 pub fn open_on_phone(width: Int, height: Int, logbook: Str) -> BrowserTab {
   tab = open_blank_tab()
   tab.add_touch_screen()
   tab.store(:local, "logbook", logbook)
   tab.resize(width, height)
-  tab.set_frame_rate(2)
+  skip_frames(tab)
   tab.visit("/")
   tab
 }
@@ -40,6 +45,10 @@ pub fn press_at(tab: BrowserTab, x: F64, y: F64, is_finger: Bool = true) {
     tab.pointer_down()
     tab.pointer_up()
   }
+}
+
+pub fn is_in_window(box: BoundingBox, height: Int) -> Bool {
+  0.0 <= box.y and box.y + box.height <= F64(height)
 }
 
 // Opens the first unlit straight on which the crew's paint runs from 9 m to 18.
@@ -74,9 +83,40 @@ pub fn is_yellow_at(tab: BrowserTab, distance: F64) -> Bool {
 // beyond the crew's paint, and earn 90, 100, 70, 40 and then nothing.
 pub const stretched = [20.0, 24.0, 30.0, 36.0, 45.0, 50.0, 60.0, 72.0]
 
+// Makes marks that are each this many rows beyond the last.
+pub fn mark_by_keys(tab: BrowserTab, count: Int = 8, rows: Int = 20) {
+  for _ in 0..count {
+    for _ in 0..rows / 10 { tab.press("shift+up") }
+    for _ in 0..rows % 10 { tab.press("up") }
+    tab.press("space")
+  }
+}
+
+// The camera takes 3.2 s to rise, and 2.2 s to come down.
+pub fn wait_to_rise() { wait(4s) }
+pub fn wait_to_come_down() { wait(3s) }
+
 pub fn rise(tab: BrowserTab) {
   tab.click("Rise overhead")
-  wait(4s)
+  wait_to_rise()
+}
+
+// Presses a button that brings her down onto a bare road.
+pub fn come_down(tab: BrowserTab, button: Str) {
+  tab.click(button)
+  wait_to_come_down()
+}
+
+pub fn drive_on(tab: BrowserTab) { come_down(tab, "Next road") }
+
+// Erases the logbook from the help, and leaves her on the way down to the warm-up.
+pub fn agree_to_start_over(tab: BrowserTab) {
+  for label in ["How to play", "Start over", "Erase"] { tab.click(label) }
+}
+
+pub fn start_over(tab: BrowserTab) {
+  agree_to_start_over(tab)
+  wait_to_come_down()
 }
 
 pub fn is_teal(color: TestColor) -> Bool { color.r < 130 and color.g > 210 and color.b > 190 }
@@ -84,25 +124,15 @@ pub fn is_yellow(color: TestColor) -> Bool { color.r > 235 and color.g > 180 and
 
 pub fn whereabouts(tab: BrowserTab) -> Text { tab.texts(css(".whereabouts")).join("") }
 
-pub fn drive_on(tab: BrowserTab) {
-  tab.click("Next road")
-  wait(3s)
-}
-
-// A road for each of these misses. All of its marks are that many centimeters too far, so it scores
-// 100 less a tenth of the miss.
-pub fn roads_of(misses: [Int]) -> List<List<Int>> {
-  misses.map(miss => List.filled_by(8, i => 300 * (i + 1) + miss))
-}
-
-pub fn log_of_roads(roads: List<List<Int>>, old_nights: Size = 0) -> Text {
+pub fn log_of_roads(roads: List<Landings>, old_nights: Size = 0) -> Text {
   "\{\"roads\":{json.encode(roads)},\"old_nights\":{old_nights},\"is_warmed_up\":true}"
 }
 
-pub fn log_of(misses: [Int]) -> Text { log_of_roads(roads_of(misses)) }
+// A logbook with a road that's `late_by` each of these misses.
+pub fn log_of(misses: [Int]) -> Text { log_of_roads(misses.map(late_by)) }
 
 // This is what the page saved when the straights came first.
-pub fn old_log_of(misses: [Int]) -> Text { "\{\"roads\":{json.encode(roads_of(misses))}}" }
+pub fn old_log_of(misses: [Int]) -> Text { "\{\"roads\":{json.encode(misses.map(late_by))}}" }
 
 pub fn open_with_log(misses: [Int]) -> BrowserTab { open_game(logbook: log_of(misses)) }
 pub fn open_road(number: Size) -> BrowserTab { open_with_log(List.filled(number, 0)) }
@@ -112,9 +142,14 @@ pub fn open_road_or_warm_up(number: Size?) -> BrowserTab {
   if number is some(road) { open_road(road) } else { open_game() }
 }
 
-pub fn logged_roads(tab: BrowserTab) -> List<List<Int>> {
+// The saved logbook, and her saved marks on the road that she hasn't finished.
+pub fn stored(tab: BrowserTab) -> (Text?, Text?) {
+  (tab.stored(:local, "logbook"), tab.stored(:session, "draft"))
+}
+
+pub fn logged_roads(tab: BrowserTab) -> List<Landings> {
   text = tab.stored(:local, "logbook") else return []
-  json.parse(text).at("roads").decode<List<List<Int>>>() catch e { panic("{e}") }
+  json.parse(text).at("roads").decode<List<Landings>>() catch e { panic("{e}") }
 }
 
 // Her marks on the road that she hasn't finished, in rows beyond the crew's paint.
@@ -130,13 +165,11 @@ pub fn is_told_it_doesnt_count(tab: BrowserTab) -> Bool {
 
 // A logbook whose roads have these scores.
 pub fn log_scoring(scores: [Int], old_nights: Size = 0) -> Text {
-  log_of_roads(roads_of(scores.map(points => 1000 - 10 * points)), old_nights: old_nights)
+  log_of_roads(scores.map(points => late_by(1000 - 10 * points)), old_nights: old_nights)
 }
 
 // The first of three roads whose lengths are known by hand.
-pub fn log_of_three(count: Size = 3) -> Text {
-  log_of_roads(three_roads[..count].map(road => road.map(reach => Int(reach))))
-}
+pub fn log_of_three(count: Size = 3) -> Text { log_of_roads(three_roads[..count]) }
 
 pub fn open_logbook(logbook: Str) -> BrowserTab {
   tab = open_game(logbook: logbook)
@@ -156,18 +189,6 @@ pub fn click_rows(tab: BrowserTab, heights: [Int]) {
   for y in heights { drag(tab, F64(y), F64(y)) }
 }
 
-pub fn mark_by_keys(tab: BrowserTab) {
-  for _ in 0..8 {
-    for key in ["shift+up", "shift+up", "space"] { tab.press(key) }
-  }
-}
-
-// Presses a button that brings her down onto a bare road.
-pub fn come_down(tab: BrowserTab, button: Str) {
-  tab.click(button)
-  wait(3s)
-}
-
 pub fn practice(tab: BrowserTab, road: Int) {
   revisit(tab, road)
   come_down(tab, "Practice this road")
@@ -185,7 +206,7 @@ pub fn steepen(tab: BrowserTab, presses: Size) {
 // Opens a logged hill in practice, after some presses of "Steeper".
 pub fn open_steeper(road: Size, presses: Size) -> BrowserTab {
   tab = open_road(road / 6 * 6 + 6)
-  tab.set_frame_rate(2)
+  skip_frames(tab)
   practice(tab, road)
   steepen(tab, presses)
   tab

@@ -95,7 +95,7 @@ test "she can still erase on purpose, by touch, mouse or keys" {
     }
   }
 
-  wait(3s)
+  driver.wait_to_come_down()
   expect logged_roads(tab) == [] and whereabouts(tab) == "Warm-up"
 }
 

@@ -1,12 +1,13 @@
 // The rules know the sizes of the stage and its bars only as numbers. These tests measure the page.
 import random
-import test_tabs { BoundingBox, BrowserTab, css, wait }
+import test_tabs { BoundingBox, BrowserTab, css }
 
 import ./draw/camera { Camera }
 import ./draw/crane
 import ./draw/labels { Overlay }
-import ./driver { mark_by_keys, open_road, open_road_or_warm_up, status }
+import ./driver { is_in_window, mark_by_keys, open_road, open_road_or_warm_up, status }
 import ./rules/frame { Frame, dashboard_height, visor_height }
+import ./rules/score { Landings }
 import ./worksite { Worksite, new_site, site_or_warm_up, steeper_site }
 
 with test_tabs
@@ -59,10 +60,7 @@ test "nothing covers a row that takes a mark, before her first mark or after her
   for is_finished in [false, true] {
     if is_finished {
       // A ninth mark is refused, which gives the dashboard its most to show.
-      for _ in 0..8 {
-        for key in ["up", "space"] { tab.press(key) }
-      }
-
+      mark_by_keys(tab, rows: 1)
       tab.press("space")
       expect status(tab) == "That's all of the marks. You can still drag one."
     }
@@ -82,7 +80,7 @@ test "while she paints, no button moves or gives its place to another" {
   for _ in 0..8 {
     before = tab.bounding_boxes(css(".stage button"))
     undo = tab.bounding_box("Undo")
-    for key in ["up", "space"] { tab.press(key) }
+    mark_by_keys(tab, count: 1, rows: 1)
     after = tab.bounding_boxes(css(".stage button"))
     expect before.all(box => after.has(box)) and tab.bounding_box("Undo") == undo
   }
@@ -198,16 +196,12 @@ test "on a sideways phone, the verdict doesn't scroll the road away, now or on t
   expect (overhead, tab.bounding_box(css("canvas")).y) == (0.0, 0.0)
 }
 
-fn is_in_window(box: BoundingBox, height: Int) -> Bool {
-  0.0 <= box.y and bottom(box) <= F64(height)
-}
-
 test "in a window that scrolls, each screen opens on what she has come to see" {
   set_time_limit(120s)
   (width, height) = each((320, 480), (375, 553), (480, 320), (560, 499), (740, 340), (1280, 520))
   (frame, site) = (Frame(width, height), new_site(5))
   tab = open_road(5)
-  tab.set_frame_rate(2)
+  driver.skip_frames(tab)
   tab.resize(width, height)
   var unseen = List<Text>()
 
@@ -232,8 +226,7 @@ test "in a window that scrolls, each screen opens on what she has come to see" {
 
   tab.click("Clock off")
   if not is_in_window(tab.bounding_box(css(".report h2")), height) { unseen.push("the report") }
-  tab.click("Work another night")
-  wait(3s)
+  driver.come_down(tab, "Work another night")
   if not is_in_window(marking_rows(tab, new_site(6), frame), height) { unseen.push("the road") }
   expect unseen == []
 }
@@ -266,7 +259,7 @@ test "whenever something that she needs is below the window, a hint in the windo
   set_time_limit(120s)
   number = each(1, 15)
   tab = open_road(number)
-  tab.set_frame_rate(2)
+  driver.skip_frames(tab)
   for needed in [".dashboard, .briefing", ".dashboard", ".review"] {
     if needed == ".dashboard" { mark_by_keys(tab) }
     if needed == ".review" { driver.rise(tab) }
@@ -318,15 +311,14 @@ test "the visor and the verdict keep to their space on an old road, and in pract
   set_time_limit(120s)
 
   // These roads have the longest verdict, and the last night has the longest name.
-  road: List<Int> = [200, 600, 1200, 1800, 2700, 3200, 3825, 13800]
+  road: Landings = [200, 600, 1200, 1800, 2700, 3200, 3825, 13800]
   tab = driver.open_game(logbook: driver.log_of_roads(List.filled(1201, road)))
-  tab.set_frame_rate(2)
+  driver.skip_frames(tab)
   screen = each("painting", "revisiting", "practicing", "practiced")
   if screen != "painting" { driver.revisit(tab, 1198) }
   if screen.starts_with("practic") {
     tab.store(:local, "logbook", driver.log_of_roads(List.filled(1200, road)))
-    tab.click("Practice this road")
-    wait(3s)
+    driver.come_down(tab, "Practice this road")
   }
 
   if screen == "practiced" {
@@ -410,12 +402,9 @@ test "the notice of an unreadable logbook can be read in full, and covers no row
 
 test "a stretch with two decimals fits the verdict and the report" {
   set_time_limit(120s)
-  road: List<Int> = [5, 15, 25, 35, 45, 50, 60, 70]
+  road: Landings = [5, 15, 25, 35, 45, 50, 60, 70]
   tab = driver.open_game(logbook: driver.log_of_roads(List.filled(5, road)))
-  for _ in 0..8 {
-    for key in ["up", "space"] { tab.press(key) }
-  }
-
+  mark_by_keys(tab, rows: 1)
   driver.rise(tab)
   expect tab.texts(css(".review dd"))[0] == "×0.03"
   expect_to_fit(tab)

@@ -2,6 +2,7 @@ import random
 import test_tabs { BoundingBox, BrowserTab, css }
 
 import ./driver { drag, is_yellow_at, open_straight, status, y_at }
+import ./rules/score { Reach }
 
 with test_tabs
 
@@ -206,7 +207,7 @@ test "the dashes that are scored are the ones that she meant, whichever way she 
   tab = open_straight()
 
   // The crew's paint ends 200 rows below the horizon, which is 191 pixels from the top.
-  var below = 200, reaches = List<Int>()
+  var below = 200, reaches = List<Reach>()
   for dash in 0..4 {
     // These are in rows. Eight of the longest end short of 160 m.
     (gap, length) = (4 + rng.below(18), 4 + rng.below(18))
@@ -222,11 +223,7 @@ test "the dashes that are scored are the ones that she meant, whichever way she 
         tab.finger_down(css("canvas"), 700.0, y)
         tab.finger_up()
       }
-      :keys => for rows in [gap, length] {
-        for _ in 0..rows / 10 { tab.press("shift+up") }
-        for _ in 0..rows % 10 { tab.press("up") }
-        tab.press("space")
-      }
+      :keys => for rows in [gap, length] { driver.mark_by_keys(tab, count: 1, rows: rows) }
     }
 
     // A row is 3600 / n meters away, and a mark goes on the next 5 cm.

@@ -1,7 +1,7 @@
 import random
-import test_tabs { BrowserTab, css, role, wait }
+import test_tabs { BrowserTab, css, role }
 
-import ./driver { logged_roads, open_game, status, stretched, whereabouts }
+import ./driver { logged_roads, open_game, status, stored, stretched, whereabouts }
 import ./rules/spacing { three_roads }
 
 with test_tabs
@@ -11,11 +11,9 @@ const nearly_right = [21.75, 24.7, 27.7, 30.6, 33.5, 36.5, 39.5, 42.4]
 
 // She scored 58 on the first road, has finished that night, and has made two marks on the next.
 fn begin_second_night() -> BrowserTab {
-  night = (three_roads + three_roads).map(road => road.map(reach => Int(reach)))
-  tab = open_game(logbook: driver.log_of_roads(night))
-  tab.set_frame_rate(2)
-  tab.click("Work another night")
-  wait(3s)
+  tab = open_game(logbook: driver.log_of_roads(three_roads + three_roads))
+  driver.skip_frames(tab)
+  driver.come_down(tab, "Work another night")
   driver.mark(tab, [30.0, 36.0])
   tab
 }
@@ -40,10 +38,6 @@ fn is_bare(tab: BrowserTab) -> Bool {
     and not shows_her_paint(tab)
 }
 
-fn stored(tab: BrowserTab) -> (Text?, Text?) {
-  (tab.stored(:local, "logbook"), tab.stored(:session, "draft"))
-}
-
 test "practice is compared with the try that counted, saves nothing, and ends at a reload" {
   set_time_limit(120s)
   tab = begin_second_night()
@@ -55,8 +49,7 @@ test "practice is compared with the try that counted, saves nothing, and ends at
   driver.rise(tab)
   expect tab.texts(css(".note")) == ["Practice: 92, against 58 when it counted."]
   expect tab.texts(css(".review button")) == ["Back", "Try again"]
-  tab.click("Try again")
-  wait(3s)
+  driver.come_down(tab, "Try again")
   expect whereabouts(tab) == "Practice · Bend, unlit" and is_bare(tab)
   driver.mark(tab, nearly_right[..5])
   expect stored(tab) == before
@@ -94,8 +87,8 @@ test "she can open the logbook from practice, and come back to it or choose anot
 
 test "she can practice from the report, and a reload opens the report again" {
   tab = driver.open_road(6)
-  for target in [driver.strip(1), "Practice this road"] { tab.click(target) }
-  wait(3s)
+  tab.click(driver.strip(1))
+  driver.come_down(tab, "Practice this road")
   driver.mark(tab, stretched[..3])
   tab.reload()
   expect tab.is_visible("Night 1, clocking off")
@@ -115,8 +108,8 @@ test "starting over ends practice, and the next road counts" {
   set_time_limit(120s)
   tab = begin_second_night()
   driver.revisit(tab, 0)
-  for label in ["Practice this road", "How to play", "Start over", "Erase"] { tab.click(label) }
-  wait(3s)
+  tab.click("Practice this road")
+  driver.start_over(tab)
   expect whereabouts(tab) == "Warm-up" and not tab.is_visible("Back")
   driver.mark(tab, stretched)
   driver.rise(tab)
@@ -130,13 +123,12 @@ test "when another tab starts over, her practice has its verdict, and Back leads
   practice_first_road(tab)
   driver.mark(tab, nearly_right)
   other = open_game()
-  for label in ["How to play", "Start over", "Erase"] { other.click(label) }
+  driver.agree_to_start_over(other)
   erased = other.stored(:local, "logbook")
   driver.rise(tab)
   expect tab.texts(css(".note")) == ["Practice: 92, against 58 when it counted."]
   expect not driver.is_told_it_doesnt_count(tab)
-  tab.click("Back")
-  wait(3s)
+  driver.come_down(tab, "Back")
   expect (whereabouts(tab), status(tab)) == ("Warm-up", "Mark where dash 1 of 4 begins.")
   expect logged_roads(tab) == [] and tab.stored(:local, "logbook") == erased
 }
@@ -158,7 +150,8 @@ fn wander(tab: BrowserTab, edit rng: random.Rng) {
     tab.click(shown[rng.below(shown.size)])
   }
 
-  wait(4s)
+  // That's long enough for the camera to come down, too.
+  driver.wait_to_rise()
 }
 
 test "no way of wandering through the logbook and practice changes what's saved, or her marks" {

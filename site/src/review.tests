@@ -1,4 +1,4 @@
-import test_tabs { BrowserTab, css, wait }
+import test_tabs { BrowserTab, css }
 
 import ./driver { is_teal, is_yellow, is_yellow_at, open_straight, stretched, y_at }
 
@@ -81,7 +81,7 @@ test "she can't rise until every mark is down, or change one on the way up" {
   driver.point_at(tab, y_at(90.0))
   for key in ["r", "ctrl+z", "r"] { tab.press(key) }
   tab.pointer_up()
-  wait(4s)
+  driver.wait_to_rise()
   expect tab.texts(css(".review dd")) == ["×2.3", "38/100"]
 }
 

@@ -1,4 +1,4 @@
-import test_tabs { css, wait }
+import test_tabs { css }
 
 import ./driver { log_of, logged_roads, old_log_of, open_game, whereabouts }
 
@@ -17,7 +17,7 @@ test "whatever another tab did to the logbook, its roads stay, and her try is lo
     (log_of([10, 20, 30, 40, 50, 60]), false, "Night 1, clocking off"),
   )
   tab = driver.open_road(2)
-  tab.set_frame_rate(2)
+  driver.skip_frames(tab)
   driver.mark(tab, driver.stretched)
 
   // The news of the other tab's write may not have reached this one yet.
@@ -25,8 +25,7 @@ test "whatever another tab did to the logbook, its roads stay, and her try is lo
   before = logged_roads(tab)
   driver.rise(tab)
   expect driver.is_told_it_doesnt_count(tab) == not is_logged
-  tab.click(css(".review button"))
-  wait(3s)
+  driver.come_down(tab, css(".review button"))
   expect tab.texts(css(".whereabouts, hgroup p")) == [next]
   expect logged_roads(tab).size == before.size + if is_logged { 1 } else { 0 }
   expect logged_roads(tab)[..before.size] == before
@@ -51,7 +50,7 @@ test "she's told that her logbook couldn't be read until she rises, and its text
 
   tab.click("Rise overhead")
   expect not tab.is_visible(lost_notice)
-  wait(4s)
+  driver.wait_to_rise()
   driver.drive_on(tab)
   expect whereabouts(tab) == "Road 1 of 6 · Bend, unlit" and not tab.is_visible(lost_notice)
   tab.reload()
@@ -63,8 +62,8 @@ test "a new player isn't told that, and nor is one who has just erased her logbo
   expect not open_game().is_visible(lost_notice)
   tab = driver.open_road(18)
   tab.store(:local, "logbook.unread", cut_short())
-  for label in ["Hand over to a friend", "Erase"] { tab.click(label) }
-  wait(3s)
+  tab.click("Hand over to a friend")
+  driver.come_down(tab, "Erase")
   expect whereabouts(tab) == "Warm-up" and not tab.is_visible(lost_notice)
   tab.reload()
   expect not tab.is_visible(lost_notice)
@@ -97,7 +96,7 @@ test "however the saved text is damaged, the page opens with all of her roads or
 test "if the text is damaged while the page is open, she loses no road, and isn't told that she has" {
   set_time_limit(120s)
   tab = driver.open_road(2)
-  tab.set_frame_rate(2)
+  driver.skip_frames(tab)
   driver.mark(tab, driver.stretched)
   tab.store(:local, "logbook", cut_short(), is_heard: each(true, false))
   expect not tab.is_visible(lost_notice)

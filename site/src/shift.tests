@@ -1,11 +1,12 @@
 import test_tabs { BrowserTab, css, wait }
 
 import ./driver { logged_roads, open_game, open_road, status, stretched, whereabouts }
+import ./rules/score { Landings }
 
 with test_tabs
 
 // By its survey, this is where the first road crosses the rows of the `stretched` marks.
-const first_road: List<Int> = [205, 610, 1225, 1840, 2760, 3270, 4275, 5480]
+const first_road: Landings = [205, 610, 1225, 1840, 2760, 3270, 4275, 5480]
 
 test "a new player first paints a warm-up, which isn't logged and doesn't come back" {
   set_time_limit(120s)
@@ -28,10 +29,10 @@ test "the next road starts blank, and can't be painted on the way down" {
   driver.rise(tab)
   tab.click("Next road")
   driver.mark(tab, [30.0])
-  wait(3s)
+  driver.wait_to_come_down()
   expect whereabouts(tab) == "Road 2 of 6 · Straight, lampposts"
   expect status(tab) == "Mark where dash 1 of 4 begins." and tab.is_disabled("Undo")
-  for key in ["up", "space"] { tab.press(key) }
+  driver.mark_by_keys(tab, count: 1, rows: 1)
   expect status(tab) == "Mark where dash 1 of 4 ends."
 }
 
@@ -55,8 +56,7 @@ test "a reload keeps the marks that she has made so far, and Undo still takes th
 
 test "a reload keeps her marks on the first road of a later night too" {
   tab = open_road(6)
-  tab.click("Work another night")
-  wait(3s)
+  driver.come_down(tab, "Work another night")
   driver.mark(tab, stretched[..3])
   tab.reload()
   expect status(tab) == "Mark where dash 2 of 4 ends."
@@ -74,12 +74,8 @@ test "a reload keeps a mark, wherever the road comes in a night of either order"
   set_time_limit(120s)
   misses = List.filled(each(1, 5, 6, 7, 12), 0)
   tab = open_game(logbook: each(driver.log_of(misses), driver.old_log_of(misses)))
-  tab.set_frame_rate(2)
-  if misses.size % 6 == 0 {
-    tab.click("Work another night")
-    wait(3s)
-  }
-
+  driver.skip_frames(tab)
+  if misses.size % 6 == 0 { driver.come_down(tab, "Work another night") }
   survives_reload(tab, () => driver.mark(tab, [30.0]))
   expect status(tab) == "Mark where dash 1 of 4 ends."
 }
@@ -102,11 +98,7 @@ test "a reload after any step neither loses a mark nor brings one back" {
   tab.reload()
   expect status(tab) == "Mark where dash 1 of 4 begins."
   survives_reload(tab, () => driver.mark(tab, [30.0]))
-  survives_reload(tab, () => {
-    agree_to_start_over(tab)
-    wait(3s)
-  })
-
+  survives_reload(tab, () => driver.start_over(tab))
   expect status(tab) == "Mark where dash 1 of 4 begins."
 }
 
@@ -138,17 +130,12 @@ test "a warm-up never counts, so no tab is told that another has spoiled it" {
   }
 }
 
-fn agree_to_start_over(tab: BrowserTab) {
-  for label in ["How to play", "Start over", "Erase"] { tab.click(label) }
-}
-
 test "a try from before another tab started over leaves that tab's road alone" {
   set_time_limit(120s)
   stale = driver.open_with_log([0, 0, 0])
   driver.mark(stale, stretched)
   fresh = open_game()
-  agree_to_start_over(fresh)
-  wait(3s)
+  driver.start_over(fresh)
   driver.mark(fresh, stretched)
   driver.rise(fresh)
   driver.drive_on(fresh)
@@ -228,8 +215,7 @@ test "starting over asks first, and then erases the logbook" {
   tab.click("Cancel")
   expect tab.is_visible("Night 1, clocking off")
   tab.click("Hand over to a friend")
-  tab.click("Erase")
-  wait(3s)
+  driver.come_down(tab, "Erase")
   tab.reload()
   expect whereabouts(tab) == "Warm-up"
 }
@@ -237,7 +223,8 @@ test "starting over asks first, and then erases the logbook" {
 test "starting over in the middle of a rise ends in the cab" {
   tab = open_game()
   driver.mark(tab, stretched)
-  for label in ["Rise overhead", "How to play", "Start over", "Erase"] { tab.click(label) }
+  tab.click("Rise overhead")
+  driver.agree_to_start_over(tab)
   wait(5s)
   expect whereabouts(tab) == "Warm-up"
   expect status(tab) == "Mark where dash 1 of 4 begins."
@@ -246,8 +233,8 @@ test "starting over in the middle of a rise ends in the cab" {
 test "Space can't mark on the way down, though she was aiming when she started over" {
   tab = driver.open_with_log([0])
   tab.press("shift+up")
-  agree_to_start_over(tab)
+  driver.agree_to_start_over(tab)
   tab.press_in(css("canvas"), "space")
-  wait(3s)
+  driver.wait_to_come_down()
   expect status(tab) == "Mark where dash 1 of 4 begins."
 }

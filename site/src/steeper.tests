@@ -1,7 +1,8 @@
-// Practice on a steeper hill. The clicks and the figures are the ticket's.
-import test_tabs { BrowserTab, css, wait }
+// Practice on a steeper hill. A click is given by its y, in a window of 1000 by 700.
+import test_tabs { BrowserTab, css }
 
-import ./driver { click_rows, come_down, log_of, open_game, status, whereabouts }
+import ./driver { click_rows, come_down, log_of, open_game, status, stored, whereabouts }
+import ./rules/score { late_by }
 
 with test_tabs
 
@@ -16,18 +17,14 @@ fn paint(tab: BrowserTab, clicks: [Int]) {
 fn note(tab: BrowserTab) -> Text { tab.texts(css(".note")).join("") }
 fn buttons(tab: BrowserTab) -> List<Text> { tab.texts(css(".review button")) }
 
-fn stored(tab: BrowserTab) -> (Text?, Text?) {
-  (tab.stored(:local, "logbook"), tab.stored(:session, "draft"))
-}
-
 // She paints the logbook's next road by these clicks, and then the rest of its night is filled in.
 fn open_after_painting(logbook: Str, clicks: [Int], old_nights: Size = 0) -> BrowserTab {
   tab = open_game(logbook: logbook)
-  tab.set_frame_rate(2)
+  driver.skip_frames(tab)
   paint(tab, clicks)
   expect buttons(tab) == ["Next road"]
   roads = driver.logged_roads(tab)
-  rest = driver.roads_of(List.filled(6 - roads.size % 6, 0))
+  rest = List.filled(6 - roads.size % 6, late_by(0))
   tab.store(:local, "logbook", driver.log_of_roads(roads + rest, old_nights: old_nights))
   tab.reload()
   tab
@@ -140,7 +137,7 @@ test "a hill in the old order gets steeper too" {
 test "a bend or a straight can't be made steeper" {
   set_time_limit(120s)
   tab = driver.open_road(6)
-  tab.set_frame_rate(2)
+  driver.skip_frames(tab)
   driver.practice(tab, each(0, 1))
   paint(tab, good_clicks)
   expect buttons(tab) == ["Back", "Try again"]
@@ -196,13 +193,13 @@ test "the keys reach Steeper, and can paint as soon as she's down" {
   tab = driver.open_steeper(2, 0)
   driver.mark_by_keys(tab)
   tab.press("r")
-  wait(4s)
+  driver.wait_to_rise()
   tab.press("tab")
   expect tab.is_focused("Steeper")
   tab.press(each("enter", "space"))
-  wait(3s)
+  driver.wait_to_come_down()
   expect whereabouts(tab) == "Practice · Steeper hill, lampposts"
-  for key in ["up", "space"] { tab.press(key) }
+  driver.mark_by_keys(tab, count: 1, rows: 1)
   expect status(tab) == "Mark where dash 1 of 4 ends."
   tab.press("escape")
   expect whereabouts(tab) == "Night 1, road 3 · Hill, lampposts"
@@ -210,16 +207,11 @@ test "the keys reach Steeper, and can paint as soon as she's down" {
 
 test "a finger does it all on a phone that's 320 pixels wide" {
   set_time_limit(120s)
-  tab = test_tabs.open_blank_tab()
-  tab.add_touch_screen()
-  tab.store(:local, "logbook", log_of(List.filled(6, 0)))
-  tab.resize(320, 620)
-  tab.set_frame_rate(2)
-  tab.visit("/")
+  tab = driver.open_on_phone(320, 620, log_of(List.filled(6, 0)))
   tab.tap(driver.strip(2))
   for button in ["Practice this road", "Steeper"] {
     tab.tap(button)
-    wait(3s)
+    driver.wait_to_come_down()
 
     // The horizon is 80 pixels higher here.
     for y in good_clicks {
@@ -228,7 +220,7 @@ test "a finger does it all on a phone that's 320 pixels wide" {
     }
 
     tab.tap("Rise overhead")
-    wait(4s)
+    driver.wait_to_rise()
   }
 
   expect note(tab) == "Practice: 92 with the top at 95 m, against 100 when it counted."

@@ -25,7 +25,12 @@ fn Screen.y_of(self, station: Station) -> F64 {
 }
 
 // A hill whose top is nearer than 105 m is reached by practicing it.
-fn open_road(number: Size, summit: Summit, screen: Screen, pixel_ratio: F64 = 1.0) -> BrowserTab {
+fn open_on_screen(
+  number: Size,
+  summit: Summit,
+  screen: Screen,
+  pixel_ratio: F64 = 1.0,
+) -> BrowserTab {
   presses = (105 - summit) / 10
   tab = if presses == 0 { driver.open_road(number) } else { driver.open_steeper(number, presses) }
   tab.resize(screen.width, screen.height, pixel_ratio: pixel_ratio)
@@ -60,7 +65,7 @@ test "on a bend or a hill, each click leaves paint on its own row, and a dash jo
   // Then come the least that a hill can be steepened, and the steepest of all.
   (number, summit) = each((0, 105), (17, 105), (2, 105), (15, 105), (2, 95), (15, 65))
   (screen, pixel_ratio) = each((phone, 2.0), (tablet, 1.0))
-  tab = open_road(number, summit, screen, pixel_ratio: pixel_ratio)
+  tab = open_on_screen(number, summit, screen, pixel_ratio: pixel_ratio)
 
   // Her clicks run from 19 m away to the top of the road, or to 160 m.
   stations = Layout { ..route.stop(number, :out_and_back).layout, summit }.survey()[380..3200]
@@ -110,7 +115,7 @@ test "a hill's drawn crest is the last row that takes a mark" {
   (number, summit, crest_row) =
     each((3, 105, 13), (8, 105, 26), (15, 105, 38), (8, 85, 32), (15, 65, 62))
   screen = each(phone, tablet)
-  tab = open_road(number, summit, screen)
+  tab = open_on_screen(number, summit, screen)
   middle = F64(screen.width) / 2.0
   expected = (screen.horizon - F64(crest_row) * screen.focal / 1000.0).round().to_int_clamped()
   drawn = List

@@ -72,7 +72,6 @@ class Phone {
       width,
       height,
       send: (method, params) => send(method, params, sessionId),
-      close: () => send("Target.disposeBrowserContext", { browserContextId }),
     })
     const screen = { width, height, deviceScaleFactor: 1, mobile: true }
     await phone.send("Emulation.setDeviceMetricsOverride", screen)
@@ -114,7 +113,6 @@ class Phone {
   zoom() { return this.ask(() => visualViewport.scale) }
   text(selector) { return this.ask(it => document.querySelector(it).textContent, selector) }
   roadCount() { return this.ask(() => JSON.parse(localStorage.logbook).roads.length) }
-  marks() { return this.ask(() => JSON.parse(sessionStorage.draft).spots) }
 
   // Where on the glass the first match is whose label has these words. With `scrolls`, it's first
   // brought to the middle.

@@ -1,4 +1,4 @@
-import test_tabs { BrowserTab, css, wait }
+import test_tabs { BrowserTab, css }
 
 import ../driver { old_log_of, open_game, open_with_log, whereabouts }
 
@@ -35,14 +35,13 @@ fn work_roads(tab: BrowserTab, count: Int) -> List<Text> {
 test "a night visits six kinds of road, and ends in its report" {
   set_time_limit(120s)
   tab = open_game()
-  tab.set_frame_rate(2)
+  driver.skip_frames(tab)
   expect work_roads(tab, 7) == ["Warm-up"] + first_night
   expect tab.count(css(".report li:not(.truth)")) == 6
 
   // On the fifth road the crew's paint ends 15 cm farther on than the helper's.
   expect tab.texts(css(".report li"))[5] == "Straight, unlit ×2.2 38 pts"
-  tab.click("Work another night")
-  wait(3s)
+  driver.come_down(tab, "Work another night")
   expect whereabouts(tab) == "Road 1 of 6 · Bend, lampposts"
 }
 
@@ -115,15 +114,14 @@ test "an old night's report keeps its figures, and warns of its order" {
     "Hills gained you 12 points.",
   ]
   expect tab.has_text(css(".report"), "practice is counted for the bends and hills")
-  tab.click("Work another night")
-  wait(3s)
+  driver.come_down(tab, "Work another night")
   expect whereabouts(tab) == "Road 1 of 6 · Bend, lampposts"
 }
 
 test "a night that was begun in the old order is finished in it, and the next is in the new" {
   set_time_limit(120s)
   tab = open_game(logbook: old_log_of(improving + [0, 0]))
-  tab.set_frame_rate(2)
+  driver.skip_frames(tab)
   expect work_roads(tab, 4) == [
     "Road 3 of 6 · Bend, unlit",
     "Road 4 of 6 · Bend, lampposts",
@@ -132,8 +130,7 @@ test "a night that was begun in the old order is finished in it, and the next is
   ]
   expect tab.has_text(css(".report"), "The straights came first on this night")
   expect tab.texts(css("tbody tr"))[1] == "Night 1 48 ×1.2 +1 +6 +12"
-  tab.click("Work another night")
-  wait(3s)
+  driver.come_down(tab, "Work another night")
   expect whereabouts(tab) == "Road 1 of 6 · Bend, unlit"
   driver.mark(tab, driver.stretched)
   driver.rise(tab)
@@ -146,8 +143,7 @@ test "a night that was begun in the old order is finished in it, and the next is
 test "the report survives its logbook being cleared by another tab" {
   tab = open_with_log(misses)
   tab.store(:local, "logbook", none)
-  tab.click("Work another night")
-  wait(3s)
+  driver.come_down(tab, "Work another night")
   expect whereabouts(tab) == "Warm-up"
 }
 

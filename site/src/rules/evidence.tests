@@ -1,6 +1,5 @@
-import ./findings { late_by }
-import ./score
 import ./road { Shape }
+import ./score { late_by }
 
 type Points = Int where 0 <= it <= 100
 
@@ -74,7 +73,7 @@ test "four nights of steady practice show that no cue makes much difference" {
   ]
 }
 
-// The ticket's rule, tried on every two roads.
+// The rule for matchups in README.md, tried on every two roads.
 fn model(logbook: Logbook, cue: Cue) -> Figures {
   var present = List<Int>(), absent = List<Int>(), margins = List<Int>()
   shape: Shape = if cue == :bends { :bend } else { :hill }

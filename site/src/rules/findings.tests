@@ -1,5 +1,4 @@
-// Every mark is this many centimeters too far, so the road scores 100 less a tenth of that.
-pub fn late_by(miss: Int) -> score.Landings { List.filled_by(8, i => 300 * (i + 1) + miss) }
+import ./score { late_by }
 
 // In the old order, the second night's roads score 90, 60, 20, 40, 81 and 70. Its first, fourth and
 // fifth are lit.

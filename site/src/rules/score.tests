@@ -1,3 +1,6 @@
+// Every mark is this many centimeters too far, so the road scores 100 less a tenth of that.
+pub fn late_by(miss: Int) -> Landings { List.filled_by(8, i => 300 * (i + 1) + miss) }
+
 test "evenly spaced dashes earn full marks" {
   landings: Landings = [300, 600, 900, 1200, 1500, 1800, 2100, 2400]
   expect score(landings) == 100 and stretch(landings) == 1.0
