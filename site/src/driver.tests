@@ -83,6 +83,9 @@ pub fn is_yellow_at(tab: BrowserTab, distance: F64) -> Bool {
 // beyond the crew's paint, and earn 90, 100, 70, 40 and then nothing.
 pub const stretched = [20.0, 24.0, 30.0, 36.0, 45.0, 50.0, 60.0, 72.0]
 
+// By its survey, this is where the first road crosses the rows of the `stretched` marks.
+pub const stretched_first_road: Landings = [205, 610, 1225, 1840, 2760, 3270, 4275, 5480]
+
 // Makes marks that are each this many rows beyond the last.
 pub fn mark_by_keys(tab: BrowserTab, count: Int = 8, rows: Int = 20) {
   for _ in 0..count {

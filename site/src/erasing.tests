@@ -1,12 +1,41 @@
-// Erasing the logbook takes a second, deliberate press.
 import random
 import test_tabs { BoundingBox, BrowserTab, css, wait }
 
-import ./driver { log_of, logged_roads, open_on_phone, press_at, whereabouts }
+import ./driver { log_of, logged_roads, open_on_phone, press_at, status, whereabouts }
 
 with test_tabs
 
 const hand_over = "Hand over to a friend"
+
+test "starting over asks first, and then erases the logbook" {
+  tab = driver.open_with_log([0, 0, 0, 0, 0, 0])
+  tab.click(hand_over)
+  tab.click("Cancel")
+  expect tab.is_visible("Night 1, clocking off")
+  tab.click(hand_over)
+  driver.come_down(tab, "Erase")
+  tab.reload()
+  expect whereabouts(tab) == "Warm-up"
+}
+
+test "starting over in the middle of a rise ends in the cab" {
+  tab = driver.open_game()
+  driver.mark(tab, driver.stretched)
+  tab.click("Rise overhead")
+  driver.agree_to_start_over(tab)
+  wait(5s)
+  expect whereabouts(tab) == "Warm-up"
+  expect status(tab) == "Mark where dash 1 of 4 begins."
+}
+
+test "Space can't mark on the way down, though she was aiming when she started over" {
+  tab = driver.open_with_log([0])
+  tab.press("shift+up")
+  driver.agree_to_start_over(tab)
+  tab.press_in(css("canvas"), "space")
+  driver.wait_to_come_down()
+  expect status(tab) == "Mark where dash 1 of 4 begins."
+}
 
 fn three_nights() -> Text { log_of(List.filled(18, 0)) }
 
