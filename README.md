@@ -1,149 +1,170 @@
 # Paint the Lane Lines
 
-A night crew has painted two dashes on an empty road. You paint the next four from the driver's seat, and then the camera rises to show what distance did to your spacing. A night is six roads: bend, straight, hill, hill, straight, bend, with lampposts on one of each shape. Its report says how much you compress distance, and which cues helped. A new player first paints a warm-up, which is in no report.
+This web page is a game that shows you how your eye shrinks distance. A night crew has painted two dashes on an empty road, and you paint the next four from the driver's seat. Then the camera rises, and you see how long your dashes really are. Over a few nights, it also tells you whether lampposts, bends and hills help you or throw you off.
 
-- **Mouse:** click where each dash begins and ends, or drag from one end to the other. Drag a mark to adjust it.
-- **Touch:** slide a finger up beside the road, and lift it to mark. Once all eight marks are down, you can drag them. In a window under 540 pixels high, sliding scrolls the page, so tap to mark and use Undo to adjust. Two fingers zoom any screen, and never make or move a mark. A zoom lasts from one screen to the next, until you pinch back out.
-- **Keyboard:** ↑ and ↓ aim (faster with Shift), Space marks, Ctrl+Z undoes, and R rises. To move a mark, undo it and make it again.
+## Start it, and paint a road
 
-Dashes and gaps should be 3 m long. A mark earns 100 points, less 10 for each meter that it's off, and a road's **score** is the average. Its **stretch** is the road that you used, divided by the 24 m that the job needed. It has two decimals if it's under 0.1, and under 0.25 your marks are too bunched for a verdict or a report to judge your eye. A cue counts as helping or hurting at 5 points or more. A road is saved in the browser when you rise, and only the first try at it counts. Until then, its marks outlast a reload, but not the closing of their tab. If the saved logbook can't be read, the page opens on the warm-up of a new one, and the visor says so until you rise. The unreadable text is then kept under `logbook.unread`, though nothing offers it back.
+You need Stet, and Node 22.15 or later. Run this in the project's folder, and open http://127.0.0.1:8080.
 
-It's written in Stet, whose pages are experimental. It has been tried only in Chromium, with simulated touch. Running it needs Node 22.15 or later, and the page tests need Chromium.
+    stet run --watch
 
-    stet run --watch    # serves it at http://127.0.0.1:8080
-    stet prove          # proves the claims
-    stet test --scripts # runs the tests
-    stet release        # writes the site to site/dist
+Your first road is a warm-up. Mark where each of your four dashes begins and ends, so that the dashes and gaps look as long as the crew's, and then press "Rise overhead".
 
-## The logbook
+For example, move the mouse off the page and use the keys. Press Shift+↑ twice and then Space, do that eight times in all, and press R. Those marks are evenly spaced on the screen, but not on the road, so the verdict says:
 
-One night is too few roads to tell which cues help. Once a road is logged, the visor has a Logbook button, and Back (or Escape) returns you to where you were, with your marks and Undo.
+    Dash 4 is 26.6 m long, the size of a tennis court.
+    You used 66 m of road for a 24 m job. To your eye, 10 m out there looked like 3.6 m.
 
-- **What holds up** pools the finished nights in the new order. A **matchup** is two roads of one night that differ in just the cue, and the higher score wins it. A lead is clear when (wins − losses)² is more than 4 × (wins + losses). A cue helps you, or throws you off, when that lead is clear and its average is 5 or more points the same way. It makes little difference when four or more nights are pooled and the averages are under 5 apart. Otherwise it's too early to tell. Bends open and close each night, and hills come in the middle, so a cold start or a tired finish can look the same as their helping you or throwing you off. Scores can't tell the two apart, however many nights you work, and the page warns of that whenever it says either of bends or hills.
-- **Near to far** charts the median of each gap and dash over every logged road, or over one kind of road, and names the first that's over 60 cm from 3 m. Of two middle values, it takes the lower.
-- **Your roads** lists the nights. Choosing a strip, there or in a report, shows that road as you painted it. You can practice it, unless a night has one to five roads logged. Practice is never saved.
+There are three ways to paint.
 
-A reload leaves the logbook or practice. If another tab erases the logbook, Back takes you to wherever it now stands.
+- **With a mouse,** click at each end of a dash, or drag from one end to the other. Drag a mark to adjust it.
+- **By touch,** slide a finger up beside the road, and lift it to mark. Once all eight marks are down, you can drag them. Two fingers zoom any screen, and never make or move a mark. A zoom lasts until you pinch back out.
+- **With the keys,** ↑ and ↓ aim (faster with Shift), Space marks, Ctrl+Z undoes, R rises and Escape goes back.
 
-## A steeper hill
-
-On a hill, the practice verdict has a third button, **Steeper**. It gives you the bare road with the top of the hill 10 m nearer: 95 m instead of 105, then 85, 75 and 65, where the button is disabled. The hill keeps its height, and its foot stays 14 m ahead. The light, the parking, the crew's dashes and the scoring stay as they were.
-
-Hills stop at 65 m because the brief never allows a dash beyond a crest, or where a pixel would decide the score. At 55 m the crest is within scoring range of the last mark, and one pixel there is 1.1 m of road or more, which can cost 2 points.
-
-The visor then says "Steeper hill", and the verdict says where the top was. "Try again" keeps the steepness, and so does opening the logbook and coming back. Back shows the road as it counted, and practice from there begins on the original hill. Like any practice, it's never saved.
+The **visor** is the bar along the top, which says where you are. The **dashboard** is the bar along the bottom, which says what to do next and explains a mark that's refused.
 
 ## The rules
 
-A road is a list of points on its center line, 5 cm apart as seen from above. A mark is one of those points, chosen by a row of pixels, so it doesn't matter how far left or right you click. A pixel here is a CSS pixel.
+### Marks
+
+A road is a list of points on its center line, 5 cm apart as seen from above. A mark is exactly one of those points that you can see, and it's chosen by a row of CSS pixels, so it doesn't matter how far left or right you click. Every row of road in plain sight takes a mark, from the crew's dashes to a crest or 160 m.
+
+Dashes stay in order, and never overlap each other or the crew's. A new mark is taken if there's one left to make, it's beyond the last, and it leaves room for the rest.
+
+Every road is **fair**, which means that it never asks for a dash beyond a crest, or where a pixel would decide the score. You can put each mark less than 80 cm beyond its right place, and moving one mark by a row changes the score by at most 1.
+
+### The verdict
+
+Dashes and gaps should be 3 m long, and one is **close** if it's within 60 cm of that. A mark earns 100 points, less 10 for each meter that it's off, and nothing once it's 10 m off. A road's **score** is the average. Its **stretch** is the road that you used, divided by the 24 m that the job needed, and has two decimals if it's under 0.1.
+
+The verdict praises your dashes when all the dashes and gaps are close. Otherwise it names the dash that's furthest from 3 m, and the farther one in a tie, or the worst gap if the dashes are close. It says that you saw the distance as it is when the stretch is within 5% of right and the score is at least 90. If the stretch is under 0.25, your marks are too bunched for a verdict or a report to judge your eye.
+
+### A night and its report
+
+The warm-up is an unlit straight that's never logged. It comes next only if you've risen from neither it nor any other road since the logbook was last erased.
+
+A **night** is six roads: bend, straight, hill, hill, straight, bend. One of each shape has lampposts. The lit roads are 2, 3 and 6 on odd nights, and 1, 4 and 5 on even ones, so that practice doesn't always favor them. Everyone gets the same roads in the same order, so friends can compare nights.
+
+A night ends in a report on three **cues**. It compares the three lit roads with the three unlit, the bends with the straights, and the hills with the straights. A cue helped or hurt if the two average scores, rounded to whole points, are 5 or more apart. The stretches are shown too, but don't count, since at 160 m one pixel moves a stretch by almost 0.3. The report says that six roads are a small sample, and links to the logbook.
+
+### The logbook
+
+Once a road is logged, the visor has a Logbook button. The logbook has three parts.
+
+- **What holds up** pools the finished nights. A **matchup** is two roads of one night that differ in just the cue, and the higher score wins it. A lead is clear when (wins − losses)² is more than 4 × (wins + losses). A cue helps you, or throws you off, when its lead is clear and the rounded averages are 5 or more points apart the same way. It makes little difference when four or more nights are pooled and the averages are under 5 apart. Otherwise it's too early to tell. Whenever the page says that bends or hills help you or throw you off, it warns that a cold start or a tired finish can look the same.
+- **Near to far** charts the median of each gap and dash, over every logged road or over one kind, and names the first that isn't close. Of two middle values, it takes the lower.
+- **Your roads** lists the nights, with a strip for each road. Choosing a strip, here or in a report, shows that road as you painted it.
+
+### Practice and Back
+
+You can practice a road that you've chosen, unless a night has one to five roads logged. If another tab begins a night while you practice, "Try again" and "Steeper" still work. Looking back and practicing save nothing, and a reload leaves them.
+
+On a hill, a practice's verdict offers **Steeper**, though the focus stays on "Try again". It gives you the bare road with the top of the hill 10 m nearer, from the usual 105 m down to 65 m. There the button is disabled, because at 55 m the road wouldn't be fair: a pixel near the crest would be 1.1 m or more, which can cost 2 points. The hill keeps its height, its foot stays 14 m ahead, and nothing else changes. The visor says "Steeper hill", the verdict says where the top was, and "Try again" keeps the steepness.
+
+**Back** takes one step toward your own work, which keeps its marks and their Undo. It and the Logbook button wait while the camera is moving.
+
+- From any point of a practice, it shows that road as it counted. Practice from there begins on the original hill.
+- From a logged road, it returns to the strip that you chose.
+- From the logbook, it returns to whatever you opened that over. A practice is kept as it was, unless you chose another road.
+- If another tab has erased the logbook since you left your work, it goes straight to the next road, or to the report if a night has just ended. Your marks are kept if that's the very road that you left. Nothing else that another tab does changes where Back leads.
+
+### Saving and erasing
+
+A road is logged in the browser as you rise, so only your first try at it counts. A try counts exactly when the logbook is waiting for that very road, even if another tab has started over and come back to it. Otherwise the verdict says that it doesn't count, except on the warm-up, and you go on from wherever the logbook stands. If the browser can't save a road, the page says so, and after a reload that road is no longer logged.
+
+Unfinished marks outlast a reload, but belong to their tab and go when it's closed. A reload after a night's last road opens the report, until you've made a mark on the next.
+
+A logged road keeps its marks, shape, light and parking until you agree to erase the logbook. The report offers that as "Hand over to a friend", and the help as "Start over" once you've risen from a road. "Erase" opens in the other half of the window from your press, so it may be to the left of "Cancel". From the keyboard it's on the right, and the focus starts on "Cancel".
+
+Unfinished marks are set aside if they're out of order or don't fit their road. So is a logbook that can't be read, or whose marks are out of order. The page then opens on the warm-up of a new one, and the visor says so until you rise. The text is kept under `logbook.unread`. If it's spoiled while a page is open, that page shows no notice, and saves the logbook that it has when you next rise.
+
+An earlier version of the page had the **old order**: straight, straight, bend, bend, hill, hill. Its logbooks still open, with the same figures. A night that has a road logged in that order is finished in it, and its report warns that practice was counted for the bends and hills. "What holds up" counts such a night as left out, whether or not it's finished.
+
+### Small windows
+
+A small window crops the picture and never shrinks it, since that would make a pixel worth more. One that's under 620 pixels high scrolls, so a phone is best held upright. The dashboard stays in view unless it would cover a row that takes a mark, as it would under about 400 pixels. Under 540, the visor says to scroll, and sliding a finger scrolls the page, so tap to mark and use Undo to adjust.
+
+Each road's briefing hangs in the sky. Where a hill leaves too little sky, it goes beside the crew's dashes, and under 540 pixels it's then left out.
+
+## What's proved, and what's only tested
+
+    stet prove          # proves the claims
+    stet test --scripts # runs the tests, which need Chromium
 
 ### Proved
 
-The proofs cover what the rules work out, and when the page may call its saving code. They don't cover what the page draws, which row a click lands on, or that the page hands each rule the right road and shows its answer. Nor do they cover saving the logbook and reading it back. All of that is only tested. They say nothing about a call that panics, and those in app.stet rest on Stet's experimental model of pages. The files that are named are in site/src or its rules/ folder.
+The proofs cover what the rules work out, and when the page may call its saving code. They say nothing about a call that panics, and those in app.stet rest on Stet's experimental model of pages. The files that are named are in site/src or its rules/ folder.
 
-#### Painting
-
-**Every mark is exactly one visible point.** Each row that takes a mark has one point of the road, and no nearer part of the center line hides it (sight.stet). Each of those rows has a pixel between the visor and the dashboard, and moving by a pixel never skips one (frame.stet). That needs a stage of at least 320 by 620 pixels, and the style sheets' sizes are only tested.
-
-**Road in plain sight takes a mark.** Every row beyond the crew's paint does, for as long as the road doesn't dip, leave the windshield, jump a row or pass 160 m (sight.stet, job.stet). That our roads do none of those before their crest or 160 m is only tested.
-
-**Dashes stay in order, and never overlap** each other or the crew's, as marks are added and dragged. A new mark is taken exactly when there's one left to make, it's beyond the last, and it leaves room for the rest. So there's always somewhere to put the next (marks.stet, job.stet).
-
-**No dash is asked for beyond a crest, or where a pixel would decide the score.** Every road is checked for this before you paint it, and what's proved is that the check is enough. On a road that passes, you can put each mark less than 80 cm beyond its right place, and moving one mark by a row changes the score by at most 1 in 100 (job.stet). No mark can go past a crest on any road (sight.stet). You may still paint much too far, where a pixel can be many meters. That changes the stretch, but those marks earn nothing either way.
-
-**The score and the stretch are as defined above.** Nearer marks never score less, and 100 needs every mark to be within 40 cm. The worst dash, which the verdict may name, is the one whose length is furthest from 3 m, and the farther one in a tie (score.stet).
-
-**Praise is earned, and each label has its own dash's length.** The verdict calls every dash close to 3 m exactly when all the dashes and gaps are within 60 cm of that, and such a road scores at least 70. It says that you saw the distance as it is exactly when the stretch is within 5% of right and the score is at least 90, and that your marks were too bunched exactly when the stretch is under 0.25 (wording.stet, draw/labels.stet). The other sentences, and rounding a length or a stretch, are only tested.
-
-#### A night's report
-
-**Each cue is set against that night's roads that lack it.** A night has each shape of road both lit and unlit. The three lit roads are compared with the three unlit, and the bends and the hills with the straights. A cue helps or hurts exactly when those averages, rounded to whole points, are 5 or more apart. So if only the shape matters to your scores, the lampposts gain you nothing, and the other way around (findings.stet, route.stet).
-
-**Steady improvement isn't credited to bends or hills.** If your score rises or falls by the same amount on every road of a night, they gain you nothing. The lampposts make no clear difference either, unless that amount is over 10 points (findings.stet). This doesn't hold for a night in the old order, which had the straights first and is described below.
-
-The report can still name a cue that did nothing, since one bad road counts against its own shape and light.
-
-#### The logbook's findings
-
-**"What holds up" weighs each cue as described above.** It pools just the finished nights in the new order, and each matchup is two roads of one night that differ in just the cue. The wins, losses, ties, averages and conclusions all follow their rules (evidence.stet).
-
-**It never says that a cue helps or throws you off after one night, or for a steady change.** A steady change is the same rise or fall from each road to the next, however large, with one amount for all the pooled nights (evidence.stet). Luck can still give a clear lead, and for bends and hills so can a cold start or a tired finish. The warning about those is only tested.
-
-**"Near to far" has the medians, and names the first slip,** as described above (spacing.stet). Picking out the roads of a kind is only tested.
-
-#### What's saved
-
-**A try counts exactly when it's on the road that the logbook is waiting for,** and is logged under the shape and light that it was painted in (logbook.stet). If the browser can't save it, the page says so, and after a reload that road is no longer logged.
-
-**The warm-up is never logged as a road.** It comes next exactly when you've done neither a road nor a warm-up, and only erasing the logbook brings it back (logbook.stet).
-
-**A logged road keeps its marks, shape, light and parking until you agree to erase it.** So a road that you revisit has the score that it had. The page erases only after a yes, and every other change keeps each logged road and each night's order (app.stet, logbook.stet, findings.stet). The three one-line functions that do the writing are only tested. This doesn't cover two tabs that save within a few milliseconds of each other, a tab that's still running the old page, or a saved logbook that can't be read, which is set aside.
-
-**Looking back and practicing save nothing.** What's proved is that the page checks that you're doing neither before it logs a road or saves your unfinished marks (app.stet). That the check gives the right answer, and that Back restores your marks and Undo, is only tested.
-
-#### A steeper hill
-
-**A steeper hill is never logged.** The logbook refuses one and is left as it was, so no finding changes. Every hill that counts has its top at 105 m (logbook.stet). That it leaves your unfinished marks alone rests on the check above.
-
-**"Steeper" moves only the top of the hill, by 10 m.** It's refused only if the new hill fails the check on crests and pixels, or its top would be nearer than 45 m (worksite.stet). That the check stops all of our hills at 65 m is only tested.
-
-**Your marks are measured on the hill that you see.** What's proved is that the points that take your marks are always worked out from the hill that you're on, and are never left over from another (worksite.stet). That its curve has the right foot, top and height, and that the canvas shows the same hill, is only tested.
+- **Each row that takes a mark has one point,** which no nearer part of the center line hides, and none is past a crest. Road in plain sight takes a mark for as long as it doesn't dip, leave the windshield or jump a row (sight.stet, job.stet).
+- **You can point at each of those rows.** It has a pixel between the visor and the dashboard, on a stage of at least 320 by 620, and moving by a pixel never skips one (frame.stet).
+- **Marks follow their rules** as they're added and dragged, so there's always somewhere to put the next (marks.stet, job.stet).
+- **A road that passes the planner's check is fair** (job.stet).
+- **The score, the stretch and the worst dash follow their rules.** Nearer marks never score less, and 100 needs every mark to be within 40 cm (score.stet).
+- **The verdict praises your dashes or your eye, or calls your marks bunched, exactly when it should.** A road whose dashes are praised scores at least 70, and each label has its own dash's length (wording.stet, draw/labels.stet).
+- **The report compares the right roads, and judges each cue by its rule.** If only the shape matters to your scores, the lampposts gain you nothing, and the other way around (findings.stet, route.stet).
+- **A steady change isn't credited to bends or hills in a report.** That's the same rise or fall from each road to the next. The lampposts make no clear difference either, unless it's over 10 points a road. This doesn't hold in the old order (findings.stet).
+- **"What holds up" pools the right nights, and its figures and conclusions follow their rules.** It never says that a cue helps or throws you off after one night, or for a steady change of any size that's the same on all the pooled nights (evidence.stet).
+- **"Near to far" has the medians, and names the first slip** (spacing.stet).
+- **The logbook takes just the tries that count,** under the shape and light that they were painted in. It refuses a steeper hill and is left as it was, and the warm-up follows its rule (logbook.stet).
+- **The page erases only after a yes.** Every other change keeps each logged road and each night's order, so a road that you revisit has the score that it had (app.stet, logbook.stet).
+- **The page checks that you're not on an old road** before it logs a road or saves your unfinished marks (app.stet).
+- **"Steeper" moves only the top of the hill,** and is refused only if the new hill isn't fair or its top would be nearer than 45 m. The points that take your marks are always worked out from the hill that you're on (worksite.stet).
 
 ### Checked at run time
 
-- The planner makes the check on crests and pixels as you arrive at each road, and the page panics rather than offer an unfair one. That it accepts ours is tested in both orders, for the warm-up and all 180 roads before the route repeats.
-- The planner checks a steeper hill before it's offered, and "Steeper" is disabled if it's refused. That it accepts every hill down to 65 m, and none at 55 m, is tested for each height and each way of parking.
-- A saved logbook is checked as it's read, and is set aside if a road's marks are out of order. So are an unfinished road's marks, if they're out of order or don't fit it.
+The planner checks each road as you arrive, and the page panics rather than offer an unfair one. It checks a steeper hill before that's offered. A saved logbook and unfinished marks are checked as they're read.
 
 ### Only tested
 
-- That the lists of points have the right shapes and spacing, and that no tree stands in front of a mark. A lamppost can cross the far road on a bend, so paint is drawn over it.
-- That a click leaves paint on its own row, on straights, bends, hills and steeper hills, and that a hill's drawn crest is within two pixels of the last row that takes a mark. These tests read pixels back from the canvas. From overhead they do so on a straight road, and check the camera's arithmetic on the others.
-- That no bar, briefing or button covers a row that takes a mark, that the dashboard never lies over a briefing, and that the verdict stays in the space that's left for it. The page is measured in 15 sizes of window, with whatever fonts the tests' browser has. The help dialog does cover the road. In a window from 500 to 620 pixels high the verdict is pinned in view, and can cover the near end of the road until you scroll.
-- That in a window that scrolls, each screen opens on what you came to see, the keys bring the rows that take a mark into view, and a hint says when there's more below. And that no button moves while you paint.
-- That each overhead bracket spans its own dash and leads to its own label, and that the lengths stay in view without overlapping, for generated marks and windows. A test can't read letters from a canvas, so it checks where the lengths are inked and how wide, on a straight road.
-- The mouse, touch, the keys and Undo, with interrupted gestures, resizing, reloads, two tabs and full storage. After each of their events, the tests check that the dashes shown from above are the ones that were scored.
-- That every screen can be zoomed in and back out, that you can finish a road that opened zoomed, and that no gesture with two fingers changes a mark. A page test can't keep a zoom, so test/zoom.mjs drives Chromium itself.
-- That pressing one spot again and again never erases the logbook, for drawn spots and scrolls in five windows, and that you can erase it on purpose by touch, mouse and keys.
-- That you're told when the logbook can't be read, for text that's cut short or spoiled in 22 ways, and that the notice fits the visor.
-- The figures, sentences and strips of the verdict, the report and the logbook, against answers worked out by hand. So are the chart's bars, and its line at 3 m.
-- That looking back and practicing leave the saved logbook and your marks as they were, along random paths, through reloads, and when another tab erases the logbook. And that the logbook works with 200 nights, by keys, and by touch at 320 pixels.
-- That "Try again" and the logbook keep a hill's steepness, that Back restores the original, and that "Steeper" works by keys and by touch.
+- **Our roads have the right shapes and spacing,** and none ends its marks before its crest or 160 m. The planner accepts the warm-up, all 180 roads before the route repeats in both orders, and each hill down to 65 m but none at 55 m.
+- **A click leaves paint on its own row,** and a hill's drawn crest is within two pixels of the last row that takes a mark. These tests read pixels from the canvas. From overhead they do so on a straight road, and check the camera's arithmetic on the others.
+- **No tree stands in front of a mark.** A lamppost can cross the far road on a bend, so paint is drawn over it. How the scenery looks was only checked by eye.
+- **Each overhead bracket spans its own dash and leads to its own label,** and the lengths stay in view without overlapping. A test can't read letters from a canvas, so it checks where they're inked and how wide, on a straight road.
+- **The page fits 15 sizes of window,** with whatever fonts the tests' browser has. The style sheets have the sizes that the proofs rely on. No bar, briefing or button covers a row that takes a mark, the dashboard never lies over a briefing, no button moves while you paint, and the verdict and the visor keep to their space. In a window that scrolls, each screen opens on what you came to see, the keys bring the road into view, and a hint says when there's more below.
+- **The mouse, touch, the keys and Undo work,** through interrupted gestures, resizing and zooming. After each event, the tests check that the dashes shown from above are the ones that were scored.
+- **The page hands each rule the right road, and shows its answer.** The figures, rounding, other sentences, warnings, strips and chart are compared with answers worked out by hand. That includes picking out the roads of one kind.
+- **Saving and reading back work** through reloads, two tabs, full storage and text that's spoiled in 22 ways. Pressing one spot again and again never erases the logbook, and you can erase it on purpose by touch, mouse and keys.
+- **Back leads where it should, and the page knows when you're on an old road,** along random paths and when another tab erases the logbook. The logbook works with 200 nights, and it and "Steeper" work by keys and by touch at 320 pixels.
 
-How the scenery looks was only checked by eye.
+## Limits
 
-## Choices that the brief left open
-
-- Cues are judged by score alone, since a far pixel mustn't decide a finding: at 160 m, one moves the stretch by almost 0.3. But a mark earns nothing once it's 10 m off, so roads of ×1.6 and ×5.4 can both score 32, and a cue that made that difference is said to make none. The report gives the stretches beside the scores.
-- The score counts places and not lengths, so four specks of 10 cm, each in the middle of its dash's place, score 86. And since marks go by rows, 99 may be the best that a road allows. In some windows even the best pixels, scoring 99, can have a dash called too short.
-- An unfinished road is kept for its own tab alone, so closing the tab loses it. A reload after a night's last road opens the report, until you've made a mark on the next.
-- The keyboard moves a mark by undoing it, so the marks that came after it have to be made again too.
+- Stet's pages are experimental. This one has been tried only in Chromium, with simulated touch.
+- A report can name a cue that did nothing, since one bad road counts against its own shape and light. In the logbook, luck can still give a clear lead. And since bends open and close each night, with hills in the middle, no number of nights can tell their effect from a cold start or a tired finish.
+- The score can hide a large difference. Roads of ×1.6 and ×5.4 can both score 32, and a cue that made that difference is said to make none.
+- The score counts places and not lengths, so four specks of 10 cm, each in the middle of its dash's place, score 86.
+- Since marks go by rows, 99 may be the best that a road allows, and in some windows even the best pixels can have a dash called too short. If you paint much too far, a pixel can be many meters, which changes the stretch but not the score.
+- Lengths are measured as seen from above, so along the asphalt of a steeper hill they're up to 3% longer.
+- The keys can move a mark only by undoing it, along with those that came after it.
 - R doesn't rise on a keyboard without Latin letters, such as a Russian one. The Rise button still does.
 - Large default type can push part of a button, such as "Steeper", off a narrow screen.
-- A small window crops the picture and never shrinks it, since that would make a pixel worth more. One that's under 620 pixels high scrolls, so a phone is best held upright. The dashboard stays in view as it scrolls, unless that would cover a row that takes a mark, as it would under about 400 pixels. Under 540, the visor says to scroll.
-- The briefing hangs in the sky. Where a hill leaves too little sky for it, it goes beside the crew's dashes. In a window under 540 pixels high the dashboard needs that space, so there a hill has no briefing.
-- The warm-up is an unlit straight. Once you've risen from it, only starting over or handing over brings it back, and the help offers to start over from then on. A logbook that has a road needs no warm-up.
-- When you ask to start over or hand over, "Erase" opens in the other half of the window from your press, so it may be to the left of "Cancel". From the keyboard it's on the right, and the focus starts on "Cancel".
-- A try counts if the logbook is waiting for that very road as you rise, even if another tab has started over and come back to it. Otherwise the verdict says that it doesn't count, and you go on from wherever the logbook stands. The warm-up never counts, so it has no such notice.
-- Everyone gets the same roads in the same order, so friends can compare nights, apart from those in the old order.
-- The lit roads are 2, 3 and 6 on odd nights, and 1, 4 and 5 on even ones, so that practice doesn't always favor them. The report is a toy, says that six roads are a small sample, and points to the logbook.
-- The logbook compares averages after rounding them to whole points, as the report does, so its words agree with the figures beside them. It counts an unfinished night in the old order as left out, since finishing that won't add it to the pool.
-- A page that's open when the saved text is spoiled goes on with the logbook that it has, and saves that when you next rise. So it shows no notice.
-- The Logbook button and Back wait while the camera is moving.
-- You can leave a practice at any point, and Back then shows that road as it counted. You can also open the logbook from a practice and come back to it, but choosing another road drops it. "Try again" still works if another tab has begun a night meanwhile.
-- "Steeper", like "Try again", still works if another tab has begun a night, and the focus stays on "Try again". Lengths on a steeper hill are measured as seen from above, as on any road. Along the asphalt they're up to 3% longer.
-- If another tab erases the logbook while you're looking back, Back goes straight to the next road, or to the report if a night has just ended. Your marks are kept if that's the very road that you left. If the other tab only logs roads, or had erased the logbook before you left, Back returns to where you were, and the rule above decides whether your try counts.
-- The old page's order was straight, straight, bend, bend, hill, hill. A logbook that it saved still opens, with the same figures. A night that has a road logged in that order is finished in it, and its report warns that practice was counted for the bends and hills. The old page can't keep a night's order: if it logs a road after this page has, from a tab that was never reloaded or after a rollback, every night that's begun is read as being in the old order.
+- The help covers the road. In a window from 500 to 620 pixels high the verdict is pinned in view, and can cover the near end of the road until you scroll.
+- If two tabs save within a few milliseconds of each other, one try can be lost.
+- Nothing in the page offers back a logbook that couldn't be read.
+- Nights in the old order can't be compared with a friend's in the new. And the earlier page can't keep a night's order: if it logs a road after this page has, from a tab that was never reloaded or after a rollback, every night that's begun is read as being in the old order.
 
-## The code
+## A map of the code
 
-In site/src, rules/ has the rules, with no vars or views. draw/ has the camera and all that's painted on the canvas, report/ has the night's report, and logbook/ has the logbook's screen. game.stet, painting.stet, flight.stet, draft.stet and saved.stet hold the state, and shift.stet moves from one phase to the next. detour.stet sets your work aside while you look back, and returns you to it. test/ has the script that zooms the built page.
+The program is in site/src, and starts at app.stet. A file's tests and styles are beside it, under the same name. `stet release` writes the finished site to site/dist.
 
-The page uses Stet's look, icons, dialog, shortcuts, tabs, undo and data_table. It leaves these parts:
+| Where | What it has |
+|-|-|
+| rules/ | These are the rules, with no vars or views. road, route, sight, frame, job and marks lay out a road and take its marks. score judges one road, findings one night, and evidence and spacing the whole logbook. |
+| worksite.stet, wording.stet | The first joins a road of the route to its job, and the second puts figures into words. |
+| game.stet, place.stet | game.stet holds the road, the phase and the place that you're in. place.stet defines the last two. |
+| painting.stet, flight.stet | These hold your marks and the camera's height. |
+| saved.stet, draft.stet | These keep the logbook and your unfinished marks in the browser. |
+| shift.stet, detour.stet, erasing.stet | These move from one phase to the next, look back and return, and erase the logbook. |
+| windshield.stet, keys.stet, draw/ | The first two hear the mouse, touch and keys. draw/ has the camera and all that's painted on the canvas. |
+| visor.stet, dashboard.stet, briefing.stet, review.stet, help.stet | These are the views around the road. review.stet is the verdict. |
+| report/, logbook/, parts/ | These are the night's report, the logbook's screen, and the views that several screens share. |
+| driver.tests, layout/ | The first has the page tests' helpers, and the second the tests that measure the page. |
 
-- toasts, since one would cover the road on a phone. A refused mark is explained on the dashboard, where the player is already reading, and an unreadable logbook in the visor.
-- zoomable, since the camera frames the road by itself. A pinch is left to the browser, which enlarges the whole page.
-- tooltips, since the only buttons without words are the usual ones for Undo and help.
-- data_table for the six strips in the report, which are one drawing on a shared scale. The table of nights does use it.
-- tree_view and data_table for the logbook's list of nights, since a night opens on that same drawing, and not on rows.
-- dialog for the logbook, since the visor stays in use above it, as it does above the report.
+Outside site/src, test/zoom.mjs zooms the built page in Chromium, which a page test can't do. Stet writes proofs/ and saved/, which record the proofs that it found and the types that the page saves.
+
+The page uses Stet's look, icons, dialog, shortcuts, tabs, undo and data_table. It leaves out these parts.
+
+- A toast would cover the road on a phone, so notices go on the dashboard or in the visor.
+- zoomable isn't needed, since the camera frames the road and a pinch is left to the browser.
+- Tooltips aren't needed, since the only buttons without words are the usual ones for Undo and help.
+- data_table and tree_view don't suit a night's strips, which are one drawing on a shared scale, or the logbook's list of nights, which opens on that drawing.
+- The logbook isn't a dialog, since the visor stays in use above it.

@@ -125,3 +125,16 @@ test "a stroke into the sky keeps its first mark, and the warm-up is judged with
   ]
   expect tab.texts(css(".review dd")) == ["×4.8", "37/100"]
 }
+
+test "the example in README.md has the verdict that's shown there, in any window" {
+  tab = driver.open_game()
+  (width, height) = each((320, 620), (1920, 1050))
+  tab.resize(width, height)
+  driver.mark_by_keys(tab)
+  tab.press("r")
+  driver.wait_to_rise()
+  expect tab.texts(css(".verdict > *")) == [
+    "Dash 4 is 26.6 m long, the size of a tennis court.",
+    "You used 66 m of road for a 24 m job. To your eye, 10 m out there looked like 3.6 m.",
+  ]
+}
