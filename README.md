@@ -41,7 +41,7 @@ The verdict praises your dashes when all the dashes and gaps are close. Otherwis
 
 ### A night and its report
 
-The warm-up is an unlit straight that's never logged. It comes next only if you've risen from neither it nor any other road since the logbook was last erased.
+The warm-up is an unlit straight that's never logged. It comes next exactly when you've risen from neither it nor any other road since the logbook was last erased.
 
 A **night** is six roads: bend, straight, hill, hill, straight, bend. One of each shape has lampposts. The lit roads are 2, 3 and 6 on odd nights, and 1, 4 and 5 on even ones, so that practice doesn't always favor them. Everyone gets the same roads in the same order, so friends can compare nights.
 
@@ -66,7 +66,7 @@ On a hill, a practice's verdict offers **Steeper**, though the focus stays on "T
 - From any point of a practice, it shows that road as it counted. Practice from there begins on the original hill.
 - From a logged road, it returns to the strip that you chose.
 - From the logbook, it returns to whatever you opened that over. A practice is kept as it was, unless you chose another road.
-- If another tab has erased the logbook since you left your work, it goes straight to the next road, or to the report if a night has just ended. Your marks are kept if that's the very road that you left. Nothing else that another tab does changes where Back leads.
+- If another tab has erased the logbook since you left your work, it goes straight to the next road, or to the report if a night has just ended. Your marks are kept if that's the very road that you left. If the other tab only logs roads, Back leads where it usually does.
 
 ### Saving and erasing
 
@@ -93,7 +93,7 @@ Each road's briefing hangs in the sky. Where a hill leaves too little sky, it go
 
 ### Proved
 
-The proofs cover what the rules work out, and when the page may call its saving code. They say nothing about a call that panics, and those in app.stet rest on Stet's experimental model of pages. The files that are named are in site/src or its rules/ folder.
+The proofs cover what the rules work out, and when the page may call its saving code. They don't cover what the page draws, which row a click lands on, or the saving itself. They say nothing about a call that panics, and those in app.stet rest on Stet's experimental model of pages. The files that are named are in site/src or its rules/ folder.
 
 - **Each row that takes a mark has one point,** which no nearer part of the center line hides, and none is past a crest. Road in plain sight takes a mark for as long as it doesn't dip, leave the windshield or jump a row (sight.stet, job.stet).
 - **You can point at each of those rows.** It has a pixel between the visor and the dashboard, on a stage of at least 320 by 620, and moving by a pixel never skips one (frame.stet).
@@ -105,8 +105,8 @@ The proofs cover what the rules work out, and when the page may call its saving 
 - **A steady change isn't credited to bends or hills in a report.** That's the same rise or fall from each road to the next. The lampposts make no clear difference either, unless it's over 10 points a road. This doesn't hold in the old order (findings.stet).
 - **"What holds up" pools the right nights, and its figures and conclusions follow their rules.** It never says that a cue helps or throws you off after one night, or for a steady change of any size that's the same on all the pooled nights (evidence.stet).
 - **"Near to far" has the medians, and names the first slip** (spacing.stet).
-- **The logbook takes just the tries that count,** under the shape and light that they were painted in. It refuses a steeper hill and is left as it was, and the warm-up follows its rule (logbook.stet).
-- **The page erases only after a yes.** Every other change keeps each logged road and each night's order, so a road that you revisit has the score that it had (app.stet, logbook.stet).
+- **The logbook takes just the tries that count,** under the shape and light that they were painted in. It refuses a steeper hill and is left as it was, so every hill that counts has its top at 105 m. The warm-up is never logged, and only erasing brings it back (logbook.stet).
+- **The page erases only after a yes.** Every other change keeps each logged road and each night's order, so a road that you revisit has the score that it had (app.stet, logbook.stet). This doesn't cover two tabs that save at once, a tab that's still running the earlier page, or a logbook that can't be read.
 - **The page checks that you're not on an old road** before it logs a road or saves your unfinished marks (app.stet).
 - **"Steeper" moves only the top of the hill,** and is refused only if the new hill isn't fair or its top would be nearer than 45 m. The points that take your marks are always worked out from the hill that you're on (worksite.stet).
 
@@ -124,7 +124,7 @@ The planner checks each road as you arrive, and the page panics rather than offe
 - **The mouse, touch, the keys and Undo work,** through interrupted gestures, resizing and zooming. After each event, the tests check that the dashes shown from above are the ones that were scored.
 - **The page hands each rule the right road, and shows its answer.** The figures, rounding, other sentences, warnings, strips and chart are compared with answers worked out by hand. That includes picking out the roads of one kind.
 - **Saving and reading back work** through reloads, two tabs, full storage and text that's spoiled in 22 ways. Pressing one spot again and again never erases the logbook, and you can erase it on purpose by touch, mouse and keys.
-- **Back leads where it should, and the page knows when you're on an old road,** along random paths and when another tab erases the logbook. The logbook works with 200 nights, and it and "Steeper" work by keys and by touch at 320 pixels.
+- **Back leads where it should, and the page knows when you're on an old road,** along random paths and when another tab erases the logbook. A hill keeps its steepness when it should. The logbook works with 200 nights, and it and "Steeper" work by keys and by touch at 320 pixels.
 
 ## Limits
 
