@@ -21,11 +21,7 @@ pub fn take_landmark() -> Landmark? { @landmark.take() }
 pub fn open_logbook(is_by_link: Bool = false) {
   painting.cancel()
   painting.stop_aiming()
-  match game.place {
-    :at_work => game.move_to(:reading(Departure { logbook: saved.logbook, is_by_link }))
-    :visiting(visit) => game.move_to(:reading_on_visit(visit))
-    :reading(_) | :reading_on_visit(_) => return
-  }
+  game.open_logbook(Departure { logbook: saved.logbook, is_by_link })
 }
 
 // Going from one logged road to another leaves her work parked as it was.
@@ -42,8 +38,8 @@ pub fn go_back() {
   match game.place {
     :at_work => return
     _ if is_logbook_erased() => catch_up()
-    :reading(departure) => close_logbook(departure)
-    :reading_on_visit(visit) => game.move_to(:visiting(visit))
+    :reading(departure) => return_to_work(departure)
+    :reading_on_visit(_) => game.close_logbook()
     :visiting(visit) if game.is_practicing => show(visit)
     :visiting(visit) => leave(visit)
   }
@@ -68,9 +64,9 @@ fn leave(take visit: Visit) {
   })
 }
 
-fn close_logbook(departure: Departure) {
+fn return_to_work(departure: Departure) {
   if departure.is_by_link { @landmark = :logbook_link }
-  game.move_to(:at_work)
+  game.close_logbook()
 }
 
 // Whether another tab has erased the logbook since she left her work.
@@ -83,7 +79,7 @@ fn catch_up() {
   if game.place.visit() is some(visit) {
     unpark(visit.parked, :at_work)
   } else {
-    game.move_to(:at_work)
+    game.close_logbook()
   }
 
   if game.is_painting and game.site.stop == saved.logbook.next_stop() { return }

@@ -1,6 +1,6 @@
 // Where the truck is, and what's going on there.
 import ./draft
-import ./place { Phase, Place }
+import ./place { Departure, Phase, Place }
 import ./rules/frame { Frame }
 import ./rules/route { Stop }
 import ./saved
@@ -30,7 +30,10 @@ pub fn is_on_old_road() -> Bool { @place.visit() is not none }
 
 pub fn enter(phase: Phase) { @phase = phase }
 
-pub fn move_to(place: Place) { @place = place }
+// Because these edit the var and don't replace it, the compiler shares the lists in its type
+// instead of copying them. Without that, a report on 2,000 nights takes a third longer to show.
+pub fn open_logbook(take departure: Departure) { @place.open_logbook(departure) }
+pub fn close_logbook() { @place.close_logbook() }
 
 pub fn drive_to(stop: Stop) { go_to(Worksite(stop), :arriving, :at_work) }
 

@@ -60,3 +60,20 @@ pub fn Place.visit(self) -> read Visit? {
     :visiting(visit) | :reading_on_visit(visit) => visit
   }
 }
+
+// `departure` is used only if she's leaving her work now.
+pub fn Place.open_logbook(edit self, take departure: Departure) {
+  match self {
+    :at_work => self = :reading(departure)
+    :visiting(visit) => self = :reading_on_visit(visit)
+    :reading(_) | :reading_on_visit(_) => return
+  }
+}
+
+pub fn Place.close_logbook(edit self) {
+  match self {
+    :reading(_) => self = :at_work
+    :reading_on_visit(visit) => self = :visiting(visit)
+    :at_work | :visiting(_) => return
+  }
+}
